@@ -5,6 +5,9 @@ pub const max_seconds = 1_000_000_000
 
 pub type Seconds = Int where 0 <= it <= max_seconds
 
+// For messages about a time that can't be read.
+pub const expected_form = "a time such as 45s, 4m or 1h2m3s, of at most {max_seconds}s"
+
 table Unit | letter: u8 | seconds: Seconds {
   hour     | 'h'        | 3600
   minute   | 'm'        | 60
