@@ -1,0 +1,109 @@
+// Compiles a plan into a simple temporal network: a graph whose nodes are events, and whose edges
+// are limits on the difference between two events' times.
+import graph
+import ./plan { Event, Plan, Range, end_of, service_begins, start_of, step_of }
+
+// The part of the plan that a limit comes from. `turn` makes a step wait for its cook.
+pub type Source = duration | turn | gap | together
+
+// Says that `time of to >= time of from + offset`. A minimum points from the earlier event to the
+// later one. A maximum points back from the later event, and its offset is negated.
+pub data Limit {
+  from: Event,
+  to: Event,
+  offset: Int,
+  // The offset that we'd like to keep too, since it leaves the most room for delays. For a maximum
+  // that's the bottom of its range: the sauce doesn't wait at all, and the plates land at once.
+  wish: Int,
+  is_maximum: Bool,
+  source: Source,
+  line: Size,
+} where wish >= offset
+
+// A position in a network's `limits`.
+pub type LimitId = Size
+
+pub type Network {
+  pub readonly event_count: Size,
+  pub readonly limits: List<Limit>,
+  forward: graph.Network,
+  backward: graph.Network,
+}
+
+pub fn Network.limits_from(self, event: Event) -> [u32] { @forward.out_edges(event) }
+
+pub fn Network.limits_to(self, event: Event) -> [u32] { @backward.out_edges(event) }
+
+pub fn compile(plan: Plan) -> Network {
+  var limits = limits_of(plan)
+
+  // The solver adds limits one at a time. In this order, few events lie beyond the ones it moves.
+  limits.sort_by_int(limit => max(progress(plan, limit.from), progress(plan, limit.to)))
+
+  edges = limits.map(limit => (Int(limit.from), Int(limit.to)))
+  forward = graph.Network.from_edges(plan.event_count(), edges) else panic("over 2^30 limits")
+  Network { event_count: plan.event_count(), limits, backward: forward.reversed(), forward }
+}
+
+fn limits_of(plan: Plan) -> List<Limit> {
+  var limits = List<Limit>()
+  for index, step in plan.steps {
+    is_first = index == plan.cooks[step.cook].first_step
+    cook_is_free = if is_first { service_begins } else { end_of(index - 1) }
+    limits.push(minimum(cook_is_free, start_of(index), 0, :turn, step.line))
+    add_range(edit limits, start_of(index), end_of(index), step.duration, :duration, step.line)
+  }
+
+  for gap in plan.gaps {
+    add_range(edit limits, gap.earlier, gap.later, gap.range, :gap, gap.line)
+  }
+
+  for together in plan.togethers {
+    for a in together.steps {
+      for b in together.steps {
+        if a == b { continue }
+        limits.push(maximum(end_of(a), end_of(b), together.spread, 0, :together, together.line))
+      }
+    }
+  }
+
+  limits
+}
+
+fn add_range(
+  edit limits: List<Limit>,
+  earlier: Event,
+  later: Event,
+  range: Range,
+  source: Source,
+  line: Size,
+) {
+  limits.push(minimum(earlier, later, range.least, source, line))
+  most = range.most else return
+
+  // The start of service can't be put off to suit a later event, so a deadline has no wish.
+  wish = if earlier == service_begins { most } else { min(range.least, most) }
+  limits.push(maximum(earlier, later, most, wish, source, line))
+}
+
+fn minimum(earlier: Event, later: Event, least: Int, source: Source, line: Size) -> Limit {
+  Limit { from: earlier, to: later, offset: least, wish: least, is_maximum: false, source, line }
+}
+
+fn maximum(
+  earlier: Event,
+  later: Event,
+  most: Int,
+  wish: Int,
+  source: Source,
+  line: Size,
+) -> Limit {
+  Limit { from: later, to: earlier, offset: -most, wish: -wish, is_maximum: true, source, line }
+}
+
+// Guesses how late in the service an event comes, from how far it is down its cook's list.
+fn progress(plan: Plan, event: Event) -> Int {
+  if event == service_begins { return 0 }
+  cook = plan.cooks[plan.steps[step_of(event)].cook]
+  (event - 2 * cook.first_step) * plan.steps.size / cook.step_count
+}
