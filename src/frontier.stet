@@ -1,0 +1,27 @@
+// The queue of Dijkstra's algorithm, which spreads a change to one event's time along the limits.
+//
+// Offsets can be negative, so moves can't be ordered by their times. Each is ranked by how far it
+// is from a timing that keeps every limit, as in Johnson's algorithm. That distance never grows
+// along a limit, so an event's first move is also its last.
+import ./network { LimitId }
+import ./plan { Event }
+
+// A new time for an event, and the limit that calls for it, if any.
+pub data Move { event: Event, time: Int, via: LimitId? = none }
+
+data Ranked { rank: Int, move: Move }
+
+pub type Frontier { heap: Heap<Ranked> }
+
+pub fn Frontier.new() -> Frontier { Frontier { heap: Heap() } }
+
+// Queues a move that makes an event later. `feasible` keeps every limit that's being followed.
+pub fn Frontier.raise(edit self, move: Move, feasible: [Int]) {
+  @heap.push(Ranked { rank: move.time - feasible[move.event], move }, goes_first)
+}
+
+pub fn Frontier.next(edit self) -> Move? { @heap.pop(goes_first)?.move }
+
+pub fn Frontier.clear(edit self) { @heap.clear() }
+
+fn goes_first(a: Ranked, b: Ranked) -> Bool { a.rank > b.rank }

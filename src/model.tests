@@ -1,0 +1,104 @@
+// Small random plans, and a slow model of their limits that shares no code with the program.
+import random
+import ./plan { Cook, Gap, Plan, Range, Step, Together }
+import ./seconds { Seconds }
+
+// Makes a plan with up to 3 cooks and 9 steps. Its times are short, so that many of them tie.
+pub fn random_plan(edit rng: random.Rng) -> Plan {
+  var made = Plan {}, line = 0
+  for cook in 0..rng.between(1, 3) {
+    step_count = rng.between(if cook == 0 { 1 } else { 0 }, 3)
+    made.cooks.push(Cook { name: "cook{cook}", first_step: made.steps.size, step_count })
+    for _ in 0..step_count {
+      line += 1
+      made.steps.push(Step { name: "step{line}", cook, duration: random_range(edit rng, 1), line })
+    }
+  }
+
+  for _ in 0..rng.below(4) {
+    line += 1
+    events = 2 * made.steps.size + 1
+    earlier = rng.below(events)
+    made.gaps.push(Gap {
+      earlier,
+      later: rng.below(events),
+      range: random_range(edit rng, 0),
+      line,
+    })
+  }
+
+  if made.steps.size > 1 and rng.chance(0.5) {
+    all_steps = List<Size>.filled_by(made.steps.size, step => step)
+    steps = rng.sample(all_steps, rng.between(2, min(3, all_steps.size)))
+    made.togethers.push(Together { steps, spread: rng.below(9), line: line + 1 })
+  }
+
+  made
+}
+
+fn random_range(edit rng: random.Rng, lowest: Int) -> Range {
+  least = rng.between(lowest, 4)
+  most: Seconds? = if rng.chance(0.2) { none } else { least + random_width(edit rng) }
+  Range { least, most }
+}
+
+fn random_width(edit rng: random.Rng) -> Int { [0, 1, 2, 4, 8, 16][rng.below(6)] }
+
+// Says that event `b` comes at most `most` seconds after event `a`, because of this line.
+pub data Bound { a: Int, b: Int, most: Int, line: Int, is_maximum: Bool = false }
+
+pub fn bounds_of(written: Plan) -> List<Bound> {
+  var bounds = List<Bound>()
+  for cook in written.cooks {
+    var previous_end = 0
+    for index in cook.first_step..cook.first_step + cook.step_count {
+      step = written.steps[index]
+      bounds.push(Bound { a: 2 * index + 1, b: previous_end, most: 0, line: step.line })
+      bounds.append(range_bounds(2 * index + 1, 2 * index + 2, step.duration, step.line))
+      previous_end = 2 * index + 2
+    }
+  }
+
+  for gap in written.gaps {
+    bounds.append(range_bounds(gap.earlier, gap.later, gap.range, gap.line))
+  }
+
+  for together in written.togethers {
+    for x in together.steps {
+      for y in together.steps {
+        (a, b) = (2 * x + 2, 2 * y + 2)
+        bounds.push(Bound { a, b, most: together.spread, line: together.line, is_maximum: true })
+      }
+    }
+  }
+
+  bounds
+}
+
+fn range_bounds(earlier: Int, later: Int, range: Range, line: Int) -> List<Bound> {
+  var bounds: List<Bound> = [Bound { a: later, b: earlier, most: -range.least, line }]
+  if range.most is some(most) {
+    bounds.push(Bound { a: earlier, b: later, most, line, is_maximum: true })
+  }
+
+  bounds
+}
+
+pub fn Bound.holds(self, times: [Int]) -> Bool { times[@b] - times[@a] <= @most }
+
+// Returns the latest time of each event, by Bellman-Ford, or none if the bounds contradict each
+// other. An event that nothing bounds gets a time past `unbounded / 2`.
+pub fn latest_times(event_count: Size, bounds: [Bound]) -> List<Int>? {
+  var latest = List.filled(event_count, unbounded)
+  latest[0] = 0
+  for _ in 0..=event_count {
+    if bounds.all(bound => bound.holds(latest)) { return latest }
+    for bound in bounds {
+      latest[bound.b] = min(latest[bound.b], latest[bound.a] + bound.most)
+    }
+  }
+
+  none
+}
+
+pub const unbounded = 1_000_000
