@@ -20,6 +20,11 @@ pub fn Frontier.raise(edit self, move: Move, feasible: [Int]) {
   @heap.push(Ranked { rank: move.time - feasible[move.event], move }, goes_first)
 }
 
+// Queues a move that makes an event earlier. Don't mix these with moves that make one later.
+pub fn Frontier.lower(edit self, move: Move, feasible: [Int]) {
+  @heap.push(Ranked { rank: feasible[move.event] - move.time, move }, goes_first)
+}
+
 pub fn Frontier.next(edit self) -> Move? { @heap.pop(goes_first)?.move }
 
 pub fn Frontier.clear(edit self) { @heap.clear() }

@@ -102,3 +102,13 @@ pub fn latest_times(event_count: Size, bounds: [Bound]) -> List<Int>? {
 }
 
 pub const unbounded = 1_000_000
+
+// Returns the earliest time of each event, which is its latest with time running backward.
+pub fn earliest_times(event_count: Size, bounds: [Bound]) -> List<Int>? {
+  mirrored = bounds.map(bound => Bound { ..bound, a: bound.b, b: bound.a })
+  (try latest_times(event_count, mirrored)).map(time => -time)
+}
+
+pub fn happened_at(event: Int, time: Int) -> List<Bound> {
+  [Bound { a: 0, b: event, most: time, line: 0 }, Bound { a: event, b: 0, most: -time, line: 0 }]
+}
