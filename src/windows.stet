@@ -17,6 +17,9 @@ const never_closes = Int.max_value()
 pub type Windows {
   earliest: List<Int>,
   latest: List<Int>,
+  // The limit that sets each event's `latest`. These links form trees, rooted at past events.
+  closed_by: List<LimitId?>,
+  pub readonly is_given_up: List<Bool>,
   feasible: List<Int>,
   frontier: Frontier = Frontier.new(),
 }
@@ -26,6 +29,8 @@ pub fn Windows.new(network: Network, feasible: [Int]) -> Windows {
   var windows = Windows {
     earliest: List.filled(network.event_count, not_reached),
     latest: List.filled(network.event_count, never_closes),
+    closed_by: List<LimitId?>.filled(network.event_count, none),
+    is_given_up: List.filled(network.limits.size, false),
     feasible: copy feasible,
   }
 
@@ -46,6 +51,44 @@ pub fn Windows.fix(edit self, network: Network, event: Event, time: Int) {
   @spread_earliest(network)
   @frontier.lower(Move { event, time }, @feasible)
   @spread_latest(network)
+  @closed_by[event] = none
+}
+
+// Returns the chain of limits that closes an event's window, which leads from it to a past event.
+pub fn Windows.closing_chain(self, network: Network, event: Event) -> List<LimitId> {
+  var chain = List<LimitId>(), at = event
+  while @closed_by[at] is some(id) {
+    chain.push(id)
+    at = network.limits[id].to
+  }
+
+  chain
+}
+
+// Stops keeping a maximum, so the windows that it was closing close later. No window opens earlier.
+pub fn Windows.give_up(edit self, network: Network, id: LimitId) {
+  require network.limits[id].is_maximum  // A minimum is a prerequisite, and is always kept.
+
+  @is_given_up[id] = true
+  if @closed_by[network.limits[id].from] != id { return }
+
+  // Forget the latest times that relied on this limit, and then work them out from the others.
+  var reopened: List<Event> = [network.limits[id].from], next = 0
+  while reopened.get(next) is some(event) {
+    next += 1
+    @latest[event] = never_closes
+    @closed_by[event] = none
+    for inward in network.limits_to(event) {
+      from = network.limits[inward].from
+      if @closed_by[from] == LimitId(inward) { reopened.push(from) }
+    }
+  }
+
+  for event in reopened {
+    for outward in network.limits_from(event) { @follow_back(network, outward) }
+  }
+
+  @spread_latest(network)
 }
 
 fn Windows.spread_earliest(edit self, network: Network) {
@@ -53,6 +96,7 @@ fn Windows.spread_earliest(edit self, network: Network) {
     if move.time <= @earliest[move.event] { continue }
     @earliest[move.event] = move.time
     for id in network.limits_from(move.event) {
+      if @is_given_up[id] { continue }
       limit = network.limits[id]
       time = move.time + limit.offset
       if time > @earliest[limit.to] { @frontier.raise(Move { event: limit.to, time }, @feasible) }
@@ -64,6 +108,7 @@ fn Windows.spread_latest(edit self, network: Network) {
   while @frontier.next() is some(move) {
     if move.time >= @latest[move.event] { continue }
     @latest[move.event] = move.time
+    @closed_by[move.event] = move.via
     for id in network.limits_to(move.event) { @follow_back(network, id) }
   }
 }
@@ -71,6 +116,7 @@ fn Windows.spread_latest(edit self, network: Network) {
 // Queues the latest time that a limit allows its `from`, if that's any tighter.
 fn Windows.follow_back(edit self, network: Network, id: LimitId) {
   limit = network.limits[id]
+  if @is_given_up[id] or @latest[limit.to] == never_closes { return }
   time = @latest[limit.to] - limit.offset
   if time < @latest[limit.from] {
     @frontier.lower(Move { event: limit.from, time, via: id }, @feasible)

@@ -52,3 +52,23 @@ test "windows match the model's, whichever times are picked from them" (seed: u3
     }
   }
 }
+
+test "a window that a given-up limit was closing falls back on the next tightest" {
+  compiled = compile(parser.parse("""
+    cook grill
+      step sear 4s..6s
+      step carve 1s..2s
+    gap sear -> carve 5s..8s
+    gap service -> carve.end ..30s
+    """))
+  var windows = Windows.new(compiled, [0, 0, 4, 9, 10])
+  windows.fix(compiled, 1, 0)
+  windows.fix(compiled, 2, 5)
+  chain = windows.closing_chain(compiled, 4)
+  expect chain.map(id => compiled.limits[id].line) == [3, 4]
+
+  windows.give_up(compiled, chain[1])
+  expect windows.of(3) == Window { earliest: 10, latest: 29 }
+  expect windows.of(4) == Window { earliest: 11, latest: 30 }
+  expect windows.closing_chain(compiled, 3).map(id => compiled.limits[id].line) == [3, 5]
+}
