@@ -11,6 +11,10 @@ pub data Window { earliest: Int, latest: Int? }
 
 pub fn Window.has(self, time: Int) -> Bool { @earliest <= time <= (@latest else time) }
 
+pub fn Window.is_closed_after(self, time: Int) -> Bool {
+  @latest is some(latest) and latest <= time
+}
+
 const not_reached = -1
 const never_closes = Int.max_value()
 

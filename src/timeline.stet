@@ -1,0 +1,38 @@
+// What happened in a rehearsal.
+import ./network { Limit, LimitId }
+import ./plan { Event }
+import ./verify
+import ./windows { Window }
+
+// A step's start or end, and the window that it had at that moment.
+pub data Happening { event: Event, time: Int, window: Window }
+
+// A maximum that was given up at `time`, because `late_step` wasn't ready as its window closed.
+// `chain` has the limits that closed the window, from that step's end back to a past event.
+pub data Breach { time: Int, late_step: Size, limit: LimitId, chain: List<LimitId> }
+
+pub data Timeline {
+  times: List<Int>,     // by event
+  ready_at: List<Int>,  // by step: when its cook was done, though it may have been held longer
+  happenings: List<Happening>,
+  breaches: List<Breach>,
+}
+
+pub spec fn is_honest(timeline: Timeline, limits: [Limit]) -> Bool {
+  every id, limit in limits {
+    verify.is_kept(limit, timeline.times)
+      or (limit.is_maximum and any breach in timeline.breaches { breach.limit == id })
+  }
+}
+
+// Returns whether every minimum was kept, and every maximum was kept or reported.
+pub fn Timeline.passes_audit(self, limits: [Limit]) -> Bool {
+  claim if result { is_honest(self, limits) }
+
+  reported = Set.of(@breaches.map(breach => breach.limit))
+  for id, limit in limits {
+    if not (verify.keeps(limit, @times) or (limit.is_maximum and reported.has(id))) { return false }
+  }
+
+  true
+}
