@@ -1,3 +1,5 @@
+import random
+import ./model { Bound }
 import ./network { compile }
 import ./parser
 
@@ -73,3 +75,127 @@ test "a delay of years passes at once" {
 }
 
 expect summary("cook idle", []) == Summary { times: [0] }
+
+// A random rehearsal, with what the model needs to judge it.
+data Trial {
+  written: Plan,
+  work: List<Int>,
+  outcome: Timeline,
+  bounds: List<Bound>,
+  given_up: List<Bound>,  // for each breach
+}
+
+fn random_trials(seed: u32, chance_of_delay: F64) -> List<Trial> {
+  var rng = random.new(seed), trials = List<Trial>()
+  while trials.size < 8 {
+    written = model.random_plan(edit rng)
+    work = written.steps.map(step => {
+      step.duration.least + if rng.chance(chance_of_delay) { rng.below(25) } else { 0 }
+    })
+
+    outcome = rehearse(written, work) else continue
+    limits = compile(written).limits
+    given_up = outcome.breaches.map(breach => {
+      limit = limits[breach.limit]
+      Bound { a: limit.to, b: limit.from, most: -limit.offset, line: limit.line, is_maximum: true }
+    })
+
+    trials.push(Trial { written, work, outcome, bounds: model.bounds_of(written), given_up })
+  }
+
+  trials
+}
+
+// Returns the bounds that are left after the first `breach_count` breaches.
+fn Trial.bounds_left(self, breach_count: Size) -> List<Bound> {
+  @bounds.filter(bound => not @given_up[..breach_count].has(bound))
+}
+
+// Returns whether the plan could still be kept at `now`, by what was known then.
+fn Trial.can_be_saved(self, now: Int, breach_count: Size) -> Bool {
+  var bounds = @bounds_left(breach_count)
+  for event, time in @outcome.times {
+    if time < now {
+      bounds.append(model.happened_at(event, time))
+    } else {
+      bounds.push(Bound { a: event, b: 0, most: -now, line: 0 })
+    }
+  }
+
+  for step, work in @work {
+    start = @outcome.times[2 * step + 1]
+    if start < now < start + work {
+      bounds.push(Bound { a: 2 * step + 2, b: 0, most: -(now + 1), line: 0 })
+    }
+  }
+
+  model.latest_times(@outcome.times.size, bounds) is not none
+}
+
+test "every step is done once, and in full" (seed: u32) {
+  for trial in random_trials(seed, 0.5) {
+    times = trial.outcome.times
+    expect trial.outcome.happenings.map(each => each.event).sorted()
+      == List<Size>.filled_by(times.size - 1, index => index + 1)
+    expect trial.outcome.happenings.all(each => each.time == times[each.event])
+    for step, work in trial.work {
+      expect times[2 * step + 1] + work == trial.outcome.ready_at[step] <= times[2 * step + 2]
+    }
+  }
+}
+
+test "if nobody is late, no limit breaks" (seed: u32) {
+  for trial in random_trials(seed, 0.0) {
+    expect trial.outcome.breaches.is_empty()
+    expect trial.bounds.all(bound => bound.holds(trial.outcome.times))
+  }
+}
+
+test "prerequisites always hold, and so does each maximum that isn't reported" (seed: u32) {
+  for trial in random_trials(seed, 0.5) {
+    for bound in trial.bounds {
+      expect bound.holds(trial.outcome.times) or (bound.is_maximum and trial.given_up.has(bound))
+    }
+  }
+}
+
+test "a limit is given up in the very second that a late step dooms the plan" (seed: u32) {
+  for trial in random_trials(seed, 0.5) {
+    breaches = trial.outcome.breaches
+    for index, breach in breaches {
+      expect not trial.can_be_saved(breach.time, index)
+      start = trial.outcome.times[2 * breach.late_step + 1]
+      due = start + trial.written.steps[breach.late_step].duration.least
+      expect due <= breach.time < start + trial.work[breach.late_step]
+    }
+
+    for now in 0..=(trial.outcome.times.max() else 0) {
+      expect trial.can_be_saved(now, breaches.count(breach => breach.time <= now))
+    }
+  }
+}
+
+test "everything happens in its window, which is the model's" (seed: u32) {
+  for trial in random_trials(seed, 0.3) {
+    var history = List<Bound>()
+    count = trial.outcome.times.size
+    for happening in trial.outcome.happenings {
+      breach_count = trial.outcome.breaches.count(breach => breach.time <= happening.time)
+      bounds = trial.bounds_left(breach_count) + history
+      opens = (model.earliest_times(count, bounds) else panic("a dead end"))[happening.event]
+      closes = (model.latest_times(count, bounds) else panic("a dead end"))[happening.event]
+      expect opens <= happening.window.earliest <= happening.time <= closes
+      expect happening.window.latest == if closes > model.unbounded / 2 { none } else { closes }
+
+      // Giving up a limit doesn't open a window any earlier.
+      if breach_count == 0 { expect happening.window.earliest == opens }
+      history.append(model.happened_at(happening.event, happening.time))
+    }
+  }
+}
+
+test "jumping the clock changes nothing" (seed: u32) {
+  for trial in random_trials(seed, 0.5) {
+    expect rehearse(trial.written, trial.work, every_second: true) == trial.outcome
+  }
+}
