@@ -2,25 +2,7 @@ import random
 import ./model { Bound }
 import ./network { compile }
 import ./parser
-
-// Rehearses with no threads, where each step needs `work[step]` seconds. With `every_second`, it
-// ignores `wake_at`. Returns none if the plan is impossible.
-fn rehearse(written: Plan, work: [Int], every_second: Bool = false) -> Timeline? {
-  compiled = compile(written)
-  :possible(timetable) = solver.solve(compiled) else return none
-  var dispatcher = Dispatcher.new(written, compiled, timetable), now = 0
-  var alarms = List<(Size, Int)>()
-  loop {
-    orders = dispatcher.advance(now, alarms.filter(alarm => alarm.1 == now).map(alarm => alarm.0))
-    if dispatcher.is_done() { return dispatcher.finish() }
-    for step in orders.released { alarms.push((step, now + work[step])) }
-    var wakes = alarms.map(alarm => alarm.1).filter(time => time > now)
-    if orders.wake_at is some(time) { wakes.push(time) }
-    next = wakes.min() else panic("everyone is waiting for someone else")
-    expect next > now
-    now = if every_second { now + 1 } else { next }
-  }
-}
+import ./unthreaded { rehearse }
 
 // `broken` has the time, the late step and the limit's line for each breach.
 data Summary { times: List<Int>, broken: List<(Int, Size, Size)> = [] }

@@ -1,0 +1,130 @@
+// Runs a service, with the dispatcher on this thread and each cook on another.
+import cores
+import tasks
+import ./board { Board, Message }
+import ./dispatcher { Dispatcher }
+import ./network { Network }
+import ./plan { Plan }
+import ./solver { Timetable }
+import ./timeline { Timeline }
+
+// The board behind its lock. Each change rings the bell of whoever may be waiting for it.
+type Kitchen { board: Board }
+
+locked port Pass = Kitchen {
+  now,
+  is_quiet,
+  hand_out,
+  take_message,
+  work_for,
+  report_ready,
+  take_ready,
+  move_clock,
+  close,
+}
+
+locked port Threads = cores.Crew<Size>
+
+const dispatcher_bell = tasks.Notify.new()
+const cook_bells = tasks.Notify.new()
+
+// `work` has the seconds that each step really needs, which only the cooks get to see. If there are
+// more cooks than `max_threads`, some share a thread.
+pub fn rehearse(
+  plan: Plan,
+  network: Network,
+  timetable: Timetable,
+  work: [Int],
+  max_threads: Int = cores.most_threads,
+) -> Timeline {
+  // This holds because the timeline is audited before it's returned.
+  claim if succeeds { timeline.is_honest(result, network.limits) }
+
+  cook_count = plan.cooks.size
+  thread_count = min(cook_count, max_threads)
+  outcome = with Pass = Kitchen { board: Board.new(cook_count) }, Threads = cores.Crew<Size>.new() {
+    cores.with_threads(
+      Threads,
+      () => {
+        for thread in 0..thread_count {
+          if not Threads.start(thread) { panic("the crew has room for every thread") }
+        }
+
+        dispatch(plan, Dispatcher.new(plan, network, timetable))
+      },
+      thread => {
+        sharing = (cook_count - thread).ceil_div(thread_count)
+        tasks.each_index(sharing, turn => cook_until_closing(thread + turn * thread_count, work))
+      },
+    )
+  }
+
+  if not outcome.passes_audit(network.limits) { panic("a limit broke without a report") }
+  outcome
+}
+
+fn dispatch(plan: Plan, take dispatcher: Dispatcher) -> Timeline {
+  loop {
+    orders = dispatcher.advance(Pass.now(), Pass.take_ready())
+    if dispatcher.is_done() { break }
+    for step in orders.released { Pass.hand_out(plan.steps[step].cook, step) }
+    wait_for_cooks()
+    if not Pass.move_clock(orders.wake_at) { panic("steps are left, but nothing is due") }
+    wait_for_cooks()
+  }
+
+  Pass.close()
+  dispatcher.finish()
+}
+
+fn wait_for_cooks() {
+  if not dispatcher_bell.wait_until(forever, () => Pass.is_quiet()) { panic("nothing cancels us") }
+}
+
+fn cook_until_closing(cook: Size, work: [Int]) {
+  while next_message(cook) is :start(step) {
+    Pass.work_for(cook, work[step])
+    if next_message(cook) is not :time_is_up { return }
+    Pass.report_ready(cook, step)
+  }
+}
+
+fn next_message(cook: Size) -> Message {
+  next = cook_bells.derive(cook).wait_for_item(() => Pass.take_message(cook))
+  if next is :ok(message) { message } else { :go_home }
+}
+
+fn Kitchen.now(self) -> Int { @board.now }
+
+fn Kitchen.is_quiet(self) -> Bool { @board.is_quiet() }
+
+fn Kitchen.take_message(edit self, cook: Size) -> Message? { @board.take_message(cook) }
+
+fn Kitchen.take_ready(edit self) -> List<Size> { @board.take_ready() }
+
+fn Kitchen.hand_out(edit self, cook: Size, step: Size) {
+  @board.hand_out(cook, step)
+  cook_bells.derive(cook).wake_all()
+}
+
+fn Kitchen.work_for(edit self, cook: Size, seconds: Int) {
+  @board.work_for(cook, seconds)
+  if @board.is_quiet() { dispatcher_bell.wake_all() }
+}
+
+fn Kitchen.report_ready(edit self, cook: Size, step: Size) {
+  @board.report_ready(cook, step)
+  if @board.is_quiet() { dispatcher_bell.wake_all() }
+}
+
+// Returns false if there's nothing to wait for.
+fn Kitchen.move_clock(edit self, wake_at: Int?) -> Bool {
+  woken = @board.move_clock(wake_at) else return false
+  for cook in woken { cook_bells.derive(cook).wake_all() }
+  true
+}
+
+fn Kitchen.close(edit self) {
+  @board.close()
+  for cook in 0..@board.cooks.size { cook_bells.derive(cook).wake_all() }
+}
