@@ -98,7 +98,7 @@ fn Dispatcher.give_up_limit(edit self, late_step: Size, now: Int) {
   chain = @windows.closing_chain(@network, end_of(late_step))
   limit = limit_to_give_up(@network, chain)
   @windows.give_up(@network, limit)
-  @breaches.push(Breach { time: now, late_step, limit, chain })
+  @breaches.push(Breach { time: now, late_step, limit })
 }
 
 // Picks the maximum nearest the past, which spares the limits that haven't begun to run. But it's

@@ -2,20 +2,29 @@
 import cli
 import io
 import system
-import ./network
+import ./kitchen
+import ./network { Network }
+import ./pace
 import ./parser
 import ./plan { Plan }
 import ./report
-import ./solver
+import ./solver { Timetable }
 import ./windows { Windows }
 
 // Rehearses a kitchen's service on a simulated clock.
 type Command =
   | check(plan: cli.FileOrDash)  // print each step's windows, or why the plan is impossible
+  | run(plan: cli.FileOrDash, RunOptions)  // rehearse the service, and print its timeline
+
+data RunOptions {
+  delays: List<Text>,  // make a step take longer, as in sear=90s
+}
 
 Command is cli.Cli
+RunOptions is cli.Cli { delays as "-d --delay STEP=TIME" }
 
 const all_is_well: u8 = 0
+const broken_limit: u8 = 1
 const bad_input: u8 = 2
 const impossible_plan: u8 = 3
 const lost_output: u8 = 4
@@ -39,6 +48,7 @@ fn main() -> u8 {
 fn carry_out(command: Command) -> Answer {
   match command {
     :check(file) => check(read_plan(file))
+    :run(file, options) => run(read_plan(file), options)
   }
 }
 
@@ -54,12 +64,30 @@ fn read_plan(file: cli.FileOrDash) -> Plan {
 }
 
 fn check(plan: Plan) -> Answer {
+  if_possible(plan, (compiled, timetable) => {
+    windows = Windows.new(compiled, timetable.times)
+    Answer { text: report.timetable(plan, timetable.times, windows), exit_code: all_is_well }
+  })
+}
+
+fn run(plan: Plan, options: RunOptions) -> Answer {
+  work = pace.work_for(plan, options.delays) catch e {
+    fail BadInput { message: "--delay {e.message}" }
+  }
+
+  if_possible(plan, (compiled, timetable) => {
+    timeline = kitchen.rehearse(plan, compiled, timetable, work)
+    Answer {
+      text: report.rehearsal(plan, compiled, timeline),
+      exit_code: if timeline.breaches.is_empty() { all_is_well } else { broken_limit },
+    }
+  })
+}
+
+fn if_possible(plan: Plan, answer: fn(Network, Timetable) -> Answer) -> Answer {
   compiled = network.compile(plan)
   match solver.solve(compiled) {
-    :possible(timetable) => {
-      windows = Windows.new(compiled, timetable.times)
-      Answer { text: report.timetable(plan, timetable.times, windows), exit_code: all_is_well }
-    }
+    :possible(timetable) => answer(compiled, timetable)
     :impossible(circle) => {
       Answer { text: report.refusal(plan, compiled, circle), exit_code: impossible_plan }
     }

@@ -46,7 +46,7 @@ const its_circle = """
 
 test "an impossible plan is refused with its circle" with scenarios {
   with_tool(() => {
-    expect run_command("check -", input: impossible)
+    expect run_command(each("check -", "run -"), input: impossible)
       == CommandResult { exit_code: 3, stdout: its_circle }
   })
 }
@@ -60,5 +60,59 @@ test "a plan that can't be read" with scenarios {
     expect run_command("check nope") == complaint("nope: no such file or folder")
     expect run_command("check -", input: [0xff]) == complaint("-: the plan isn't UTF-8")
     expect run_command("check -", input: "\ncook") == complaint("-: line 2: expected: cook NAME")
+  })
+}
+
+test "a delay that can't be read" with scenarios {
+  with_tool(() => {
+    expect run_command("run table4.plan --delay soup=1m")
+      == complaint("--delay soup=1m: there's no step named 'soup'")
+    expect run_command("run table4.plan -d sear") == complaint("--delay sear: expected STEP=TIME")
+  })
+}
+
+const two_plates = """
+  cook grill
+    step steak 4m..6m
+  cook fish
+    step sole 1m..1m30s
+  together 20s steak sole
+  """
+
+test "a delay that fits is absorbed" with scenarios {
+  expected = """
+    time  cook   what          window      notes
+    0:00  grill  starts steak  0:00..
+    3:00  fish   starts sole   2:10..5:20
+    4:30  fish   ends sole     4:00..4:30  held 30s
+    4:50  grill  ends steak    4:10..4:50  delayed 50s
+
+    Service took 4m50s, and kept every limit.
+
+    """
+  with_tool(() => {
+    expect run_command("run - -d steak=50s", input: two_plates)
+      == CommandResult { stdout: expected }
+  })
+}
+
+test "a delay that breaks a limit is named, and every cook still finishes" with scenarios {
+  expected = """
+    time  cook   what            window      notes
+    0:00  grill  starts steak    0:00..
+    3:00  fish   starts sole     2:10..5:20
+    4:30  fish   ends sole       4:00..4:30  held 30s
+    4:50  grill  overruns steak              BREAKS line 5: steak.end is at most 20s after sole.end
+    4:51  grill  ends steak      4:10..6:00  delayed 51s
+
+    Service took 4m51s, and gave up 1 limit.
+
+    At 4:50, a delay of 51s in steak made the plan impossible.
+      Gave up line 5: steak.end is at most 20s after sole.end. It came to 21s.
+
+    """
+  with_tool(() => {
+    expect run_command("run - -d steak=51s", input: two_plates)
+      == CommandResult { exit_code: 1, stdout: expected }
   })
 }

@@ -1,8 +1,10 @@
-// Puts timetables and contradictions into the sous chef's words.
+// Puts timetables, contradictions and timelines into the sous chef's words.
 import unicode
 import ./network { Limit, LimitId, Network }
-import ./plan { Plan, end_of, start_of }
+import ./plan { Plan, end_of, is_start, start_of, step_of }
 import ./seconds { as_clock, as_length }
+import ./timeline { Breach, Happening, Timeline }
+import ./verify
 import ./windows { Window, Windows }
 
 // Lists when each step is planned for, and when it may start and end.
@@ -35,6 +37,75 @@ pub fn refusal(plan: Plan, network: Network, circle: [LimitId]) -> Text {
   event = plan.event_name(limits[first].from)
   excess = as_length(limits.sum(limit => limit.offset))
   text + "Together they put {event} {excess} after itself.\n"
+}
+
+// Lists what happened in order, and then the limits that broke.
+pub fn rehearsal(plan: Plan, network: Network, timeline: Timeline) -> Text {
+  // The sort is stable, so in any one second a breach comes before what it allowed.
+  var timed = timeline.breaches.map(breach => (breach.time, breach_row(plan, network, breach)))
+  for happening in timeline.happenings {
+    timed.push((happening.time, happening_row(plan, timeline, happening)))
+  }
+
+  timed.sort_by_int(((time, _)) => time)
+  var rows: List<List<Text>> = [["time", "cook", "what", "window", "notes"]]
+  for (_, row) in take timed { rows.push(row) }
+
+  var text = unicode.format_table(rows, [:right])
+  length = as_length(timeline.times.max() else panic("service itself has a time"))
+  if timeline.breaches.is_empty() {
+    return text + "\nService took {length}, and kept every limit.\n"
+  }
+
+  text.add(
+    "\nService took {length}, and gave up {timeline.breaches.size.with_noun("limit", "limits")}.\n"
+  )
+  for breach in timeline.breaches { text.add(breach_text(plan, network, timeline, breach)) }
+  text
+}
+
+fn happening_row(plan: Plan, timeline: Timeline, happening: Happening) -> List<Text> {
+  index = step_of(happening.event)
+  step = plan.steps[index]
+  var notes = List<Text>()
+  if not is_start(happening.event) {
+    (delay, held) = (delay_of(plan, timeline, index), happening.time - timeline.ready_at[index])
+    if delay > 0 { notes.push("delayed {as_length(delay)}") }
+    if held > 0 { notes.push("held {as_length(held)}") }
+  }
+
+  [
+    as_clock(happening.time),
+    plan.cooks[step.cook].name,
+    "{if is_start(happening.event) { "starts" } else { "ends" }} {step.name}",
+    window_text(happening.window),
+    notes.join("; "),
+  ]
+}
+
+fn breach_row(plan: Plan, network: Network, breach: Breach) -> List<Text> {
+  step = plan.steps[breach.late_step]
+  note = "BREAKS {limit_text(plan, network.limits[breach.limit])}"
+  [as_clock(breach.time), plan.cooks[step.cook].name, "overruns {step.name}", "", note]
+}
+
+fn breach_text(plan: Plan, network: Network, timeline: Timeline, breach: Breach) -> Text {
+  limit = network.limits[breach.limit]
+  name = plan.steps[breach.late_step].name
+  delay = as_length(delay_of(plan, timeline, breach.late_step))
+  ending = if verify.keeps(limit, timeline.times) {
+    "Another delay made it hold after all"
+  } else {
+    "It came to {as_length(timeline.times[limit.from] - timeline.times[limit.to])}"
+  }
+
+  "\nAt {as_clock(breach.time)}, a delay of {delay} in {name} made the plan impossible.\n"
+    + "  Gave up {limit_text(plan, limit)}. {ending}.\n"
+}
+
+// Returns how much longer than its shortest time a step's cook needed.
+fn delay_of(plan: Plan, timeline: Timeline, step: Size) -> Int {
+  timeline.ready_at[step] - timeline.times[start_of(step)] - plan.steps[step].duration.least
 }
 
 fn limit_text(plan: Plan, limit: Limit) -> Text {

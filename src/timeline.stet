@@ -8,8 +8,7 @@ import ./windows { Window }
 pub data Happening { event: Event, time: Int, window: Window }
 
 // A maximum that was given up at `time`, because `late_step` wasn't ready as its window closed.
-// `chain` has the limits that closed the window, from that step's end back to a past event.
-pub data Breach { time: Int, late_step: Size, limit: LimitId, chain: List<LimitId> }
+pub data Breach { time: Int, late_step: Size, limit: LimitId }
 
 pub data Timeline {
   times: List<Int>,     // by event

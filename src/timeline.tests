@@ -9,6 +9,6 @@ test "the audit refuses a broken minimum, and a broken maximum that wasn't repor
 }
 
 fn ending_at(time: Int, reported: [LimitId]) -> Timeline {
-  breaches = reported.map(limit => Breach { time, late_step: 0, limit, chain: [limit] })
+  breaches = reported.map(limit => Breach { time, late_step: 0, limit })
   Timeline { times: [0, time], ready_at: [], happenings: [], breaches }
 }
