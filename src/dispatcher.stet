@@ -55,7 +55,7 @@ pub fn Dispatcher.advance(edit self, now: Int, ready: [Size]) -> Orders {
 
   // The rest can't end until the next second.
   for step in copy @working {
-    while @windows.of(end_of(step)).is_closed_after(now) { @give_up_limit(step, now) }
+    while @is_overdue(end_of(step), now) { @give_up_limit(end_of(step), now) }
   }
 
   sliding = @aims.postpone(@network, @windows, @working, now + 1)
@@ -94,9 +94,22 @@ fn Dispatcher.let_happen(edit self, now: Int, starts: Bool) -> List<Size> {
   steps
 }
 
-fn Dispatcher.give_up_limit(edit self, late_step: Size, now: Int) {
-  chain = @windows.closing_chain(@network, end_of(late_step))
-  limit = limit_to_give_up(@network, chain)
+// Returns whether this is the end of a step that's still not ready, in its window's last second.
+fn Dispatcher.is_overdue(self, event: Event, now: Int) -> Bool {
+  not is_start(event)
+    and @ready_at[step_of(event)] == not_ready
+    and @windows.of(event).is_closed_after(now)
+}
+
+fn Dispatcher.give_up_limit(edit self, overdue: Event, now: Int) {
+  chain = @windows.closing_chain(@network, overdue)
+
+  // If the chain runs through another overdue step, deal with that first. It has to break a limit
+  // anyway, which may make room for this one too.
+  first = chain.find_last_where(id => @is_overdue(@network.limits[id].from, now))
+    else panic("the chain begins at an overdue step")
+  late_step = step_of(@network.limits[chain[first]].from)
+  limit = limit_to_give_up(@network, chain[first..])
   @windows.give_up(@network, limit)
   @breaches.push(Breach { time: now, late_step, limit })
 }

@@ -52,6 +52,11 @@ test "food waits rather than overcooks" {
   expect summary(text, [200, 10]) == Summary { times: [0, 0, 200, 90, 110], broken: [(110, 0, 5)] }
 }
 
+test "two steps that are late together can still land together" {
+  text = two_plates.replace("together 30s", "together 0s")
+  expect summary(text, [200, 110]) == Summary { times: [0, 0, 200, 90, 200], broken: [(110, 1, 4)] }
+}
+
 test "a delay of years passes at once" {
   expect summary(two_plates, [1_000_000_000, 10]).times == [0, 0, 1_000_000_000, 90, 110]
 }
