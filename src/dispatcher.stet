@@ -4,7 +4,7 @@ import ./aims { Aims }
 import ./network { LimitId, Network }
 import ./plan { Event, Plan, end_of, is_start, start_of, step_of }
 import ./solver { Timetable }
-import ./timeline { Breach, Happening, Timeline }
+import ./timeline { Breach, Happening, Neighbor, Timeline }
 import ./windows { Windows }
 
 // A cook who still has the events `next..=last` to come.
@@ -81,17 +81,33 @@ pub fn Dispatcher.finish(take self) -> Timeline {
 // Carries out the starts, or the ends, that are aimed at `now`, and returns their steps.
 fn Dispatcher.let_happen(edit self, now: Int, starts: Bool) -> List<Size> {
   var steps = List<Size>()
-  for edit station in @stations {
-    event = station.next
+  for index in 0..@stations.size {
+    event = @stations[index].next
     if is_start(event) != starts or @aims.times[event] > now { continue }
-    @happenings.push(Happening { event, time: now, window: @windows.of(event) })
+    window = @windows.of(event)
+    neighbors = if starts { List<Neighbor>() } else { @neighbors_to_come(event, now) }
     @windows.fix(@network, event, now)
+    tightened = neighbors.filter_map(before => {
+      after = Neighbor { ..before, window: @windows.of(before.event).from(now) }
+      if after == before { none } else { after }
+    })
+
+    @happenings.push(Happening { event, time: now, window, tightened })
     steps.push(step_of(event))
-    station.next += 1
+    @stations[index].next += 1
   }
 
   @stations.retain(station => station.next <= station.last)
   steps
+}
+
+// Returns the events that a limit ties to this one, and that aren't due until after `now`.
+fn Dispatcher.neighbors_to_come(self, event: Event, now: Int) -> List<Neighbor> {
+  var events = @network.limits_from(event).map(id => @network.limits[id].to)
+  events.retain(neighbor => @aims.times[neighbor] > now)
+  events.sort()
+  events.dedup()
+  events.map(neighbor => Neighbor { event: neighbor, window: @windows.of(neighbor).from(now) })
 }
 
 // Returns whether this is the end of a step that's still not ready, in its window's last second.

@@ -79,6 +79,13 @@ const two_plates = """
   together 20s steak sole
   """
 
+test "a step's end shows the windows that it tightened" with scenarios {
+  with_tool(() => {
+    expect run_command("run table4.plan -d sear=30s").stdout
+      .contains("4:00..6:00    delayed 30s; carve.start now 9:30..12:30\n")
+  })
+}
+
 test "a delay that fits is absorbed" with scenarios {
   expected = """
     time  cook   what          window      notes

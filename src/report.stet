@@ -74,6 +74,10 @@ fn happening_row(plan: Plan, timeline: Timeline, happening: Happening) -> List<T
     if held > 0 { notes.push("held {as_length(held)}") }
   }
 
+  for neighbor in happening.tightened {
+    notes.push("{plan.event_name(neighbor.event)} now {window_text(neighbor.window)}")
+  }
+
   [
     as_clock(happening.time),
     plan.cooks[step.cook].name,

@@ -5,7 +5,10 @@ import ./verify
 import ./windows { Window }
 
 // A step's start or end, and the window that it had at that moment.
-pub data Happening { event: Event, time: Int, window: Window }
+pub data Happening { event: Event, time: Int, window: Window, tightened: List<Neighbor> }
+
+// An event that's tied to a step's end by a limit, with its window just after that step ended.
+pub data Neighbor { event: Event, window: Window }
 
 // A maximum that was given up at `time`, because `late_step` wasn't ready as its window closed.
 pub data Breach { time: Int, late_step: Size, limit: LimitId }

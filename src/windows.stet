@@ -15,6 +15,9 @@ pub fn Window.is_closed_after(self, time: Int) -> Bool {
   @latest is some(latest) and latest <= time
 }
 
+// Returns the part of the window that's left at `now`.
+pub fn Window.from(self, now: Int) -> Window { Window { ..self, earliest: max(@earliest, now) } }
+
 const not_reached = -1
 const never_closes = Int.max_value()
 
