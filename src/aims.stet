@@ -5,14 +5,20 @@
 // every limit that hasn't been given up.
 import ./frontier { Frontier, Move }
 import ./network { Network }
-import ./plan { Event, end_of }
+import ./plan { Event, end_of, step_of }
 import ./solver { Timetable }
 import ./windows { Windows }
 
-pub type Aims { pub readonly times: List<Int>, timetable: Timetable, frontier: Frontier }
+pub type Aims {
+  pub readonly times: List<Int>,
+  pub readonly put_back_by: List<Size?>,  // by event: the late step that last moved it
+  timetable: Timetable,
+  frontier: Frontier,
+}
 
 pub fn Aims.new(timetable: Timetable) -> Aims {
-  Aims { times: timetable.times, timetable, frontier: Frontier.new() }
+  put_back_by = List<Size?>.filled(timetable.times.size, none)
+  Aims { times: timetable.times, put_back_by, timetable, frontier: Frontier.new() }
 }
 
 // Aims to end these steps no sooner than `time`, and returns the events that moved.
@@ -29,6 +35,11 @@ pub fn Aims.postpone(
   while @frontier.next() is some(move) {
     if move.time <= @times[move.event] { continue }
     @times[move.event] = move.time
+    @put_back_by[move.event] = match move.via {
+      some(id) => @put_back_by[network.limits[id].from]
+      none => step_of(move.event)
+    }
+
     moved.push(move.event)
     for id in network.limits_from(move.event) {
       if windows.is_given_up[id] { continue }

@@ -73,6 +73,7 @@ pub fn Dispatcher.finish(take self) -> Timeline {
   Timeline {
     times: @aims.times,
     ready_at: take @ready_at,
+    put_back_by: @aims.put_back_by,
     happenings: take @happenings,
     breaches: take @breaches,
   }
@@ -127,7 +128,8 @@ fn Dispatcher.give_up_limit(edit self, overdue: Event, now: Int) {
   late_step = step_of(@network.limits[chain[first]].from)
   limit = limit_to_give_up(@network, chain[first..])
   @windows.give_up(@network, limit)
-  @breaches.push(Breach { time: now, late_step, limit })
+  since = @aims.times[@network.limits[chain[chain.size - 1]].to]
+  @breaches.push(Breach { time: now, late_step, limit, since })
 }
 
 // Picks the maximum nearest the past, which spares the limits that haven't begun to run. But it's

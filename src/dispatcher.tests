@@ -183,6 +183,23 @@ test "everything happens in its window, which is the model's" (seed: u32) {
 
 test "jumping the clock changes nothing" (seed: u32) {
   for trial in random_trials(seed, 0.5) {
-    expect rehearse(trial.written, trial.work, every_second: true) == trial.outcome
+    ticked = rehearse(trial.written, trial.work, every_second: true) else panic("it was possible")
+
+    // When two late steps put an event back equally, either may be named for it.
+    expect Timeline { ..ticked, put_back_by: trial.outcome.put_back_by } == trial.outcome
+    expect ticked.put_back_by.map(step => step is none)
+      == trial.outcome.put_back_by.map(step => step is none)
+  }
+}
+
+test "an event is put back only by a step that was late, and had started by then" (seed: u32) {
+  for trial in random_trials(seed, 0.5) {
+    :possible(planned) = solver.solve(compile(trial.written)) else panic("it was possible")
+    for event, time in trial.outcome.times {
+      expect (trial.outcome.put_back_by[event] is none) == (time == planned.times[event])
+      step = trial.outcome.put_back_by[event] else continue
+      expect trial.work[step] > trial.written.steps[step].duration.least
+      expect trial.outcome.times[2 * step + 1] < time
+    }
   }
 }

@@ -7,6 +7,8 @@ import ./timeline { Breach, Happening, Timeline }
 import ./verify
 import ./windows { Window, Windows }
 
+const most_delays_named = 5
+
 // Lists when each step is planned for, and when it may start and end.
 pub fn timetable(plan: Plan, times: [Int], windows: Windows) -> Text {
   var rows: List<List<Text>> = [["cook", "step", "planned", "may start", "may end"]]
@@ -105,6 +107,20 @@ fn breach_text(plan: Plan, network: Network, timeline: Timeline, breach: Breach)
 
   "\nAt {as_clock(breach.time)}, a delay of {delay} in {name} made the plan impossible.\n"
     + "  Gave up {limit_text(plan, limit)}. {ending}.\n"
+    + earlier_delays_text(plan, timeline, breach)
+}
+
+// Late in a long service there can be hundreds, so this names the longest. The timeline has all.
+fn earlier_delays_text(plan: Plan, timeline: Timeline, breach: Breach) -> Text {
+  var steps = timeline.earlier_delays(breach)
+  if steps.is_empty() { return "" }
+  steps.sort_by_int(step => -delay_of(plan, timeline, step))
+  var names = steps.first_items(most_delays_named).map(step => {
+    "{as_length(delay_of(plan, timeline, step))} in {plan.steps[step].name}"
+  })
+
+  if steps.size > names.size { names.push("and {steps.size - names.size} more") }
+  "  Earlier delays had put it back: {names.join(", ")}.\n"
 }
 
 // Returns how much longer than its shortest time a step's cook needed.

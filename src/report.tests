@@ -24,6 +24,36 @@ test "a limit that was given up may hold after all" {
   )
 }
 
+const relay = """
+  cook a
+    step chop 10s..
+    step fry 10s..
+    step plate 10s..
+  cook b
+    step wipe 5s..
+  """
+
+test "earlier delays that used up the room are named too, but not unrelated ones" {
+  text = report_of(relay + "\ngap service -> plate.end ..50s", [25, 15, 11, 40])
+  expect text.ends_with("""
+    At 0:50, a delay of 1s in plate made the plan impossible.
+      Gave up line 7: plate.end is at most 50s after service. It came to 51s.
+      Earlier delays had put it back: 15s in chop, 5s in fry.
+
+    """)
+}
+
+test "a delay from before a limit began to run isn't blamed for it" {
+  text = report_of(relay + "\ngap chop -> plate.end ..25s", [25, 15, 11, 40])
+  expect text.ends_with("Earlier delays had put it back: 5s in fry.\n")
+}
+
+test "of many earlier delays, only the longest are named" {
+  steps = List.filled_by(8, index => "step s{index} 1s..\n").join("")
+  text = report_of("cook a\n{steps}gap service -> s7.end ..36s", [2, 3, 4, 5, 6, 7, 8, 2])
+  expect text.ends_with("7s in s6, 6s in s5, 5s in s4, 4s in s3, 3s in s2, and 2 more.\n")
+}
+
 test "a report names the late step and the line of every breach" (seed: u32) {
   var rng = random.new(seed)
   for _ in 0..20 {

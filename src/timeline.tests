@@ -9,6 +9,6 @@ test "the audit refuses a broken minimum, and a broken maximum that wasn't repor
 }
 
 fn ending_at(time: Int, reported: [LimitId]) -> Timeline {
-  breaches = reported.map(limit => Breach { time, late_step: 0, limit })
-  Timeline { times: [0, time], ready_at: [], happenings: [], breaches }
+  breaches = reported.map(limit => Breach { time, late_step: 0, limit, since: 0 })
+  Timeline { times: [0, time], ready_at: [], put_back_by: [], happenings: [], breaches }
 }
