@@ -18,10 +18,11 @@ type Command =
 
 data RunOptions {
   delays: List<Text>,  // make a step take longer, as in sear=90s
+  seed: u64?,          // draw each step's time from its range, where it would be the shortest
 }
 
 Command is cli.Cli
-RunOptions is cli.Cli { delays as "-d --delay STEP=TIME" }
+RunOptions is cli.Cli { delays as "-d --delay STEP=TIME", seed as "--seed N" }
 
 const all_is_well: u8 = 0
 const broken_limit: u8 = 1
@@ -71,7 +72,7 @@ fn check(plan: Plan) -> Answer {
 }
 
 fn run(plan: Plan, options: RunOptions) -> Answer {
-  work = pace.work_for(plan, options.delays) catch e {
+  work = pace.work_for(plan, options.delays, options.seed) catch e {
     fail BadInput { message: "--delay {e.message}" }
   }
 

@@ -86,6 +86,14 @@ test "a step's end shows the windows that it tightened" with scenarios {
   })
 }
 
+test "a seed repeats its rehearsal" with scenarios {
+  with_tool(() => {
+    first = run_command("run table4.plan --seed 7")
+    expect first.stdout.contains("delayed") and run_command("run table4.plan --seed 7") == first
+    expect run_command("run table4.plan --seed 8") != first
+  })
+}
+
 test "a delay that fits is absorbed" with scenarios {
   expected = """
     time  cook   what          window      notes

@@ -1,12 +1,23 @@
 // Decides how long each step really takes in a rehearsal.
+import random
 import ./plan { Plan }
 import ./seconds
 
 pub data BadDelay { message: Text }
 
-// A step takes its shortest time, plus any `delays` that name it, such as "sear=90s".
-pub fn work_for(plan: Plan, delays: [Text]) -> List<Int> {
+// A step takes its shortest time, or with a seed, any time in its range. Then come the `delays`
+// that name it, such as "sear=90s".
+pub fn work_for(plan: Plan, delays: [Text], seed: u64? = none) -> List<Int> {
   var work = plan.steps.map(step => Int(step.duration.least))
+  if seed is some(number) {
+    var rng = random.new(number)
+    for index, step in plan.steps {
+      if step.duration.most is some(most) and most > work[index] {
+        work[index] = rng.between(work[index], most)
+      }
+    }
+  }
+
   for delay in delays {
     (name, some(time)) = delay.cut('=')
       else fail BadDelay { message: "{delay}: expected STEP=TIME" }
