@@ -1,7 +1,7 @@
 // Compiles a plan into a simple temporal network: a graph whose nodes are events, and whose edges
 // are limits on the difference between two events' times.
 import graph
-import ./plan { Event, Plan, Range, end_of, service_begins, start_of, step_of }
+import ./plan { Event, Plan, Range, Together, end_of, service_begins, start_of, step_of }
 
 // The part of the plan that a limit comes from. `turn` makes a step wait for its cook.
 pub type Source = duration | turn | gap | together
@@ -58,16 +58,25 @@ fn limits_of(plan: Plan) -> List<Limit> {
     add_range(edit limits, gap.earlier, gap.later, gap.range, :gap, gap.line)
   }
 
-  for together in plan.togethers {
-    for a in together.steps {
-      for b in together.steps {
-        if a == b { continue }
-        limits.push(maximum(end_of(a), end_of(b), together.spread, 0, :together, together.line))
-      }
+  for together in plan.togethers { add_together(edit limits, plan, together) }
+  limits
+}
+
+// Each pair of plates gets a limit. But a cook's plates land in order, so it's enough to wish that
+// each cook's last is close to each cook's first. That spares the solver most of its circles.
+fn add_together(edit limits: List<Limit>, plan: Plan, together: Together) {
+  steps = together.steps.sorted()
+  cooks = steps.map(step => plan.steps[step].cook)
+  for i, earlier in steps {
+    for j, later in steps {
+      if i == j { continue }
+      is_outer_pair = cooks.get(i - 1) != cooks[i] and cooks.get(j + 1) != cooks[j]
+      wish = if is_outer_pair { 0 } else { together.spread }
+      limits.push(
+        maximum(end_of(earlier), end_of(later), together.spread, wish, :together, together.line)
+      )
     }
   }
-
-  limits
 }
 
 fn add_range(

@@ -43,3 +43,9 @@ test "each limit is listed under both of its events" {
     expect network.limits_to(limit.to).has(u32(id))
   }
 }
+
+test "of one cook's plates, only the first and the last wish to be close" {
+  lines = inequalities("cook c\nstep a 1s..\nstep b 1s..\nstep c 1s..\ntogether 9s c a b")
+  expect lines.count(line => line.contains(">= -9")) == 6
+  expect lines.filter(line => line.contains("wish")) == ["a.end - c.end >= -9, wish 0"]
+}
