@@ -28,8 +28,8 @@ locked port Threads = cores.Crew<Size>
 const dispatcher_bell = tasks.Notify.new()
 const cook_bells = tasks.Notify.new()
 
-// `work` has the seconds that each step really needs, which only the cooks get to see. If there are
-// more cooks than `max_threads`, some share a thread.
+// `work` has the seconds that each step really needs, which only the cooks get to see. Cooks beyond
+// `max_threads`, or for whom the system has no thread, run as tasks on the dispatcher's.
 pub fn rehearse(
   plan: Plan,
   network: Network,
@@ -41,21 +41,24 @@ pub fn rehearse(
   claim if succeeds { timeline.is_honest(result, network.limits) }
 
   cook_count = plan.cooks.size
-  thread_count = min(cook_count, max_threads)
-  outcome = with Pass = Kitchen { board: Board.new(cook_count) }, Threads = cores.Crew<Size>.new() {
+  outcome = with Pass = Kitchen { board: Board.new(cook_count) },
+      Threads = cores.Crew<Size>.new(max_threads) {
     cores.with_threads(
       Threads,
       () => {
-        for thread in 0..thread_count {
-          if not Threads.start(thread) { panic("the crew has room for every thread") }
-        }
+        var threaded = 0
+        while threaded < cook_count and Threads.start(threaded) { threaded += 1 }
+        (finished, _) = tasks.all(
+          () => dispatch(plan, Dispatcher.new(plan, network, timetable)),
+          () => tasks.each_index(
+            cook_count - threaded,
+            i => cook_until_closing(threaded + i, work),
+          ),
+        )
 
-        dispatch(plan, Dispatcher.new(plan, network, timetable))
+        finished
       },
-      thread => {
-        sharing = (cook_count - thread).ceil_div(thread_count)
-        tasks.each_index(sharing, turn => cook_until_closing(thread + turn * thread_count, work))
-      },
+      cook => cook_until_closing(cook, work),
     )
   }
 
