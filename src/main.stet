@@ -29,6 +29,7 @@ const broken_limit: u8 = 1
 const bad_input: u8 = 2
 const impossible_plan: u8 = 3
 const lost_output: u8 = 4
+const closed_pipe: u8 = 141  // as for a program that SIGPIPE ends
 
 data Answer { text: Text, exit_code: u8 }
 data BadInput { message: Text }
@@ -40,6 +41,7 @@ fn main() -> u8 {
   }
 
   io.write_stdout(answer.text) catch e {
+    if e.reason is :closed { return closed_pipe }
     return io.report(lost_output, "plates: the output is incomplete: {e}")
   }
 

@@ -1,5 +1,5 @@
 // These tests run the real main on a simulated machine.
-import server/scenarios { CommandResult, run_command }
+import server/scenarios { CommandResult, run_command, start_command }
 
 const table4: [u8] = embed "../examples/table4.plan"
 
@@ -129,5 +129,13 @@ test "a delay that breaks a limit is named, and every cook still finishes" with 
   with_tool(() => {
     expect run_command("run - -d steak=51s", input: two_plates)
       == CommandResult { exit_code: 1, stdout: expected }
+  })
+}
+
+test "a reader that goes away ends the tool quietly" with scenarios {
+  with_tool(() => {
+    process = start_command("run table4.plan")
+    process.close_output()
+    expect process.wait_for_exit(1m) == 141
   })
 }
