@@ -13,3 +13,18 @@
 5. Every limit that breaks is reported with the delay that broke it, and none is given up while the plan can still be saved.
 6. No cook is left waiting forever: every step is done, once, and every cook goes home.
 7. The same rehearsal gives the same timeline, however the threads take turns.
+
+## Other rules
+- A step's delay is all the time that its cook needed beyond its shortest, even within its range.
+- The timetable keeps each maximum as near the bottom of its range as the others allow, and shares any shortfall among them in proportion to their room. So service may be planned to take longer than it strictly has to, though never past a deadline.
+- No event is brought forward. After a limit is given up, windows may close later, but none opens earlier.
+- Of the limits that close a late step's window, the one given up is the gap or `together` nearest the past. A duration goes only if there's no such limit, since food should wait rather than overcook.
+- A limit that's given up stays so, and counts for exit code 1, even if a later delay makes it hold after all.
+- A `together` is given up, and reported, one pair of plates at a time.
+- A breach names the step whose window closed, and the five longest of the earlier delays that had put it back.
+- A completion lists only the neighbors whose windows it changed, and that aren't due in the same second.
+- A range that's written backward is an impossible plan, with a circle, and not a mistake in the text.
+- With `--seed`, a step with no longest time takes its shortest. Two delays for one step add up.
+- A time in a plan or a delay is at most 1,000,000,000 s, so that sums can't overflow.
+- A name can't contain a space, `#`, `.`, `=` or a control character, and no step may be named `service`.
+- Up to 255 cooks get a thread each. Any more, or any that the system refuses one, run as tasks on the dispatcher's thread, with the same timeline.
