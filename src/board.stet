@@ -25,6 +25,7 @@ pub type Board {
   claim every activity in @cooks {
     if activity is :working(until) { until > @now }
   }
+  claim every method { @now >= old @now }
 
 fn is_busy(activity: Activity) -> Bool { activity is :has_ticket(_) | :woken | :thinking }
 
@@ -62,6 +63,7 @@ pub fn Board.take_message(edit self, cook: Size) -> Message? {
 
 pub fn Board.work_for(edit self, cook: Size, seconds: Int) {
   require @cooks[cook] is :thinking, seconds > 0
+  claim @cooks[cook] is :working(until) and until == @now + seconds
 
   @cooks[cook] = :working(@now + seconds)
   @busy_count -= 1
@@ -83,6 +85,12 @@ pub fn Board.take_ready(edit self) -> List<Size> { replace(edit @ready, []).sort
 pub fn Board.move_clock(edit self, wake_at: Int?) -> List<Size>? {
   require @is_quiet(), (wake_at else (@now + 1)) > @now
   claim if result is not none { @now > old @now }
+  claim every cook, activity in old @cooks {
+    if activity is :working(until) {
+      @now <= until and @cooks[cook] == if @now == until { :woken } else { activity }
+    }
+  }
+
   claim if wake_at is some(time) { result is not none and @now <= time }
   claim if (old @cooks).any(activity => activity is :working(_)) { result is not none }
 

@@ -16,8 +16,9 @@ pub data Timetable { times: List<Int>, wishes: List<Int> }
 pub type Outcome = possible(Timetable) | impossible(circle: List<LimitId>)
 
 pub fn solve(network: Network) -> Outcome {
-  // Both hold because the answer is checked before it's returned.
+  // These hold because the answer is checked before it's returned.
   claim if result is :impossible(_) { verify.is_impossible(network.limits) }
+  claim if result is :impossible(circle) { verify.is_impossible_alone(network.limits, circle) }
   claim if result is :possible(timetable) { verify.are_all_kept(network.limits, timetable.times) }
 
   outcome = search(network)

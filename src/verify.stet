@@ -16,6 +16,15 @@ pub spec fn is_impossible(limits: [Limit]) -> Bool {
   every times: List<Int> { not are_all_kept(limits, times) }
 }
 
+pub spec fn is_circle_kept(limits: [Limit], circle: [LimitId], times: [Int]) -> Bool {
+  every id in circle { id < limits.size and is_kept(limits[id], times) }
+}
+
+// The circle's limits rule out every timing by themselves, whatever else the plan says.
+pub spec fn is_impossible_alone(limits: [Limit], circle: [LimitId]) -> Bool {
+  every times: List<Int> { not is_circle_kept(limits, circle, times) }
+}
+
 pub fn keeps(limit: Limit, times: [Int]) -> Bool {
   claim result == is_kept(limit, times)
 
@@ -25,13 +34,16 @@ pub fn keeps(limit: Limit, times: [Int]) -> Bool {
 // Returns whether each limit of the circle leads to the next, and following them all would put
 // the first event after itself.
 pub fn is_contradiction(limits: [Limit], circle: [LimitId]) -> Bool {
-  claim if result { is_impossible(limits) }
+  claim if result {
+    is_impossible(limits) and is_impossible_alone(limits, circle)
+  }
 
   first = limits[circle.first() else return false].from
   var event = first, total = 0
-  for id in circle {
+  for at, id in circle {
+    invariant every done in 0..at { circle[done] < limits.size }
     invariant every times: List<Int> {
-      if are_all_kept(limits, times) {
+      if is_circle_kept(limits, circle, times) {
         first < times.size and event < times.size and times[event] >= times[first] + total
       }
     }
