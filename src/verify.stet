@@ -40,8 +40,7 @@ pub fn is_contradiction(limits: [Limit], circle: [LimitId]) -> Bool {
 
   first = limits[circle.first() else return false].from
   var event = first, total = 0
-  for at, id in circle {
-    invariant every done in 0..at { circle[done] < limits.size }
+  for id in circle {
     invariant every times: List<Int> {
       if is_circle_kept(limits, circle, times) {
         first < times.size and event < times.size and times[event] >= times[first] + total
