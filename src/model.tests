@@ -1,10 +1,15 @@
-// Small random plans, and a slow model of their limits that shares no code with the program.
+// Random plans, and a slow model of their limits that shares no code with the program.
 import random
 import ./plan { Cook, Gap, Plan, Range, Step, Together }
 import ./seconds { Seconds }
 
-// Makes a plan with up to 3 cooks and 9 steps. Its times are short, so that many of them tie.
+// Its times are short, so that many of them tie.
 pub fn random_plan(edit rng: random.Rng) -> Plan {
+  if rng.chance(0.5) { small_plan(edit rng) } else { crowded_plan(edit rng) }
+}
+
+// Makes a plan with up to 3 cooks and 9 steps, whose limits are drawn blindly.
+fn small_plan(edit rng: random.Rng) -> Plan {
   var made = Plan {}, line = 0
   for cook in 0..rng.between(1, 3) {
     step_count = rng.between(if cook == 0 { 1 } else { 0 }, 3)
@@ -34,6 +39,71 @@ pub fn random_plan(edit rng: random.Rng) -> Plan {
   }
 
   made
+}
+
+// Makes a plan with up to 6 cooks, 12 gaps and 4 `together` lines of 6 plates. So many blind limits
+// would nearly always clash, so they're drawn around a timing. A few are a second too tight for it.
+fn crowded_plan(edit rng: random.Rng) -> Plan {
+  var made = Plan {}, line = 0, times: List<Int> = [0]
+  for cook in 0..rng.between(2, 6) {
+    step_count = rng.between(if cook < 2 { 1 } else { 0 }, 4)
+    made.cooks.push(Cook { name: "cook{cook}", first_step: made.steps.size, step_count })
+    var free_at = 0
+    for _ in 0..step_count {
+      line += 1
+      (start, length) = (free_at + rng.below(4), rng.between(1, 5))
+      free_at = start + length
+      times.extend([start, free_at])
+      duration = range_around(edit rng, length, lowest: 1)
+      made.steps.push(Step { name: "step{line}", cook, duration, line })
+    }
+  }
+
+  for _ in 0..rng.between(0, 12) {
+    line += 1
+    ends = List.filled_by(2, _ => rng.below(times.size)).sorted_by(event => times[event])
+    range = range_around(edit rng, times[ends[1]] - times[ends[0]], lowest: 0)
+    made.gaps.push(Gap { earlier: ends[0], later: ends[1], range, line })
+  }
+
+  all_steps = List<Size>.filled_by(made.steps.size, step => step)
+  for _ in 0..rng.between(0, 4) {
+    line += 1
+    steps = rng.sample(all_steps, rng.between(2, min(6, all_steps.size)))
+    landings = steps.map(step => times[2 * step + 2]).sorted()
+    spread = max(landings[landings.size - 1] - landings[0] + random_room(edit rng), 0)
+    made.togethers.push(Together { steps, spread, line })
+  }
+
+  made
+}
+
+fn range_around(edit rng: random.Rng, length: Int, lowest: Int) -> Range {
+  least = max(length - random_room(edit rng), lowest)
+  most: Seconds? = if rng.chance(0.2) { none } else { max(length + random_room(edit rng), 0) }
+  Range { least, most }
+}
+
+fn random_room(edit rng: random.Rng) -> Int {
+  if rng.chance(0.03) { -1 } else { random_width(edit rng) }
+}
+
+test "the random plans include crowded ones, both possible and impossible" {
+  var rng = random.new(1)
+  crowded = List.filled_by(400, _ => random_plan(edit rng)).filter(made => {
+    made.cooks.size > 3
+      and made.gaps.size > 3
+      and made.togethers.any(together => together.steps.size > 3)
+      and shares_a_plate(made.togethers)
+  })
+
+  possible = crowded.count(made => latest_times(made.event_count(), bounds_of(made)) is not none)
+  expect possible >= 20 and crowded.size - possible >= 5
+}
+
+fn shares_a_plate(togethers: [Together]) -> Bool {
+  plates = togethers.flat_map(together => together.steps)
+  Set.of(plates).size < plates.size
 }
 
 fn random_range(edit rng: random.Rng, lowest: Int) -> Range {
