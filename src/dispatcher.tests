@@ -1,8 +1,9 @@
-import random
 import ./model { Bound }
 import ./network { compile }
 import ./parser
+import ./trials { Trial, random_trials }
 import ./unthreaded { rehearse }
+import ./windows { Window }
 
 // `broken` has the time, the late step and the limit's line for each breach.
 data Summary { times: List<Int>, broken: List<(Int, Size, Size)> = [] }
@@ -62,41 +63,6 @@ test "a delay of years passes at once" {
 }
 
 expect summary("cook idle", []) == Summary { times: [0] }
-
-// A random rehearsal, with what the model needs to judge it.
-data Trial {
-  written: Plan,
-  work: List<Int>,
-  outcome: Timeline,
-  bounds: List<Bound>,
-  given_up: List<Bound>,  // for each breach
-}
-
-fn random_trials(seed: u32, chance_of_delay: F64) -> List<Trial> {
-  var rng = random.new(seed), trials = List<Trial>()
-  while trials.size < 8 {
-    written = model.random_plan(edit rng)
-    work = written.steps.map(step => {
-      step.duration.least + if rng.chance(chance_of_delay) { rng.below(25) } else { 0 }
-    })
-
-    outcome = rehearse(written, work) else continue
-    limits = compile(written).limits
-    given_up = outcome.breaches.map(breach => {
-      limit = limits[breach.limit]
-      Bound { a: limit.to, b: limit.from, most: -limit.offset, line: limit.line, is_maximum: true }
-    })
-
-    trials.push(Trial { written, work, outcome, bounds: model.bounds_of(written), given_up })
-  }
-
-  trials
-}
-
-// Returns the bounds that are left after the first `breach_count` breaches.
-fn Trial.bounds_left(self, breach_count: Size) -> List<Bound> {
-  @bounds.filter(bound => not @given_up[..breach_count].has(bound))
-}
 
 // Returns whether the plan could still be kept at `now`, by what was known then.
 fn Trial.can_be_saved(self, now: Int, breach_count: Size) -> Bool {
@@ -164,19 +130,36 @@ test "a limit is given up in the very second that a late step dooms the plan" (s
 
 test "everything happens in its window, which is the model's" (seed: u32) {
   for trial in random_trials(seed, 0.3) {
-    var history = List<Bound>()
-    count = trial.outcome.times.size
-    for happening in trial.outcome.happenings {
-      breach_count = trial.outcome.breaches.count(breach => breach.time <= happening.time)
-      bounds = trial.bounds_left(breach_count) + history
-      opens = (model.earliest_times(count, bounds) else panic("a dead end"))[happening.event]
-      closes = (model.latest_times(count, bounds) else panic("a dead end"))[happening.event]
-      expect opens <= happening.window.earliest <= happening.time <= closes
-      expect happening.window.latest == if closes > model.unbounded / 2 { none } else { closes }
+    for index, (before, _) in trial.windows_around() {
+      happening = trial.outcome.happenings[index]
+      window = before[happening.event]
+      expect happening.window == window
+      expect window.earliest <= happening.time <= (window.latest else happening.time)
+    }
+  }
+}
 
-      // Giving up a limit doesn't open a window any earlier.
-      if breach_count == 0 { expect happening.window.earliest == opens }
-      history.append(model.happened_at(happening.event, happening.time))
+fn left_at(time: Int, window: Window) -> Window {
+  if window.earliest < time { Window { ..window, earliest: time } } else { window }
+}
+
+test "an end lists just the later neighbors whose windows it changed" (seed: u32) {
+  for trial in random_trials(seed, 0.3) {
+    for index, (before, after) in trial.windows_around() {
+      Happening { event, time, tightened, .. } = trial.outcome.happenings[index]
+      var expected = List<Neighbor>()
+      for other, due in trial.outcome.times {
+        is_tied = trial.bounds.any(bound => {
+          (bound.a, bound.b) == (event, other) or (bound.a, bound.b) == (other, event)
+        })
+
+        window = left_at(time, after[other])
+        if event % 2 == 0 and is_tied and due > time and window != left_at(time, before[other]) {
+          expected.push(Neighbor { event: other, window })
+        }
+      }
+
+      expect tightened == expected
     }
   }
 }

@@ -1,0 +1,76 @@
+// Random rehearsals, for the tests of the dispatcher and of its reports.
+import random
+import ./model { Bound }
+import ./network { compile }
+import ./plan { Plan }
+import ./timeline { Timeline }
+import ./unthreaded { rehearse }
+import ./windows { Window }
+
+// A random rehearsal, with what the model needs to judge it.
+pub data Trial {
+  written: Plan,
+  work: List<Int>,
+  outcome: Timeline,
+  bounds: List<Bound>,
+  given_up: List<Bound>,  // for each breach
+}
+
+pub fn random_trials(seed: u32, chance_of_delay: F64) -> List<Trial> {
+  var rng = random.new(seed), trials = List<Trial>()
+  while trials.size < 8 {
+    written = model.random_plan(edit rng)
+    work = written.steps.map(step => {
+      step.duration.least + if rng.chance(chance_of_delay) { rng.below(25) } else { 0 }
+    })
+
+    outcome = rehearse(written, work) else continue
+    limits = compile(written).limits
+    given_up = outcome.breaches.map(breach => {
+      limit = limits[breach.limit]
+      Bound { a: limit.to, b: limit.from, most: -limit.offset, line: limit.line, is_maximum: true }
+    })
+
+    trials.push(Trial { written, work, outcome, bounds: model.bounds_of(written), given_up })
+  }
+
+  trials
+}
+
+// Returns the bounds that are left after the first `breach_count` breaches.
+pub fn Trial.bounds_left(self, breach_count: Size) -> List<Bound> {
+  @bounds.filter(bound => not @given_up[..breach_count].has(bound))
+}
+
+// Returns the model's window for each event, just before and just after each happening.
+pub fn Trial.windows_around(self) -> List<(List<Window>, List<Window>)> {
+  var around = List<(List<Window>, List<Window>)>(), history = List<Bound>(), breach_count = 0
+  for happening in @outcome.happenings {
+    due_count = @outcome.breaches.count(breach => breach.time <= happening.time)
+    if due_count > breach_count {
+      // Giving up a limit doesn't open a window any earlier.
+      for event, window in @windows_under(@bounds_left(breach_count) + history) {
+        history.push(Bound { a: event, b: 0, most: -window.earliest, line: 0 })
+      }
+
+      breach_count = due_count
+    }
+
+    bounds = @bounds_left(breach_count)
+    before = @windows_under(bounds + history)
+    history.append(model.happened_at(happening.event, happening.time))
+    around.push((before, @windows_under(bounds + history)))
+  }
+
+  around
+}
+
+fn Trial.windows_under(self, bounds: [Bound]) -> List<Window> {
+  count = @written.event_count()
+  opens = model.earliest_times(count, bounds) else panic("a dead end")
+  closes = model.latest_times(count, bounds) else panic("a dead end")
+  List.filled_by(count, event => {
+    latest: Int? = if closes[event] > model.unbounded / 2 { none } else { closes[event] }
+    Window { earliest: opens[event], latest }
+  })
+}
