@@ -177,12 +177,30 @@ test "jumping the clock changes nothing" (seed: u32) {
 
 test "an event is put back only by a step that was late, and had started by then" (seed: u32) {
   for trial in random_trials(seed, 0.5) {
-    :possible(planned) = solver.solve(compile(trial.written)) else panic("it was possible")
     for event, time in trial.outcome.times {
-      expect (trial.outcome.put_back_by[event] is none) == (time == planned.times[event])
+      expect (trial.outcome.put_back_by[event] is none) == (time == trial.timetable.times[event])
       step = trial.outcome.put_back_by[event] else continue
       expect trial.work[step] > trial.written.steps[step].duration.least
       expect trial.outcome.times[2 * step + 1] < time
+      expect trial.accounts_for(step, event)
+    }
+  }
+}
+
+test "a limit that's given up was closing the late step's window, from a past event" (seed: u32) {
+  for trial in random_trials(seed, 0.5) {
+    times = trial.outcome.times
+    for index, breach in trial.outcome.breaches {
+      (bounds, lost) = (trial.bounds_left(index), trial.given_up[index])
+      expect bounds.has(lost)
+      onward = lost.most + model.longest_after(lost.b, times.size, bounds)[2 * breach.late_step + 2]
+      origins = List.filled_by(times.size, event => event).filter(event => {
+        times[event] == breach.since
+          and breach.since + model.longest_after(event, times.size, bounds)[lost.a] + onward
+            == breach.time
+      })
+
+      expect breach.since < breach.time and not origins.is_empty()
     }
   }
 }

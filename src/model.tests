@@ -182,3 +182,11 @@ pub fn earliest_times(event_count: Size, bounds: [Bound]) -> List<Int>? {
 pub fn happened_at(event: Int, time: Int) -> List<Bound> {
   [Bound { a: 0, b: event, most: time, line: 0 }, Bound { a: event, b: 0, most: -time, line: 0 }]
 }
+
+// Returns the longest that each event can come after `origin`, by these bounds alone.
+pub fn longest_after(origin: Int, event_count: Size, bounds: [Bound]) -> List<Int> {
+  renumbered = bounds.map(bound => Bound { ..bound, a: bound.a + 1, b: bound.b + 1 })
+  latest = latest_times(event_count + 1, renumbered + happened_at(origin + 1, 0))
+    else panic("the bounds contradict each other")
+  copy latest[1..]
+}

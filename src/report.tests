@@ -2,6 +2,8 @@ import random
 import ./model
 import ./network { compile }
 import ./parser
+import ./plan { Step }
+import ./trials { Trial, random_trials }
 import ./unthreaded
 
 fn report_of(text: Str, work: [Int]) -> Text {
@@ -70,4 +72,51 @@ test "a report names the late step and the line of every breach" (seed: u32) {
       expect text.contains("Gave up line {compiled.limits[breach.limit].line}:")
     }
   }
+}
+
+// Returns a report's table, its summary and then a paragraph for each breach, as lists of lines.
+fn paragraphs(trial: Trial) -> List<List<Text>> {
+  text = rehearsal(trial.written, compile(trial.written), trial.outcome)
+  text.split_text("\n\n").map(paragraph => paragraph.lines().map(line => "{line.trim()}"))
+}
+
+test "a breach prints its five longest earlier delays, and counts the rest" (seed: u32) {
+  for trial in random_trials(seed, 0.8) {
+    for index, lines in paragraphs(trial)[2..] {
+      steps = trial.outcome.earlier_delays(trial.outcome.breaches[index])
+      var names = steps.sorted_by(step => -trial.delay_of(step)).map(step => {
+        "{trial.delay_of(step)}s in {trial.written.steps[step].name}"
+      })
+
+      if steps.size > 5 { names = names[..5] + ["and {steps.size - 5} more"] }
+      expect lines.size == if steps.is_empty() { 2 } else { 3 }
+      expect lines[2..].all(line => line == "Earlier delays had put it back: {names.join(", ")}.")
+    }
+  }
+}
+
+test "a row prints its window, its delay, its hold and its neighbors' windows" (seed: u32) {
+  for trial in random_trials(seed, 0.5) {
+    rows = paragraphs(trial)[0][1..].filter(row => not row.contains("overruns"))
+    expect rows.size == trial.outcome.happenings.size
+    for index, happening in trial.outcome.happenings {
+      (step, is_end) = ((happening.event - 1) / 2, happening.event % 2 == 0)
+      held = happening.time - trial.outcome.times[2 * step + 1] - trial.work[step]
+      var notes = List<Text>()
+      if is_end and trial.delay_of(step) > 0 { notes.push("delayed {trial.delay_of(step)}s") }
+      if is_end and held > 0 { notes.push("held {as_length(held)}") }
+      for neighbor in happening.tightened {
+        notes.push("{trial.written.event_name(neighbor.event)} now {span(neighbor.window)}")
+      }
+
+      Step { name, cook, .. } = trial.written.steps[step]
+      what = "cook{cook} {if is_end { "ends" } else { "starts" }} {name}"
+      expect rows[index].words().list().join(" ")
+        == "{as_clock(happening.time)} {what} {span(happening.window)} {notes.join("; ")}".trim()
+    }
+  }
+}
+
+fn span(window: Window) -> Text {
+  "{as_clock(window.earliest)}..{window.latest.map(time => as_clock(time)) else ""}"
 }

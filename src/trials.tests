@@ -3,6 +3,7 @@ import random
 import ./model { Bound }
 import ./network { compile }
 import ./plan { Plan }
+import ./solver { Timetable }
 import ./timeline { Timeline }
 import ./unthreaded { rehearse }
 import ./windows { Window }
@@ -11,6 +12,7 @@ import ./windows { Window }
 pub data Trial {
   written: Plan,
   work: List<Int>,
+  timetable: Timetable,
   outcome: Timeline,
   bounds: List<Bound>,
   given_up: List<Bound>,  // for each breach
@@ -25,13 +27,15 @@ pub fn random_trials(seed: u32, chance_of_delay: F64) -> List<Trial> {
     })
 
     outcome = rehearse(written, work) else continue
-    limits = compile(written).limits
+    compiled = compile(written)
+    :possible(timetable) = solver.solve(compiled) else panic("it was possible")
     given_up = outcome.breaches.map(breach => {
-      limit = limits[breach.limit]
+      limit = compiled.limits[breach.limit]
       Bound { a: limit.to, b: limit.from, most: -limit.offset, line: limit.line, is_maximum: true }
     })
 
-    trials.push(Trial { written, work, outcome, bounds: model.bounds_of(written), given_up })
+    bounds = model.bounds_of(written)
+    trials.push(Trial { written, work, timetable, outcome, bounds, given_up })
   }
 
   trials
@@ -73,4 +77,20 @@ fn Trial.windows_under(self, bounds: [Bound]) -> List<Window> {
     latest: Int? = if closes[event] > model.unbounded / 2 { none } else { closes[event] }
     Window { earliest: opens[event], latest }
   })
+}
+
+pub fn Trial.delay_of(self, step: Size) -> Int { @work[step] - @written.steps[step].duration.least }
+
+// Returns whether this step's delay, with no other, is enough to move an event from its planned
+// time to its real one, if every wish of the timetable slides along.
+pub fn Trial.accounts_for(self, step: Size, event: Size) -> Bool {
+  var bounds = List<Bound>()
+  for id, limit in compile(@written).limits {
+    if limit.to == 0 { continue }  // Nothing moves the start of service.
+    bounds.push(Bound { a: limit.from, b: limit.to, most: -@timetable.wishes[id], line: 0 })
+  }
+
+  push = -model.longest_after(2 * step + 2, @written.event_count(), bounds)[event]
+  ready_at = @outcome.times[2 * step + 1] + @work[step]
+  @delay_of(step) > 0 and @timetable.times[event] < @outcome.times[event] <= ready_at + push
 }
