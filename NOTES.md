@@ -19,7 +19,7 @@
 - The timetable keeps each maximum as near the bottom of its range as the others allow, and shares any shortfall among them in proportion to their room. So service may be planned to take longer than it strictly has to, though never past a deadline.
 - No event is brought forward. After a limit is given up, windows may close later, but none opens earlier.
 - Of the limits that close a late step's window, the one given up is the gap or `together` nearest the past. A duration goes only if there's no such limit, since food should wait rather than overcook.
-- A limit that's given up stays so, and counts for exit code 1, even if a later delay makes it hold after all.
+- A limit that's given up stays so, and counts for exit code 1, even if it holds after all. The report credits another delay if a different step, still cooking at the time, put back the event that the limit counts from. Otherwise it credits giving up another limit.
 - A `together` is given up, and reported, one pair of plates at a time.
 - A breach names the step whose window closed, and the five longest of the earlier delays that had put it back.
 - A completion lists only the neighbors whose windows it changed, and that aren't due in the same second.

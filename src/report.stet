@@ -100,7 +100,7 @@ fn breach_text(plan: Plan, network: Network, timeline: Timeline, breach: Breach)
   name = plan.steps[breach.late_step].name
   delay = as_length(delay_of(plan, timeline, breach.late_step))
   ending = if verify.keeps(limit, timeline.times) {
-    "Another delay made it hold after all"
+    "{why_it_held(timeline, breach, limit)} made it hold after all"
   } else {
     "It came to {as_length(timeline.times[limit.from] - timeline.times[limit.to])}"
   }
@@ -108,6 +108,15 @@ fn breach_text(plan: Plan, network: Network, timeline: Timeline, breach: Breach)
   "\nAt {as_clock(breach.time)}, a delay of {delay} in {name} made the plan impossible.\n"
     + "  Gave up {limit_text(plan, limit)}. {ending}.\n"
     + earlier_delays_text(plan, timeline, breach)
+}
+
+// A limit that was given up can only hold if a later one breaks. That needn't take a second delay:
+// the same one may go on to put back the event that the limit counts from.
+fn why_it_held(timeline: Timeline, breach: Breach, limit: Limit) -> Str {
+  is_another_delay = timeline.put_back_by[limit.to] is some(step)
+    and step != breach.late_step
+    and timeline.ready_at[step] > breach.time
+  if is_another_delay { "Another delay" } else { "Giving up another limit" }
 }
 
 // Late in a long service there can be hundreds, so this names the longest. The timeline has all.

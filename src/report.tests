@@ -3,7 +3,7 @@ import ./model
 import ./network { compile }
 import ./parser
 import ./plan { Step }
-import ./trials { Trial, random_trials }
+import ./trials { Trial, random_trials, trial_of }
 import ./unthreaded
 
 fn report_of(text: Str, work: [Int]) -> Text {
@@ -23,6 +23,23 @@ test "a limit that was given up may hold after all" {
     """
   expect report_of(text, [11, 5, 30]).contains(
     "Gave up line 6: garnish.end is at most 0s after sauce.end. Another delay made it hold after all."
+  )
+}
+
+test "with only one delay, no other is credited for a limit that held after all" {
+  text = """
+    cook grill
+      step steak 1s..3s
+    cook sauces
+      step sauce 1s..
+      step pour 1s
+    gap service -> steak 0
+    gap sauce -> steak.end
+    together 0s steak pour
+    together 1m steak pour
+    """
+  expect report_of(text, [1, 9, 1]).contains(
+    "pour.end is at most 0s after steak.end. Giving up another limit made it hold after all."
   )
 }
 
@@ -93,6 +110,45 @@ test "a breach prints its five longest earlier delays, and counts the rest" (see
       expect lines[2..].all(line => line == "Earlier delays had put it back: {names.join(", ")}.")
     }
   }
+}
+
+fn expect_true_endings(trial: Trial) {
+  Timeline { times, ready_at, breaches, .. } = trial.outcome
+  for index, lines in paragraphs(trial)[2..] {
+    (breach, lost) = (breaches[index], trial.given_up[index])
+    if not lost.holds(times) {
+      expect lines[1].ends_with(". It came to {as_length(times[lost.b] - times[lost.a])}.")
+      continue
+    }
+
+    expect trial.given_up[index + 1..].any(later => not later.holds(times))
+    if lines[1].ends_with(". Giving up another limit made it hold after all.") { continue }
+    expect lines[1].ends_with(". Another delay made it hold after all.")
+    expect List.filled_by(ready_at.size, step => step).any(step => {
+      step != breach.late_step and ready_at[step] > breach.time and trial.accounts_for(step, lost.a)
+    })
+  }
+}
+
+test "a breach says what its limit came to, or truly why it held after all" (seed: u32) {
+  for trial in random_trials(seed, each(0.15, 0.5)) { expect_true_endings(trial) }
+}
+
+// It's rare in a random plan that a second delay saves a limit, but here it often does.
+test "the reason that a limit held is true for every pair of delays" {
+  written = parser.parse(
+    """
+      cook grill
+        step steak 3s..
+        step garnish 2s
+      cook sauces
+        step sauce 5s..6s
+      together 1s garnish sauce
+      """
+      + each("", "\ngap service -> sauce 0\ngap steak -> sauce.end\ntogether 1m garnish sauce")
+  )
+  work = [each(3..12), 2, each(5..14)]
+  expect_true_endings(trial_of(written, work) else panic("the plan is possible"))
 }
 
 test "a row prints its window, its delay, its hold and its neighbors' windows" (seed: u32) {

@@ -26,19 +26,23 @@ pub fn random_trials(seed: u32, chance_of_delay: F64) -> List<Trial> {
       step.duration.least + if rng.chance(chance_of_delay) { rng.below(25) } else { 0 }
     })
 
-    outcome = rehearse(written, work) else continue
-    compiled = compile(written)
-    :possible(timetable) = solver.solve(compiled) else panic("it was possible")
-    given_up = outcome.breaches.map(breach => {
-      limit = compiled.limits[breach.limit]
-      Bound { a: limit.to, b: limit.from, most: -limit.offset, line: limit.line, is_maximum: true }
-    })
-
-    bounds = model.bounds_of(written)
-    trials.push(Trial { written, work, timetable, outcome, bounds, given_up })
+    trials.push(trial_of(written, work) else continue)
   }
 
   trials
+}
+
+// Returns none if the plan is impossible.
+pub fn trial_of(written: Plan, work: [Int]) -> Trial? {
+  outcome = try rehearse(written, work)
+  compiled = compile(written)
+  :possible(timetable) = solver.solve(compiled) else panic("it was possible")
+  given_up = outcome.breaches.map(breach => {
+    limit = compiled.limits[breach.limit]
+    Bound { a: limit.to, b: limit.from, most: -limit.offset, line: limit.line, is_maximum: true }
+  })
+
+  Trial { written, work: copy work, timetable, outcome, bounds: model.bounds_of(written), given_up }
 }
 
 // Returns the bounds that are left after the first `breach_count` breaches.
