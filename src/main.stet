@@ -56,6 +56,8 @@ fn carry_out(command: Command) -> Answer {
 }
 
 fn read_plan(file: cli.FileOrDash) -> Plan {
+  claim if succeeds { result.is_well_formed() }
+
   bytes = io.reader_or_stdin(file.path()).read_all() catch e {
     fail BadInput { message: e.unquoted() }
   }
@@ -67,6 +69,8 @@ fn read_plan(file: cli.FileOrDash) -> Plan {
 }
 
 fn check(plan: Plan) -> Answer {
+  proved require plan.is_well_formed()
+
   if_possible(plan, (compiled, timetable) => {
     windows = Windows.new(compiled, timetable.times)
     Answer { text: report.timetable(plan, timetable.times, windows), exit_code: all_is_well }
@@ -74,6 +78,8 @@ fn check(plan: Plan) -> Answer {
 }
 
 fn run(plan: Plan, options: RunOptions) -> Answer {
+  proved require plan.is_well_formed()
+
   work = pace.work_for(plan, options.delays, options.seed) catch e {
     fail BadInput { message: "--delay {e.message}" }
   }
@@ -87,7 +93,9 @@ fn run(plan: Plan, options: RunOptions) -> Answer {
   })
 }
 
-fn if_possible(plan: Plan, answer: fn(Network, Timetable) -> Answer) -> Answer {
+inline fn if_possible(plan: Plan, answer: fn(Network, Timetable) -> Answer) -> Answer {
+  proved require plan.is_well_formed()
+
   compiled = network.compile(plan)
   match solver.solve(compiled) {
     :possible(timetable) => answer(compiled, timetable)

@@ -1,6 +1,7 @@
 // Compiles a plan into a simple temporal network: a graph whose nodes are events, and whose edges
 // are limits on the difference between two events' times.
 import graph
+import ./meaning { Timing }
 import ./plan { Event, Plan, Range, Together, end_of, service_begins, start_of, step_of }
 
 // The part of the plan that a limit comes from. `turn` makes a step wait for its cook.
@@ -29,12 +30,29 @@ pub type Network {
   forward: graph.Network,
   backward: graph.Network,
 }
+  claim every limit in @limits { limit.from < @event_count and limit.to < @event_count }
 
 pub fn Network.limits_from(self, event: Event) -> [u32] { @forward.out_edges(event) }
 
 pub fn Network.limits_to(self, event: Event) -> [u32] { @backward.out_edges(event) }
 
+// No limit was dropped, turned around or made up.
+pub spec fn Network.is_compiled_from(self, plan: Plan) -> Bool {
+  @event_count == 2 * plan.steps.size + 1
+    and (every timing: Timing { timing.keeps_limits(@limits) == timing.keeps_plan(plan) })
+    and every limit in @limits { meaning.is_written_in(plan, limit) }
+}
+
 pub fn compile(plan: Plan) -> Network {
+  proved require plan.is_well_formed()
+
+  // No limit is dropped, turned around or made up.
+  claim every timing: Timing {
+    timing.keeps_limits(result.limits) == timing.keeps_plan(plan)
+  }
+
+  claim every limit in result.limits { meaning.is_written_in(plan, limit) }
+
   var limits = limits_of(plan)
 
   // The solver adds limits one at a time. In this order, few events lie beyond the ones it moves.
@@ -46,29 +64,90 @@ pub fn compile(plan: Plan) -> Network {
 }
 
 fn limits_of(plan: Plan) -> List<Limit> {
+  proved require plan.is_well_formed()
+  claim every timing: Timing { timing.keeps_limits(result) == timing.keeps_plan(plan) }
+  claim every limit in result { meaning.is_written_in(plan, limit) }
+
   var limits = List<Limit>()
   for index, step in plan.steps {
+    invariant every limit in limits { meaning.is_written_in(plan, limit) }
+    invariant every timing: Timing {
+      timing.keeps_limits(limits) == every done in 0..index { timing.keeps_step(plan, done) }
+    }
+
     is_first = index == plan.cooks[step.cook].first_step
     cook_is_free = if is_first { service_begins } else { end_of(index - 1) }
     limits.push(minimum(cook_is_free, start_of(index), 0, :turn, step.line))
     add_range(edit limits, start_of(index), end_of(index), step.duration, :duration, step.line)
   }
 
-  for gap in plan.gaps {
+  spec of_steps = limits
+  for index, gap in plan.gaps {
+    invariant every limit in limits { meaning.is_written_in(plan, limit) }
+    invariant every timing: Timing {
+      timing.keeps_limits(limits)
+        == (timing.keeps_limits(of_steps) and every done in plan.gaps[..index] {
+          timing.keeps_range(done.earlier, done.later, done.range, done.line)
+        })
+    }
+
     add_range(edit limits, gap.earlier, gap.later, gap.range, :gap, gap.line)
   }
 
-  for together in plan.togethers { add_together(edit limits, plan, together) }
+  spec of_steps_and_gaps = limits
+  for index, together in plan.togethers {
+    invariant every limit in limits { meaning.is_written_in(plan, limit) }
+    invariant every timing: Timing {
+      timing.keeps_limits(limits)
+        == (timing.keeps_limits(of_steps_and_gaps)
+          and every done in plan.togethers[..index] { timing.keeps_together(done) })
+    }
+
+    add_together(edit limits, plan, together)
+  }
+
   limits
 }
 
 // Each pair of plates gets a limit. But a cook's plates land in order, so it's enough to wish that
 // each cook's last is close to each cook's first. That spares the solver most of its circles.
 fn add_together(edit limits: List<Limit>, plan: Plan, together: Together) {
+  claim every timing: Timing {
+    timing.keeps_limits(limits)
+      == (timing.keeps_limits(old limits) and timing.keeps_together(together))
+  }
+
+  claim every limit in limits {
+    (old limits).has(limit) or (limit.source is :together and meaning.is_pair_of(limit, together))
+  }
+
   steps = together.steps.sorted()
   cooks = steps.map(step => plan.steps[step].cook)
+  prove every step in steps { together.steps.has(step) }
+  prove every step in together.steps { steps.has(step) }
   for i, earlier in steps {
+    invariant every limit in limits {
+      (old limits).has(limit) or (limit.source is :together and meaning.is_pair_of(limit, together))
+    }
+
+    invariant every timing: Timing {
+      timing.keeps_limits(limits)
+        == (timing.keeps_limits(old limits)
+          and every a in 0..i { timing.lands_near(steps[a], steps, together) })
+    }
+
+    spec before = limits
     for j, later in steps {
+      invariant every limit in limits {
+        (old limits).has(limit)
+          or (limit.source is :together and meaning.is_pair_of(limit, together))
+      }
+
+      invariant every timing: Timing {
+        timing.keeps_limits(limits)
+          == (timing.keeps_limits(before) and timing.lands_near(earlier, steps[..j], together))
+      }
+
       if i == j { continue }
       is_outer_pair = cooks.get(i - 1) != cooks[i] and cooks.get(j + 1) != cooks[j]
       wish = if is_outer_pair { 0 } else { together.spread }

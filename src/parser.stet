@@ -8,8 +8,12 @@ pub data Mistake { line: Size, message: Text }
 data Line { number: Size, words: List<Str> }
 
 type Parser { plan: Plan = Plan {}, cook_names: Set<Text> = Set(), steps: Map<Text, Size> = Map() }
+  claim @plan.is_well_formed()
+  claim if @plan.cooks.last() is some(cook) { cook.steps_end() == @plan.steps.size }
 
 pub fn parse(text: Str) -> Plan {
+  claim if succeeds { result.is_well_formed() }
+
   var lines = List<Line>()
   for index, line in text.trim_prefix("\u{feff}").lines() {
     words = line.cut('#').0.words().list()

@@ -38,6 +38,21 @@ pub data Plan {
   togethers: List<Together> = [],
 }
 
+// The cooks share out the steps in order, and every step takes time.
+pub spec fn Plan.is_well_formed(self) -> Bool {
+  (every index, step in @steps {
+    step.duration.least > 0 and step.cook < @cooks.size and @cooks[step.cook].has(index)
+  })
+    and (every index, cook in @cooks {
+      cook.steps_end() <= @steps.size
+        and every later in index + 1..@cooks.size { cook.steps_end() <= @cooks[later].first_step }
+    })
+}
+
+pub spec fn Cook.steps_end(self) -> Int { @first_step + @step_count }
+
+pub spec fn Cook.has(self, step: Int) -> Bool { @first_step <= step < @steps_end() }
+
 pub fn Plan.event_count(self) -> Size { 2 * @steps.size + 1 }
 
 pub fn Plan.event_name(self, event: Event) -> Text {

@@ -1,5 +1,6 @@
 // Puts timetables, contradictions and timelines into the sous chef's words.
 import unicode
+import ./meaning
 import ./network { Limit, LimitId, Network }
 import ./plan { Plan, end_of, is_start, start_of, step_of }
 import ./seconds { as_clock, as_length }
@@ -11,6 +12,8 @@ const most_delays_named = 5
 
 // Lists when each step is planned for, and when it may start and end.
 pub fn timetable(plan: Plan, times: [Int], windows: Windows) -> Text {
+  proved require meaning.is_timing_for(plan, times, excused: [])
+
   var rows: List<List<Text>> = [["cook", "step", "planned", "may start", "may end"]]
   for index, step in plan.steps {
     (start, end) = (start_of(index), end_of(index))
@@ -28,6 +31,10 @@ pub fn timetable(plan: Plan, times: [Int], windows: Windows) -> Text {
 }
 
 pub fn refusal(plan: Plan, network: Network, circle: [LimitId]) -> Text {
+  proved require not meaning.is_possible(plan)
+  proved require verify.is_impossible_alone(network.limits, circle)
+  proved require every limit in network.limits { meaning.is_written_in(plan, limit) }
+
   limits = circle.map(id => network.limits[id])
 
   // A circle reads best from the start of a run of minimums, since those go forward in time.

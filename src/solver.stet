@@ -12,6 +12,26 @@ import ./verify
 // events that keeps them all.
 pub data Timetable { times: List<Int>, wishes: List<Int> }
 
+pub spec fn Timetable.fits(self, network: Network) -> Bool {
+  @times.size == network.event_count
+    and @times.first() == 0
+    and verify.are_all_kept(network.limits, @times)
+    and @wishes.size == network.limits.size
+    and every id, limit in network.limits { @wishes[id] >= limit.offset }
+}
+
+fn Timetable.passes_check(self, network: Network) -> Bool {
+  claim if result { @fits(network) }
+
+  if @times.size != network.event_count or @times[service_begins] != 0 { return false }
+  if @wishes.size != network.limits.size { return false }
+  for id, limit in network.limits {
+    if @wishes[id] < limit.offset or not verify.keeps(limit, @times) { return false }
+  }
+
+  true
+}
+
 // Each limit of a circle leads to the next, and the last leads to the first.
 pub type Outcome = possible(Timetable) | impossible(circle: List<LimitId>)
 
@@ -19,11 +39,11 @@ pub fn solve(network: Network) -> Outcome {
   // These hold because the answer is checked before it's returned.
   claim if result is :impossible(_) { verify.is_impossible(network.limits) }
   claim if result is :impossible(circle) { verify.is_impossible_alone(network.limits, circle) }
-  claim if result is :possible(timetable) { verify.are_all_kept(network.limits, timetable.times) }
+  claim if result is :possible(timetable) { timetable.fits(network) }
 
   outcome = search(network)
   is_sound = match outcome {
-    :possible(timetable) => network.limits.all(limit => verify.keeps(limit, timetable.times))
+    :possible(timetable) => timetable.passes_check(network)
     :impossible(circle) => verify.is_contradiction(network.limits, circle)
   }
 

@@ -47,6 +47,17 @@ test "the smallest circles" {
   expect circle_lines("cook a\nstep x 5s\ngap x.start -> x.start 1s..") == [3]
 }
 
+test "the check refuses a timetable that's too tight, too short or doesn't begin at 0" {
+  compiled = compile(parser.parse("cook a\nstep x 5s..6s"))
+  :possible(timetable) = solve(compiled) else panic("the plan is possible")
+  expect timetable.passes_check(compiled)
+  times: List<Int> = each([0, 0, 4], [0, 0, 7], [0, 0], [1, 1, 6])
+  expect not Timetable { ..timetable, times }.passes_check(compiled)
+
+  wishes = compiled.limits.map(limit => limit.offset - 1)
+  expect not Timetable { ..timetable, wishes }.passes_check(compiled)
+}
+
 expect times_for("") == [0]
 
 test "a plan is refused exactly when the model finds it impossible" (seed: u32) {
