@@ -1,6 +1,7 @@
 // Runs a service, with the dispatcher on this thread and each cook on another.
 import cores
 import tasks
+import ./audit
 import ./board { Board, Message }
 import ./dispatcher { Dispatcher }
 import ./network { Network }
@@ -37,8 +38,11 @@ pub fn rehearse(
   work: [Int],
   max_threads: Int = cores.most_threads,
 ) -> Timeline {
-  // This holds because the timeline is audited before it's returned.
-  claim if succeeds { timeline.is_honest(result, network.limits) }
+  proved require network.is_compiled_from(plan)
+
+  // These hold because the timeline is audited before it's returned.
+  claim if succeeds { audit.is_honest(result, plan, network.limits) }
+  claim if succeeds { audit.waited_for_cooks(result, work) }
 
   cook_count = plan.cooks.size
   outcome = with Pass = Kitchen { board: Board.new(cook_count) },
@@ -62,7 +66,7 @@ pub fn rehearse(
     )
   }
 
-  if not outcome.passes_audit(network.limits) { panic("a limit broke without a report") }
+  if not audit.passes(outcome, plan, network, work) { panic("the timeline failed its audit") }
   outcome
 }
 

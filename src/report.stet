@@ -1,5 +1,6 @@
 // Puts timetables, contradictions and timelines into the sous chef's words.
 import unicode
+import ./audit
 import ./meaning
 import ./network { Limit, LimitId, Network }
 import ./plan { Plan, end_of, is_start, start_of, step_of }
@@ -50,6 +51,8 @@ pub fn refusal(plan: Plan, network: Network, circle: [LimitId]) -> Text {
 
 // Lists what happened in order, and then the limits that broke.
 pub fn rehearsal(plan: Plan, network: Network, timeline: Timeline) -> Text {
+  proved require audit.is_honest(timeline, plan, network.limits)
+
   // The sort is stable, so in any one second a breach comes before what it allowed.
   var timed = timeline.breaches.map(breach => (breach.time, breach_row(plan, network, breach)))
   for happening in timeline.happenings {

@@ -1,7 +1,6 @@
 // What happened in a rehearsal.
-import ./network { Limit, LimitId }
+import ./network { LimitId }
 import ./plan { Event, start_of }
-import ./verify
 import ./windows { Window }
 
 // A step's start or end, and the window that it had at that moment.
@@ -33,23 +32,4 @@ pub fn Timeline.earlier_delays(self, breach: Breach) -> List<Size> {
   }
 
   steps
-}
-
-pub spec fn is_honest(timeline: Timeline, limits: [Limit]) -> Bool {
-  every id, limit in limits {
-    verify.is_kept(limit, timeline.times)
-      or (limit.is_maximum and any breach in timeline.breaches { breach.limit == id })
-  }
-}
-
-// Returns whether every minimum was kept, and every maximum was kept or reported.
-pub fn Timeline.passes_audit(self, limits: [Limit]) -> Bool {
-  claim if result { is_honest(self, limits) }
-
-  reported = Set.of(@breaches.map(breach => breach.limit))
-  for id, limit in limits {
-    if not (verify.keeps(limit, @times) or (limit.is_maximum and reported.has(id))) { return false }
-  }
-
-  true
 }

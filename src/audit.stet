@@ -1,0 +1,119 @@
+// Checks a finished rehearsal against the plan, and against the time that each cook really needed.
+import ./meaning { Timing, end, start }
+import ./network { Limit, Network }
+import ./plan { Plan, end_of, service_begins, start_of }
+import ./timeline { Breach, Timeline }
+import ./verify
+
+pub spec fn is_honest(timeline: Timeline, plan: Plan, limits: [Limit]) -> Bool {
+  meaning.is_timing_for(plan, timeline.times, excused: given_up(timeline, limits))
+    and lists_every_event(timeline)
+    and every breach in timeline.breaches { is_overrun(breach, timeline, plan) }
+}
+
+pub spec fn given_up(timeline: Timeline, limits: [Limit]) -> [Limit] {
+  timeline.breaches.filter_map(breach => limits.get(breach.limit))
+}
+
+// The rows that are printed have each start and end once, at its real time and in its window.
+pub spec fn lists_every_event(timeline: Timeline) -> Bool {
+  (every event in 1..timeline.times.size {
+    timeline.happenings.count(happening => happening.event == event) == 1
+  })
+    and every happening in timeline.happenings {
+      timeline.times.get(happening.event) == happening.time and happening.window.has(happening.time)
+    }
+}
+
+// The step that's blamed had had its shortest time, and its cook still wasn't ready.
+pub spec fn is_overrun(breach: Breach, timeline: Timeline, plan: Plan) -> Bool {
+  plan.steps.get(breach.late_step) is some(step)
+    and timeline.times.get(start(breach.late_step)) is some(started)
+    and timeline.ready_at.get(breach.late_step) is some(ready)
+    and started + step.duration.least <= breach.time < ready
+}
+
+// Each cook got all the time that they needed.
+pub spec fn waited_for_cooks(timeline: Timeline, work: [Int]) -> Bool {
+  timeline.ready_at.size == work.size
+    and timeline.times.size == 2 * work.size + 1
+    and every step, seconds in work {
+      timeline.times[start(step)] + seconds == timeline.ready_at[step]
+        and timeline.ready_at[step] <= timeline.times[end(step)]
+    }
+}
+
+pub fn passes(timeline: Timeline, plan: Plan, network: Network, work: [Int]) -> Bool {
+  proved require network.is_compiled_from(plan)
+  claim if result {
+    is_honest(timeline, plan, network.limits) and waited_for_cooks(timeline, work)
+  }
+
+  // If nobody is late, no limit is given up.
+  claim if result and every index, step in plan.steps { work.get(index) == step.duration.least } {
+    timeline.breaches.is_empty()
+  }
+
+  timeline.times.size == network.event_count
+    and timeline.times[service_begins] == 0
+    and has_full_steps(timeline, work)
+    and has_every_event(timeline)
+    and keeps_or_reports(timeline, network.limits)
+    and timeline.breaches.all(breach => blames_late_step(breach, timeline, plan))
+}
+
+fn has_full_steps(timeline: Timeline, work: [Int]) -> Bool {
+  claim if result { waited_for_cooks(timeline, work) }
+
+  if timeline.ready_at.size != work.size or timeline.times.size != 2 * work.size + 1 {
+    return false
+  }
+
+  for step, ready in timeline.ready_at {
+    if ready != timeline.times[start_of(step)] + work[step] { return false }
+    if timeline.times[end_of(step)] < ready { return false }
+  }
+
+  true
+}
+
+fn has_every_event(timeline: Timeline) -> Bool {
+  claim if result { lists_every_event(timeline) }
+
+  var counts = List.filled(timeline.times.size, 0)
+  for at, happening in timeline.happenings {
+    invariant counts.size == timeline.times.size and every event, count in counts {
+      count == timeline.happenings[..at].count(done => done.event == event)
+    }
+
+    if happening.time != timeline.times[happening.event] { return false }
+    if not happening.window.has(happening.time) { return false }
+    counts[happening.event] += 1
+  }
+
+  counts[1..].all(count => count == 1)
+}
+
+// Returns whether every minimum was kept, and every maximum was kept or reported. Only a maximum
+// may be reported, and only once.
+fn keeps_or_reports(timeline: Timeline, limits: [Limit]) -> Bool {
+  claim if result {
+    Timing { times: timeline.times, excused: given_up(timeline, limits) }.keeps_limits(limits)
+  }
+
+  reported = Set.of(timeline.breaches.map(breach => breach.limit))
+  if reported.size < timeline.breaches.size { return false }
+  for id, limit in limits {
+    is_sound = if reported.has(id) { limit.is_maximum } else { verify.keeps(limit, timeline.times) }
+    if not is_sound { return false }
+  }
+
+  true
+}
+
+fn blames_late_step(breach: Breach, timeline: Timeline, plan: Plan) -> Bool {
+  claim if result { is_overrun(breach, timeline, plan) }
+
+  due = timeline.times[start_of(breach.late_step)] + plan.steps[breach.late_step].duration.least
+  due <= breach.time < timeline.ready_at[breach.late_step]
+}
