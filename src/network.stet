@@ -1,6 +1,5 @@
 // Compiles a plan into a simple temporal network: a graph whose nodes are events, and whose edges
 // are limits on the difference between two events' times.
-import graph
 import ./meaning { Timing }
 import ./plan { Event, Plan, Range, Together, end_of, service_begins, start_of, step_of }
 
@@ -27,14 +26,37 @@ pub type LimitId = Size
 pub type Network {
   pub readonly event_count: Size,
   pub readonly limits: List<Limit>,
-  forward: graph.Network,
-  backward: graph.Network,
+  outward: List<List<LimitId>>,
+  inward: List<List<LimitId>>,
 }
   claim every limit in @limits { limit.from < @event_count and limit.to < @event_count }
+  claim @outward.size == @event_count and is_index(@outward, @limits.map(limit => limit.from))
+  claim @inward.size == @event_count and is_index(@inward, @limits.map(limit => limit.to))
 
-pub fn Network.limits_from(self, event: Event) -> [u32] { @forward.out_edges(event) }
+pub fn Network.limits_from(self, event: Event) -> [LimitId] {
+  claim every id in result { id < @limits.size and @limits[id].from == event }
+  claim every id, limit in @limits {
+    if limit.from == event { result.has(id) }
+  }
 
-pub fn Network.limits_to(self, event: Event) -> [u32] { @backward.out_edges(event) }
+  @outward[event]
+}
+
+pub fn Network.limits_to(self, event: Event) -> [LimitId] {
+  claim every id in result { id < @limits.size and @limits[id].to == event }
+  claim every id, limit in @limits {
+    if limit.to == event { result.has(id) }
+  }
+
+  @inward[event]
+}
+
+// Says that each id is listed under `events[id]`, and nowhere else.
+spec fn is_index(lists: [List<LimitId>], events: [Event]) -> Bool {
+  (every event, ids in lists {
+    every id in ids { events.get(id) == event }
+  }) and every id, event in events { event < lists.size and lists[event].has(id) }
+}
 
 // No limit was dropped, turned around or made up.
 pub spec fn Network.is_compiled_from(self, plan: Plan) -> Bool {
@@ -58,9 +80,33 @@ pub fn compile(plan: Plan) -> Network {
   // The solver adds limits one at a time. In this order, few events lie beyond the ones it moves.
   limits.sort_by_int(limit => max(progress(plan, limit.from), progress(plan, limit.to)))
 
-  edges = limits.map(limit => (Int(limit.from), Int(limit.to)))
-  forward = graph.Network.from_edges(plan.event_count(), edges) else panic("over 2^30 limits")
-  Network { event_count: plan.event_count(), limits, backward: forward.reversed(), forward }
+  event_count = plan.event_count()
+  outward =
+    index_by(limits.map(limit => limit.from), event_count, List.filled_by(limits.size, id => id))
+  inward = index_by(limits.map(limit => limit.to), event_count, outward.flat_map(ids => ids))
+  Network { event_count, limits, outward, inward }
+}
+
+// Lists the ids under their events. `order` settles which of two equally tight limits is followed.
+fn index_by(events: [Event], event_count: Size, order: [LimitId]) -> List<List<LimitId>> {
+  proved require every id in 0..events.size { order.has(id) }
+  claim result.size == event_count and is_index(result, events)
+
+  var lists = List.filled(event_count, List<LimitId>())
+  for at, id in order {
+    invariant lists.size == event_count
+    invariant every event, ids in lists {
+      every listed in ids { events.get(listed) == event }
+    }
+
+    invariant every done in order[..at] {
+      done < events.size and events[done] < event_count and lists[events[done]].has(done)
+    }
+
+    lists[events[id]].push(id)
+  }
+
+  lists
 }
 
 fn limits_of(plan: Plan) -> List<Limit> {

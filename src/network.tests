@@ -39,8 +39,8 @@ test added_by {
 test "each limit is listed under both of its events" {
   network = compile(parser.parse(two_cooks + "gap a -> b 5s..8s\ntogether 3s a b"))
   for id, limit in network.limits {
-    expect network.limits_from(limit.from).has(u32(id))
-    expect network.limits_to(limit.to).has(u32(id))
+    expect network.limits_from(limit.from).has(id)
+    expect network.limits_to(limit.to).has(id)
   }
 }
 

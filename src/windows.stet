@@ -87,7 +87,7 @@ pub fn Windows.give_up(edit self, network: Network, id: LimitId) {
     @closed_by[event] = none
     for inward in network.limits_to(event) {
       from = network.limits[inward].from
-      if @closed_by[from] == LimitId(inward) { reopened.push(from) }
+      if @closed_by[from] == inward { reopened.push(from) }
     }
   }
 
