@@ -21,6 +21,7 @@ pub type Dispatcher {
   happenings: List<Happening> = [],
   breaches: List<Breach> = [],
 }
+  claim @windows.are_settled(@network)
 
 // `wake_at` is when the dispatcher next has to act, unless a cook becomes ready before then.
 pub data Orders { released: List<Size>, wake_at: Int? }
@@ -28,6 +29,8 @@ pub data Orders { released: List<Size>, wake_at: Int? }
 const not_ready = -1
 
 pub fn Dispatcher.new(plan: Plan, network: Network, timetable: Timetable) -> Dispatcher {
+  proved require timetable.fits(network)
+
   stations = plan.cooks.filter(cook => cook.step_count > 0).map(cook => Station {
     next: start_of(cook.first_step),
     last: end_of(cook.first_step + cook.step_count - 1),

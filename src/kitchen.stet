@@ -38,7 +38,7 @@ pub fn rehearse(
   work: [Int],
   max_threads: Int = cores.most_threads,
 ) -> Timeline {
-  proved require network.is_compiled_from(plan)
+  proved require network.is_compiled_from(plan) and timetable.fits(network)
 
   // These hold because the timeline is audited before it's returned.
   claim if succeeds { audit.is_honest(result, plan, network.limits) }

@@ -15,6 +15,7 @@ pub data Timetable { times: List<Int>, wishes: List<Int> }
 pub spec fn Timetable.fits(self, network: Network) -> Bool {
   @times.size == network.event_count
     and @times.first() == 0
+    and (every time in @times { time >= 0 })
     and verify.are_all_kept(network.limits, @times)
     and @wishes.size == network.limits.size
     and every id, limit in network.limits { @wishes[id] >= limit.offset }
@@ -24,7 +25,7 @@ fn Timetable.passes_check(self, network: Network) -> Bool {
   claim if result { @fits(network) }
 
   if @times.size != network.event_count or @times[service_begins] != 0 { return false }
-  if @wishes.size != network.limits.size { return false }
+  if @wishes.size != network.limits.size or @times.any(time => time < 0) { return false }
   for id, limit in network.limits {
     if @wishes[id] < limit.offset or not verify.keeps(limit, @times) { return false }
   }

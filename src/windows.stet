@@ -5,11 +5,18 @@
 import ./frontier { Frontier, Move }
 import ./network { LimitId, Network }
 import ./plan { Event, service_begins }
+import ./verify
+
+part proofs/windows
 
 // Both ends are included. A window with no `latest` never closes.
 pub data Window { earliest: Int, latest: Int? }
 
-pub fn Window.has(self, time: Int) -> Bool { @earliest <= time <= (@latest else time) }
+pub fn Window.has(self, time: Int) -> Bool {
+  claim result == (@earliest <= time and if @latest is some(latest) { time <= latest })
+
+  @earliest <= time <= (@latest else time)
+}
 
 pub fn Window.is_closed_after(self, time: Int) -> Bool {
   @latest is some(latest) and latest <= time
@@ -18,34 +25,102 @@ pub fn Window.is_closed_after(self, time: Int) -> Bool {
 // Returns the part of the window that's left at `now`.
 pub fn Window.from(self, now: Int) -> Window { Window { ..self, earliest: max(@earliest, now) } }
 
-const not_reached = -1
 const never_closes = Int.max_value()
 
 pub type Windows {
-  earliest: List<Int>,
-  latest: List<Int>,
+  pub readonly earliest: List<Int>,
+  pub readonly latest: List<Int>,
   // The limit that sets each event's `latest`. These links form trees, rooted at past events.
   closed_by: List<LimitId?>,
   pub readonly is_given_up: List<Bool>,
   feasible: List<Int>,
   frontier: Frontier = Frontier.new(),
+  // By event: its time, once it has happened.
+  pub readonly past: ProofOnly<List<Int?>>,
+  // By event: when its window opened as a limit was last given up, or else 0.
+  pub readonly floor: ProofOnly<List<Int>>,
+  stamps: ProofOnly<Stamps>,
+}
+
+// Says that a timing agrees with the events so far, and keeps every limit that isn't given up.
+pub spec fn Windows.is_way_on(self, network: Network, times: [Int]) -> Bool {
+  @keeps_limits(network, times) and every event, time in @past {
+    if time is some(then) { event < times.size and times[event] == then }
+  }
+}
+
+pub spec fn Windows.keeps_limits(self, network: Network, times: [Int]) -> Bool {
+  times.size == network.event_count and every id, limit in network.limits {
+    @is_given_up.get(id) == true or verify.is_kept(limit, times)
+  }
+}
+
+// Giving up a limit doesn't open any window earlier, so a timing also has to keep to the floor.
+pub spec fn Windows.allows(self, network: Network, times: [Int]) -> Bool {
+  @is_way_on(network, times) and is_no_earlier(times, @floor)
+}
+
+pub spec fn is_no_earlier(times: [Int], than: [Int]) -> Bool {
+  times.size == than.size and every event in 0..times.size { times[event] >= than[event] }
+}
+
+// No window leaves out a time that the limits allow. `fix` claims that none has a time too many.
+pub proof fn leave_nothing_out(windows: Windows, network: Network, times: List<Int>) {
+  require windows.are_settled(network)
+  claim if windows.is_way_on(network, times) { is_no_earlier(windows.latest, times) }
+  claim if windows.allows(network, times) { is_no_earlier(times, windows.earliest) }
+
+  if windows.is_way_on(network, times) {
+    prove every event in 0..times.size { times[event] <= windows.latest[event] } by {
+      closes_no_sooner(windows, network, times, event)
+    }
+  }
 }
 
 // Returns the windows as service begins. `feasible` is any timing that keeps every limit.
-pub fn Windows.new(network: Network, feasible: [Int]) -> Windows {
+pub fn Windows.new(network: Network, feasible: List<Int>) -> Windows {
+  proved require feasible.size == network.event_count and feasible.first() == 0
+  proved require verify.are_all_kept(network.limits, feasible)
+    and every time in feasible { time >= 0 }
+  claim result.are_settled(network)
+  claim terminates
+  claim every is_given_up in result.is_given_up { not is_given_up }
+  claim every time in result.floor { time == 0 }
+  claim every event, time in result.past {
+    if event == 0 { time == 0 } else { time is none }
+  }
+
   var windows = Windows {
-    earliest: List.filled(network.event_count, not_reached),
+    earliest: List.filled(network.event_count, 0),
     latest: List.filled(network.event_count, never_closes),
     closed_by: List<LimitId?>.filled(network.event_count, none),
     is_given_up: List.filled(network.limits.size, false),
-    feasible: copy feasible,
+    feasible,
+    past: proof_only(List<Int?>.filled(network.event_count, none)),
+    floor: proof_only(List.filled(network.event_count, 0)),
+    stamps: proof_only(Stamps { of: List.filled(network.event_count, 0), newest: 0 }),
   }
 
+  spec blank = windows
+  windows.follow_all(network, List.filled_by(network.limits.size, id => id))
+  windows.spread_earliest(network)
+  prove every times: List<Int> {
+    if windows.allows(network, times) { is_no_earlier(times, windows.earliest) }
+  } by {
+    prove blank.keeps_limits(network, Times { of: times }.of)
+      and blank.are_below(Times { of: times }.of)
+  }
+
+  prove windows.allows(network, feasible)
   windows.fix(network, service_begins, 0)
   windows
 }
 
 pub fn Windows.of(self, event: Event) -> Window {
+  claim every time: Int {
+    result.has(time) == (@earliest[event] <= time <= @latest[event])
+  }
+
   latest: Int? = if @latest[event] == never_closes { none } else { @latest[event] }
   Window { earliest: @earliest[event], latest }
 }
@@ -53,9 +128,32 @@ pub fn Windows.of(self, event: Event) -> Window {
 // Records that an event has happened. Every start and end passes this check.
 pub fn Windows.fix(edit self, network: Network, event: Event, time: Int) {
   require @of(event).has(time)
+  proved require @are_settled(network)
+  claim @are_settled(network)
+  claim @past == (old @past).with_item_at(event, time)
+  claim @is_given_up == old @is_given_up and @floor == old @floor
 
+  // Whichever time was picked from the window, here's a timing that has it and keeps the limits.
+  claim (old self).allows(network, @earliest) and @earliest[event] == time
+  claim is_no_earlier(old @latest, @latest)
+  claim terminates
+
+  // Putting everything back by the same amount keeps the limits, so nothing has to move further.
+  spec shifted = Times { of: @earliest.map(opens => opens + time - @earliest[event]) }
   @frontier.raise(Move { event, time }, @feasible)
+  prove @keeps_limits(network, shifted.of) and @are_below(shifted.of)
+  spec raised = self
   @spread_earliest(network)
+  prove @earliest[event] == time
+  @past = proof_only(@past.with_item_at(event, time))
+  prove every times: List<Int> {
+    if @allows(network, times) { is_no_earlier(times, @earliest) }
+  } by {
+    prove (old self).allows(network, times)
+    prove raised.keeps_limits(network, Times { of: times }.of)
+      and raised.are_below(Times { of: times }.of)
+  }
+
   @frontier.lower(Move { event, time }, @feasible)
   @spread_latest(network)
   @closed_by[event] = none
@@ -63,8 +161,15 @@ pub fn Windows.fix(edit self, network: Network, event: Event, time: Int) {
 
 // Returns the chain of limits that closes an event's window, which leads from it to a past event.
 pub fn Windows.closing_chain(self, network: Network, event: Event) -> List<LimitId> {
+  proved require @are_settled(network)
+  claim every id in result { @is_given_up.get(id) == false }
+  claim terminates
+
   var chain = List<LimitId>(), at = event
   while @closed_by[at] is some(id) {
+    decreases @stamps.of.get(at) else 0
+    invariant every link in chain { @is_given_up.get(link) == false }
+
     chain.push(id)
     at = network.limits[id].to
   }
@@ -75,57 +180,201 @@ pub fn Windows.closing_chain(self, network: Network, event: Event) -> List<Limit
 // Stops keeping a maximum, so the windows that it was closing close later. No window opens earlier.
 pub fn Windows.give_up(edit self, network: Network, id: LimitId) {
   require network.limits[id].is_maximum  // A minimum is a prerequisite, and is always kept.
-
-  @is_given_up[id] = true
-  if @closed_by[network.limits[id].from] != id { return }
+  proved require @are_settled(network)
+  claim @are_settled(network)
+  claim @is_given_up == (old @is_given_up).with_item_at(id, true) and @past == old @past
+  claim @earliest == old @earliest and @floor == @earliest and is_no_earlier(@latest, old @latest)
+  claim terminates
 
   // Forget the latest times that relied on this limit, and then work them out from the others.
-  var reopened: List<Event> = [network.limits[id].from], next = 0
-  while reopened.get(next) is some(event) {
-    next += 1
-    @latest[event] = never_closes
-    @closed_by[event] = none
-    for inward in network.limits_to(event) {
-      from = network.limits[inward].from
-      if @closed_by[from] == inward { reopened.push(from) }
+  reopened = @forget_closed_by(network, id)
+  @is_given_up[id] = true
+  @floor = proof_only(@earliest)
+  for at, event in reopened {
+    invariant @are_closing(network) and @are_above(old @latest)
+    invariant every other, limit in network.limits {
+      @is_followed_back(network, other) or reopened[at..].has(limit.from)
     }
-  }
 
-  for event in reopened {
-    for outward in network.limits_from(event) { @follow_back(network, outward) }
+    @follow_all_back(network, network.limits_from(event))
   }
 
   @spread_latest(network)
 }
 
+// Reopens each window whose closing chain has this limit, and returns their events.
+fn Windows.forget_closed_by(edit self, network: Network, id: LimitId) -> List<Event> {
+  proved require @are_settled(network)
+  claim @have_forgotten(old self, result)
+  claim every link in @closed_by {
+    if link is some(by) { by != id and not result.has(network.limits[by].to) }
+  }
+
+  claim terminates
+
+  var reopened = List<Event>(), next = 0
+  @forget_if_closed_by(network, id, edit reopened)
+  while reopened.get(next) is some(event) {
+    decreases @closed_by.count(link => link is not none) + reopened.size - next
+    invariant 0 <= next <= reopened.size and @have_forgotten(old self, reopened)
+    invariant every link in @closed_by {
+      if link is some(by) { by != id and not reopened[..next].has(network.limits[by].to) }
+    }
+
+    spec before = self
+    spec reopened_before = reopened
+    inward = network.limits_to(event)
+    for at, limit in inward {
+      invariant @have_forgotten(old self, reopened) and reopened_before.is_prefix_of(reopened)
+      invariant @closed_by.count(link => link is not none) + reopened.size
+        == before.closed_by.count(link => link is not none) + reopened_before.size
+      invariant every other, link in @closed_by {
+        if link is some(by) { link == before.closed_by[other] and not inward[..at].has(by) }
+      }
+
+      @forget_if_closed_by(network, limit, edit reopened)
+    }
+
+    next += 1
+  }
+
+  reopened
+}
+
+inline fn Windows.forget_if_closed_by(
+  edit self,
+  network: Network,
+  id: LimitId,
+  edit reopened: List<Event>,
+) {
+  event = network.limits[id].from
+  if @closed_by[event] != id { return }
+  @latest[event] = never_closes
+  @closed_by[event] = none
+  reopened.push(event)
+}
+
 fn Windows.spread_earliest(edit self, network: Network) {
+  proved require @are_opening(network)
+  proved require every id in 0..network.limits.size { @is_followed(network, id) }
+  claim @are_opening(network) and @frontier.moves().is_empty()
+  claim @keeps_limits(network, @earliest) and (old self).are_below(@earliest)
+  claim every times: Times {
+    if @keeps_limits(network, times.of) and (old self).are_below(times.of) { @are_below(times.of) }
+  }
+
+  claim terminates
+
   while @frontier.next() is some(move) {
+    decreases (@earliest.sum(time => never_closes - time), @frontier.moves().size)
+    invariant @are_opening(network) and is_no_earlier(@earliest, old @earliest)
+    invariant every id in 0..network.limits.size { @is_followed(network, id) }
+    invariant every first in (old @frontier).moves() { @will_open_by(first.event, first.time) }
+    invariant every times: Times {
+      if @keeps_limits(network, times.of) and (old self).are_below(times.of) {
+        @are_below(times.of)
+      }
+    }
+
     if move.time <= @earliest[move.event] { continue }
     @earliest[move.event] = move.time
-    for id in network.limits_from(move.event) {
-      if @is_given_up[id] { continue }
-      limit = network.limits[id]
-      time = move.time + limit.offset
-      if time > @earliest[limit.to] { @frontier.raise(Move { event: limit.to, time }, @feasible) }
+    @follow_all(network, network.limits_from(move.event))
+  }
+}
+
+fn Windows.follow_all(edit self, network: Network, ids: [LimitId]) {
+  proved require @are_opening(network)
+  claim @are_opening(network)
+    and every move in (old @frontier).moves() { @frontier.moves().has(move) }
+  claim every id in ids { @is_followed(network, id) }
+  claim every times: Times {
+    if @keeps_limits(network, times.of) and (old self).are_below(times.of) { @are_below(times.of) }
+  }
+
+  claim terminates
+
+  for at, id in ids {
+    invariant @are_opening(network)
+      and every move in (old @frontier).moves() { @frontier.moves().has(move) }
+    invariant every done in ids[..at] { @is_followed(network, done) }
+    invariant every times: Times {
+      if @keeps_limits(network, times.of) and (old self).are_below(times.of) {
+        @are_below(times.of)
+      }
     }
+
+    if @is_given_up[id] { continue }
+    limit = network.limits[id]
+    time = @earliest[limit.from] + limit.offset
+    if time > @earliest[limit.to] { @frontier.raise(Move { event: limit.to, time }, @feasible) }
   }
 }
 
 fn Windows.spread_latest(edit self, network: Network) {
+  proved require @are_closing(network)
+  proved require every id in 0..network.limits.size { @is_followed_back(network, id) }
+  claim @are_closing(network) and @frontier.moves().is_empty()
+  claim @keeps_limits_if_closed(network, @latest) and (old self).are_above(@latest)
+  claim every event, time in @latest {
+    time < (old @latest)[event] or @closed_by[event] == (old @closed_by)[event]
+  }
+
+  claim every times: List<Int> {
+    if @keeps_limits_if_closed(network, times) and (old self).are_above(times) { @are_above(times) }
+  }
+
+  claim terminates
+
   while @frontier.next() is some(move) {
+    decreases (@latest.sum(), @frontier.moves().size)
+    invariant @are_closing(network) and is_no_earlier(old @latest, @latest)
+    invariant every id in 0..network.limits.size { @is_followed_back(network, id) }
+    invariant every first in (old @frontier).moves() { @will_close_by(first.event, first.time) }
+    invariant every event, time in @latest {
+      time < (old @latest)[event] or @closed_by[event] == (old @closed_by)[event]
+    }
+
+    invariant every times: List<Int> {
+      if @keeps_limits_if_closed(network, times) and (old self).are_above(times) {
+        @are_above(times)
+      }
+    }
+
     if move.time >= @latest[move.event] { continue }
     @latest[move.event] = move.time
     @closed_by[move.event] = move.via
-    for id in network.limits_to(move.event) { @follow_back(network, id) }
+    @stamps = proof_only(@stamps.renewed(move.event))
+    @follow_all_back(network, network.limits_to(move.event))
   }
 }
 
-// Queues the latest time that a limit allows its `from`, if that's any tighter.
-fn Windows.follow_back(edit self, network: Network, id: LimitId) {
-  limit = network.limits[id]
-  if @is_given_up[id] or @latest[limit.to] == never_closes { return }
-  time = @latest[limit.to] - limit.offset
-  if time < @latest[limit.from] {
-    @frontier.lower(Move { event: limit.from, time, via: id }, @feasible)
+// Queues the latest time that each limit allows its `from`, if that's any tighter.
+fn Windows.follow_all_back(edit self, network: Network, ids: [LimitId]) {
+  proved require @are_closing(network)
+  claim @are_closing(network)
+    and every move in (old @frontier).moves() { @frontier.moves().has(move) }
+  claim every id in ids { @is_followed_back(network, id) }
+  claim every times: List<Int> {
+    if @keeps_limits_if_closed(network, times) and (old self).are_above(times) { @are_above(times) }
+  }
+
+  claim terminates
+
+  for at, id in ids {
+    invariant @are_closing(network)
+      and every move in (old @frontier).moves() { @frontier.moves().has(move) }
+    invariant every done in ids[..at] { @is_followed_back(network, done) }
+    invariant every times: List<Int> {
+      if @keeps_limits_if_closed(network, times) and (old self).are_above(times) {
+        @are_above(times)
+      }
+    }
+
+    limit = network.limits[id]
+    if @is_given_up[id] or @latest[limit.to] == never_closes { continue }
+    time = @latest[limit.to] - limit.offset
+    if time < @latest[limit.from] {
+      @frontier.lower(Move { event: limit.from, time, via: id }, @feasible)
+    }
   }
 }
