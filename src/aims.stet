@@ -4,16 +4,24 @@
 // as to keep their wishes, but none slides past the end of its window. So the aims always keep
 // every limit that hasn't been given up.
 import ./frontier { Frontier, Move }
-import ./network { Network }
+import ./meaning { end }
+import ./network { LimitId, Network }
 import ./plan { Event, end_of, step_of }
 import ./solver { Timetable }
-import ./windows { Windows }
+import ./windows { Windows, is_no_earlier, leave_nothing_out }
+
+part proofs/aims
 
 pub type Aims {
   pub readonly times: List<Int>,
   pub readonly put_back_by: List<Size?>,  // by event: the late step that last moved it
-  timetable: Timetable,
+  pub readonly timetable: Timetable,
   frontier: Frontier,
+}
+
+// The aims are a timing that the windows allow.
+pub spec fn Aims.fit(self, network: Network, windows: Windows) -> Bool {
+  @have_shape(network) and @frontier.moves().is_empty() and windows.allows(network, @times)
 }
 
 pub fn Aims.new(timetable: Timetable) -> Aims {
@@ -29,10 +37,38 @@ pub fn Aims.postpone(
   steps: [Size],
   time: Int,
 ) -> List<Event> {
-  for step in steps { @propose(windows, Move { event: end_of(step), time }) }
+  proved require windows.are_settled(network) and @fit(network, windows)
+  claim @fit(network, windows) and @timetable == old @timetable
+  claim (old self).are_postponed_to(@times, network, windows, steps, time)
+  claim every event in 0..@times.size { result.has(event) == (@times[event] > (old @times)[event]) }
+  claim every event in result { event < @times.size }
+  claim if steps.is_empty() { result.is_empty() }
+  claim terminates
+
+  proof leave_nothing_out(windows, network, @times)
+  for at, step in steps {
+    invariant @are_sliding(network, windows)
+    invariant every done in steps[..at] { @will_reach(end(done), windows.capped(end(done), time)) }
+    invariant if steps.is_empty() { @frontier.moves().is_empty() }
+
+    @propose(windows, Move { event: end_of(step), time })
+  }
 
   var moved = List<Event>()
   while @frontier.next() is some(move) {
+    decreases (@times.sum(aim => Int.max_value() - aim), @frontier.moves().size)
+    invariant @are_sliding(network, windows) and is_no_earlier(@times, old @times)
+    invariant every event in 0..@times.size {
+      moved.has(event) == (@times[event] > (old @times)[event])
+    }
+
+    invariant every event in moved { event < @times.size }
+    invariant if steps.is_empty() { @frontier.moves().is_empty() and moved.is_empty() }
+    invariant every step in steps { @will_reach(end(step), windows.capped(end(step), time)) }
+    invariant every id, limit in network.limits {
+      @times[limit.from] == (old @times)[limit.from] or @is_followed(network, windows, id)
+    }
+
     if move.time <= @times[move.event] { continue }
     @times[move.event] = move.time
     @put_back_by[move.event] = match move.via {
@@ -41,14 +77,29 @@ pub fn Aims.postpone(
     }
 
     moved.push(move.event)
-    for id in network.limits_from(move.event) {
-      if windows.is_given_up[id] { continue }
-      wished = move.time + @timetable.wishes[id]
-      @propose(windows, Move { event: network.limits[id].to, time: wished, via: id })
-    }
+    @follow_all(network, windows, network.limits_from(move.event))
   }
 
   moved
+}
+
+fn Aims.follow_all(edit self, network: Network, windows: Windows, ids: [LimitId]) {
+  proved require @are_sliding(network, windows) and every id in ids { id < network.limits.size }
+  claim @are_sliding(network, windows)
+  claim every move in (old @frontier).moves() { @frontier.moves().has(move) }
+  claim every id in ids { @is_followed(network, windows, id) }
+  claim terminates
+
+  for at, id in ids {
+    invariant @are_sliding(network, windows)
+    invariant every move in (old @frontier).moves() { @frontier.moves().has(move) }
+    invariant every done in ids[..at] { @is_followed(network, windows, done) }
+
+    if windows.is_given_up[id] { continue }
+    limit = network.limits[id]
+    wished = @times[limit.from] + @timetable.wishes[id]
+    @propose(windows, Move { event: limit.to, time: wished, via: id })
+  }
 }
 
 fn Aims.propose(edit self, windows: Windows, move: Move) {

@@ -5,7 +5,7 @@ import ./network { LimitId, Network }
 import ./plan { Event, Plan, end_of, is_start, start_of, step_of }
 import ./solver { Timetable }
 import ./timeline { Breach, Happening, Neighbor, Timeline }
-import ./windows { Windows }
+import ./windows { Windows, leave_nothing_out }
 
 // A cook who still has the events `next..=last` to come.
 data Station { next: Event, last: Event }
@@ -22,6 +22,7 @@ pub type Dispatcher {
   breaches: List<Breach> = [],
 }
   claim @windows.are_settled(@network)
+  claim @aims.fit(@network, @windows)
 
 // `wake_at` is when the dispatcher next has to act, unless a cook becomes ready before then.
 pub data Orders { released: List<Size>, wake_at: Int? }
@@ -88,8 +89,10 @@ fn Dispatcher.let_happen(edit self, now: Int, starts: Bool) -> List<Size> {
   for index in 0..@stations.size {
     event = @stations[index].next
     if is_start(event) != starts or @aims.times[event] > now { continue }
+    if @aims.times[event] < now { panic("the clock jumped past an event") }
     window = @windows.of(event)
     neighbors = if starts { List<Neighbor>() } else { @neighbors_to_come(event, now) }
+    proof leave_nothing_out(@windows, @network, @aims.times)
     @windows.fix(@network, event, now)
     tightened = neighbors.filter_map(before => {
       after = Neighbor { ..before, window: @windows.of(before.event).from(now) }
@@ -130,6 +133,7 @@ fn Dispatcher.give_up_limit(edit self, overdue: Event, now: Int) {
     else panic("the chain begins at an overdue step")
   late_step = step_of(@network.limits[chain[first]].from)
   limit = limit_to_give_up(@network, chain[first..])
+  proof leave_nothing_out(@windows, @network, @aims.times)
   @windows.give_up(@network, limit)
   since = @aims.times[@network.limits[chain[chain.size - 1]].to]
   @breaches.push(Breach { time: now, late_step, limit, since })

@@ -60,6 +60,12 @@ pub spec fn Windows.allows(self, network: Network, times: [Int]) -> Bool {
   @is_way_on(network, times) and is_no_earlier(times, @floor)
 }
 
+// Returns `time`, or the last second of the event's window if that's sooner.
+pub spec fn Windows.capped(self, event: Int, time: Int) -> Int {
+  closes = @latest.get(event) else never_closes
+  if closes == never_closes { time } else { min(time, closes) }
+}
+
 pub spec fn is_no_earlier(times: [Int], than: [Int]) -> Bool {
   times.size == than.size and every event in 0..times.size { times[event] >= than[event] }
 }
@@ -125,10 +131,11 @@ pub fn Windows.of(self, event: Event) -> Window {
   Window { earliest: @earliest[event], latest }
 }
 
-// Records that an event has happened. Every start and end passes this check.
+// Records that an event has happened. Every start and end is proved to be in its window.
 pub fn Windows.fix(edit self, network: Network, event: Event, time: Int) {
   require @of(event).has(time)
-  proved require @are_settled(network)
+  proved require @are_settled(network) and event < network.event_count
+  proved require @earliest[event] <= time <= @latest[event]
   claim @are_settled(network)
   claim @past == (old @past).with_item_at(event, time)
   claim @is_given_up == old @is_given_up and @floor == old @floor
