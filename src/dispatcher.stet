@@ -1,11 +1,14 @@
 // Decides when each step starts and ends. It has no clock or threads, and it never knows how long
 // a step will take: it's only told the time, and which cooks have just become ready.
 import ./aims { Aims }
-import ./network { LimitId, Network }
+import ./meaning { end, start }
+import ./network { LimitId, Network, has_minimum, is_in_turn }
 import ./plan { Event, Plan, end_of, is_start, start_of, step_of }
 import ./solver { Timetable }
 import ./timeline { Breach, Happening, Neighbor, Timeline }
-import ./windows { Windows, leave_nothing_out }
+import ./windows { Windows, is_no_earlier, leave_nothing_out }
+
+part proofs/dispatcher
 
 // A cook who still has the events `next..=last` to come.
 data Station { next: Event, last: Event }
@@ -15,14 +18,18 @@ pub type Dispatcher {
   windows: Windows,
   aims: Aims,
   stations: List<Station>,
-  working: List<Size> = [],  // the steps that have been released, and aren't ready yet
-  is_sliding: List<Bool>,    // by event: scratch space for `next_decision`
+  pub readonly working: List<Size> = [],  // the steps that have been released, and aren't ready yet
+  pub readonly last_call: Int = -1,
+  pub readonly wake_at: Int? = 0,
+  is_sliding: List<Bool>,  // by event: scratch space for `next_decision`
   ready_at: List<Int>,
   happenings: List<Happening> = [],
   breaches: List<Breach> = [],
 }
   claim @windows.are_settled(@network)
   claim @aims.fit(@network, @windows)
+  claim @has_shape()
+  claim @has_stations_in_order()
 
 // `wake_at` is when the dispatcher next has to act, unless a cook becomes ready before then.
 pub data Orders { released: List<Size>, wake_at: Int? }
@@ -30,45 +37,98 @@ pub data Orders { released: List<Size>, wake_at: Int? }
 const not_ready = -1
 
 pub fn Dispatcher.new(plan: Plan, network: Network, timetable: Timetable) -> Dispatcher {
+  proved require plan.is_well_formed() and network.is_compiled_from(plan)
   proved require timetable.fits(network)
-
-  stations = plan.cooks.filter(cook => cook.step_count > 0).map(cook => Station {
-    next: start_of(cook.first_step),
-    last: end_of(cook.first_step + cook.step_count - 1),
-  })
+  claim result.is_between_calls()
 
   Dispatcher {
     network,
     windows: Windows.new(network, timetable.times),
     aims: Aims.new(timetable),
-    stations,
+    stations: stations_for(plan, network),
     is_sliding: List.filled(network.event_count, false),
     ready_at: List.filled(plan.steps.size, not_ready),
   }
 }
 
-pub fn Dispatcher.is_done(self) -> Bool { @stations.is_empty() }
+fn stations_for(plan: Plan, network: Network) -> List<Station> {
+  proved require plan.is_well_formed() and network.is_compiled_from(plan)
+  claim are_in_order(result, network) and every station in result { station.next <= station.last }
+  claim every event in 1..network.event_count { is_to_come(result, event) }
 
-// Does all that's due at `now`. Call it at 0, then at each `wake_at` and whenever steps become
-// ready, but only once in any second.
-pub fn Dispatcher.advance(edit self, now: Int, ready: [Size]) -> Orders {
-  // First catch up on the seconds since the last call, in which no step became ready.
-  _ = @aims.postpone(@network, @windows, @working, now)
-  for step in ready { @ready_at[step] = now }
-  @working.retain(step => @ready_at[step] == not_ready)
+  var stations = List<Station>()
+  for index, cook in plan.cooks {
+    invariant are_in_order(stations, network)
+    invariant every station in stations {
+      station.next <= station.last
+        and every later in plan.cooks[index..] { station.last < start(later.first_step) }
+    }
 
-  // The rest can't end until the next second.
-  for step in copy @working {
-    while @is_overdue(end_of(step), now) { @give_up_limit(end_of(step), now) }
+    invariant every event in 1..network.event_count {
+      plan.steps[(event - 1) / 2].cook >= index or is_to_come(stations, event)
+    }
+
+    if cook.step_count == 0 { continue }
+    station = Station {
+      next: start_of(cook.first_step),
+      last: end_of(cook.first_step + cook.step_count - 1),
+    }
+
+    prove every step in cook.first_step..cook.steps_end() { plan.steps[step].cook == index }
+    prove every event in station.next..station.last {
+      has_minimum(network.limits, event, event + 1, least: 0)
+    } by {
+      prove is_in_turn(plan, event / 2, network.limits)
+      cases event % 2 == 0
+    }
+
+    stations.push(station)
   }
 
-  sliding = @aims.postpone(@network, @windows, @working, now + 1)
+  stations
+}
+
+pub fn Dispatcher.is_done(self) -> Bool { @stations.is_empty() }
+
+// Returns whether `advance` may be called with these. It's called at 0, then at each `wake_at` and
+// whenever steps become ready, but only once in any second.
+pub fn Dispatcher.expects(self, now: Int, ready: [Size]) -> Bool {
+  proved require @is_between_calls()
+  claim result
+    == (@last_call < now <= (@wake_at else now) and every step in ready { @working.has(step) })
+
+  @last_call < now <= (@wake_at else now) and ready.all(step => {
+    @ready_at.get(step) == not_ready and @aims.times[start_of(step)] <= @last_call
+  })
+}
+
+// Does all that's due at `now`.
+pub fn Dispatcher.advance(edit self, now: Int, ready: [Size]) -> Orders {
+  proved require @is_between_calls()
+  proved require @last_call < now <= (@wake_at else now)
+    and every step in ready { @working.has(step) }
+  claim @is_between_calls() and @last_call == now and @wake_at == result.wake_at
+
+  // While a step is left, there's something to wait for, and it's in the future.
+  claim @is_done() or result.wake_at is not none or not @working.is_empty()
+  claim if result.wake_at is some(time) { time > now }
+
+  @catch_up(now)
+  @note_ready(now, ready)
+
+  // The rest can't end until the next second.
+  @make_room(now)
+  sliding = @postpone(now + 1)
+  prove @is_at(now) and @keeps_working_past(now) and @knows_who_works()
 
   // Ends come first, since they free their cooks.
   _ = @let_happen(now, starts: false)
   released = @let_happen(now, starts: true)
-  @working.extend(released)
-  Orders { released, wake_at: @next_decision(now, sliding) }
+  proof all_are_after(self, now + 1)
+  wake_at = @next_decision(now, sliding)
+  @last_call = now
+  @wake_at = wake_at
+  Orders { released, wake_at }
 }
 
 pub fn Dispatcher.finish(take self) -> Timeline {
@@ -83,29 +143,134 @@ pub fn Dispatcher.finish(take self) -> Timeline {
   }
 }
 
+// Catches up on the seconds since the last call, in which no step became ready.
+fn Dispatcher.catch_up(edit self, now: Int) {
+  proved require @is_between_calls() and @last_call < now <= (@wake_at else now)
+  claim @is_at(now) and @has_only_happened_before(now) and @knows_who_works()
+
+  _ = @postpone(now)
+  if @stations.any(station => @aims.times[station.next] < now) {
+    panic("the clock jumped past an event")
+  }
+
+  proof all_are_after(self, now)
+}
+
+fn Dispatcher.postpone(edit self, time: Int) -> List<Event> {
+  claim (old @aims).are_postponed_to(@aims.times, @network, @windows, @working, time)
+  claim every event in 0..@aims.times.size {
+    result.has(event) == (@aims.times[event] > (old @aims).times[event])
+  }
+
+  claim every event in result { event < @aims.times.size }
+  claim if @working.is_empty() { result.is_empty() }
+
+  @aims.postpone(@network, @windows, @working, time)
+}
+
+fn Dispatcher.note_ready(edit self, now: Int, ready: [Size]) {
+  proved require @knows_who_works() and now >= 0 and every step in ready { @working.has(step) }
+  claim @knows_who_works()
+  claim every step in 0..@ready_at.size {
+    @ready_at[step] == if ready.has(step) { now } else { (old @ready_at)[step] }
+  }
+
+  claim every step: Size {
+    @working.has(step) == ((old @working).has(step) and not ready.has(step))
+  }
+
+  for at, step in ready {
+    invariant @ready_at.size == old @ready_at.size
+    invariant every other in 0..@ready_at.size {
+      @ready_at[other] == if ready[..at].has(other) { now } else { (old @ready_at)[other] }
+    }
+
+    @ready_at[step] = now
+  }
+
+  @working.retain(step => @ready_at[step] == not_ready)
+}
+
+// Gives up limits until each step that isn't ready may end after `now`.
+fn Dispatcher.make_room(edit self, now: Int) {
+  proved require @knows_who_works()
+  claim @windows.past == old @windows.past
+  claim every step in @working { @windows.capped(end(step), now + 1) == now + 1 }
+
+  for at, step in copy @working {
+    invariant @windows.past == old @windows.past
+    invariant every done in @working[..at] { @windows.capped(end(done), now + 1) == now + 1 }
+
+    while @is_overdue(end_of(step), now) {
+      invariant @windows.past == old @windows.past
+      invariant every done in @working[..at] { @windows.capped(end(done), now + 1) == now + 1 }
+
+      @give_up_limit(end_of(step), now)
+    }
+  }
+}
+
 // Carries out the starts, or the ends, that are aimed at `now`, and returns their steps.
 fn Dispatcher.let_happen(edit self, now: Int, starts: Bool) -> List<Size> {
+  proved require @is_at(now)
+    and @knows_who_works()
+    and @keeps_working_past(now)
+    and @has_no_idle_station()
+  proved require every station in @stations { not starts or @is_clear(station, now, starts: false) }
+  claim @is_at(now) and @knows_who_works() and @keeps_working_past(now) and @has_no_idle_station()
+  claim every station in @stations {
+    @is_clear(station, now, starts) and @is_clear(station, now, starts: false)
+  }
+
+  claim @working == if starts { old @working + result } else { old @working }
+
   var steps = List<Size>()
   for index in 0..@stations.size {
+    invariant @stations.size == old @stations.size
+      and @stations[index..] == (old @stations)[index..]
+    invariant @is_at(now) and @knows_who_works() and @keeps_working_past(now)
+    invariant every station in @stations[..index] {
+      @is_clear(station, now, starts) and @is_clear(station, now, starts: false)
+    }
+
+    invariant @working == if starts { old @working + steps } else { old @working }
+
     event = @stations[index].next
     if is_start(event) != starts or @aims.times[event] > now { continue }
-    if @aims.times[event] < now { panic("the clock jumped past an event") }
-    window = @windows.of(event)
-    neighbors = if starts { List<Neighbor>() } else { @neighbors_to_come(event, now) }
-    proof leave_nothing_out(@windows, @network, @aims.times)
-    @windows.fix(@network, event, now)
-    tightened = neighbors.filter_map(before => {
-      after = Neighbor { ..before, window: @windows.of(before.event).from(now) }
-      if after == before { none } else { after }
-    })
-
-    @happenings.push(Happening { event, time: now, window, tightened })
+    @carry_out(index, now)
     steps.push(step_of(event))
-    @stations[index].next += 1
   }
 
   @stations.retain(station => station.next <= station.last)
   steps
+}
+
+// Starts or ends a station's step.
+fn Dispatcher.carry_out(edit self, index: Size, now: Int) {
+  spec station = old @stations[index]
+  proved require index < @stations.size
+  proved require station.next <= station.last and @aims.times[station.next] == now
+  proved require @is_at(now) and @knows_who_works() and @keeps_working_past(now)
+  claim @is_at(now) and @knows_who_works() and @keeps_working_past(now)
+  claim @stations
+    == (old @stations).with_item_at(index, Station { ..station, next: station.next + 1 })
+  claim @windows.past == (old @windows).past.with_item_at(station.next, now)
+  claim @working
+    == if is_start(station.next) { old @working + [step_of(station.next)] } else { old @working }
+
+  event = @stations[index].next
+  window = @windows.of(event)
+  neighbors = if is_start(event) { List<Neighbor>() } else { @neighbors_to_come(event, now) }
+  proof leave_nothing_out(@windows, @network, @aims.times)
+  @windows.fix(@network, event, now)
+  @stations[index].next += 1
+  if is_start(event) { @working.push(step_of(event)) }
+  tightened = neighbors.filter_map(before => {
+    after = Neighbor { ..before, window: @windows.of(before.event).from(now) }
+    if after == before { none } else { after }
+  })
+
+  @happenings.push(Happening { event, time: now, window, tightened })
 }
 
 // Returns the events that a limit ties to this one, and that aren't due until after `now`.
@@ -125,6 +290,8 @@ fn Dispatcher.is_overdue(self, event: Event, now: Int) -> Bool {
 }
 
 fn Dispatcher.give_up_limit(edit self, overdue: Event, now: Int) {
+  claim @windows.past == old @windows.past and is_no_earlier(@windows.latest, old @windows.latest)
+
   chain = @windows.closing_chain(@network, overdue)
 
   // If the chain runs through another overdue step, deal with that first. It has to break a limit
@@ -154,18 +321,47 @@ fn limit_to_give_up(network: Network, chain: [LimitId]) -> LimitId {
 // none can come due before one of them reaches the end of its window. That lets a long delay pass
 // in one jump.
 fn Dispatcher.next_decision(edit self, now: Int, sliding: [Event]) -> Int? {
+  proved require every station in @stations {
+    station.next <= station.last and @aims.times[station.next] > now
+  }
+
+  claim if result is some(time) { time > now }
+  claim if sliding.is_empty() and not @stations.is_empty() {
+    any station in @stations { result == @aims.times[station.next] }
+  }
+
+  proof leave_nothing_out(@windows, @network, @aims.times)
   var soonest: Int? = none
-  for event in sliding {
+  for at, event in sliding {
+    invariant @is_sliding.size == @network.event_count
+      and every other, is_sliding in @is_sliding { is_sliding == sliding[..at].has(other) }
+    invariant if soonest is some(time) { time > now and at > 0 }
+
     @is_sliding[event] = true
     latest = @windows.of(event).latest else continue
     soonest = sooner(soonest, now + 1 + latest - @aims.times[event])
   }
 
-  for station in @stations {
+  for at, station in @stations {
+    invariant if soonest is some(time) { time > now }
+    invariant if sliding.is_empty() {
+      if at == 0 {
+        soonest is none
+      } else {
+        any due in @stations { soonest == @aims.times[due.next] }
+      }
+    }
+
     if not @is_sliding[station.next] { soonest = sooner(soonest, @aims.times[station.next]) }
   }
 
-  for event in sliding { @is_sliding[event] = false }
+  for at, event in sliding {
+    invariant @is_sliding.size == @network.event_count
+      and every other, is_sliding in @is_sliding { not is_sliding or sliding[at..].has(other) }
+
+    @is_sliding[event] = false
+  }
+
   soonest
 }
 

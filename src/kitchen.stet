@@ -38,13 +38,15 @@ pub fn rehearse(
   work: [Int],
   max_threads: Int = cores.most_threads,
 ) -> Timeline {
-  proved require network.is_compiled_from(plan) and timetable.fits(network)
+  proved require plan.is_well_formed() and network.is_compiled_from(plan)
+  proved require timetable.fits(network)
 
   // These hold because the timeline is audited before it's returned.
   claim if succeeds { audit.is_honest(result, plan, network.limits) }
   claim if succeeds { audit.waited_for_cooks(result, work) }
 
   cook_count = plan.cooks.size
+  dispatcher = Dispatcher.new(plan, network, timetable)
   outcome = with Pass = Kitchen { board: Board.new(cook_count) },
       Threads = cores.Crew<Size>.new(max_threads) {
     cores.with_threads(
@@ -53,7 +55,7 @@ pub fn rehearse(
         var threaded = 0
         while threaded < cook_count and Threads.start(threaded) { threaded += 1 }
         (finished, _) = tasks.all(
-          () => dispatch(plan, Dispatcher.new(plan, network, timetable)),
+          () => dispatch(plan, dispatcher),
           () => tasks.each_index(
             cook_count - threaded,
             i => cook_until_closing(threaded + i, work),
@@ -71,8 +73,14 @@ pub fn rehearse(
 }
 
 fn dispatch(plan: Plan, take dispatcher: Dispatcher) -> Timeline {
+  proved require dispatcher.is_between_calls()
+
   loop {
-    orders = dispatcher.advance(Pass.now(), Pass.take_ready())
+    invariant dispatcher.is_between_calls()
+
+    (now, ready) = (Pass.now(), Pass.take_ready())
+    if not dispatcher.expects(now, ready) { panic("the board and the dispatcher disagree") }
+    orders = dispatcher.advance(now, ready)
     if dispatcher.is_done() { break }
     for step in orders.released { Pass.hand_out(plan.steps[step].cook, step) }
     wait_for_cooks()

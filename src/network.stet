@@ -62,7 +62,20 @@ spec fn is_index(lists: [List<LimitId>], events: [Event]) -> Bool {
 pub spec fn Network.is_compiled_from(self, plan: Plan) -> Bool {
   @event_count == 2 * plan.steps.size + 1
     and (every timing: Timing { timing.keeps_limits(@limits) == timing.keeps_plan(plan) })
-    and every limit in @limits { meaning.is_written_in(plan, limit) }
+    and (every limit in @limits { meaning.is_written_in(plan, limit) })
+    and every step in 0..plan.steps.size { is_in_turn(plan, step, @limits) }
+}
+
+// Says that a step waits for its cook, and takes at least a second.
+pub spec fn is_in_turn(plan: Plan, step: Int, limits: [Limit]) -> Bool {
+  has_minimum(limits, meaning.cook_is_free(plan, step), meaning.start(step), least: 0)
+    and has_minimum(limits, meaning.start(step), meaning.end(step), least: 1)
+}
+
+pub spec fn has_minimum(limits: [Limit], from: Int, to: Int, least: Int) -> Bool {
+  any limit in limits {
+    not limit.is_maximum and limit.from == from and limit.to == to and limit.offset >= least
+  }
 }
 
 pub fn compile(plan: Plan) -> Network {
@@ -113,9 +126,11 @@ fn limits_of(plan: Plan) -> List<Limit> {
   proved require plan.is_well_formed()
   claim every timing: Timing { timing.keeps_limits(result) == timing.keeps_plan(plan) }
   claim every limit in result { meaning.is_written_in(plan, limit) }
+  claim every step in 0..plan.steps.size { is_in_turn(plan, step, result) }
 
   var limits = List<Limit>()
   for index, step in plan.steps {
+    invariant every done in 0..index { is_in_turn(plan, done, limits) }
     invariant every limit in limits { meaning.is_written_in(plan, limit) }
     invariant every timing: Timing {
       timing.keeps_limits(limits) == every done in 0..index { timing.keeps_step(plan, done) }
@@ -129,6 +144,7 @@ fn limits_of(plan: Plan) -> List<Limit> {
 
   spec of_steps = limits
   for index, gap in plan.gaps {
+    invariant of_steps.is_prefix_of(limits)
     invariant every limit in limits { meaning.is_written_in(plan, limit) }
     invariant every timing: Timing {
       timing.keeps_limits(limits)
@@ -142,6 +158,7 @@ fn limits_of(plan: Plan) -> List<Limit> {
 
   spec of_steps_and_gaps = limits
   for index, together in plan.togethers {
+    invariant of_steps.is_prefix_of(limits)
     invariant every limit in limits { meaning.is_written_in(plan, limit) }
     invariant every timing: Timing {
       timing.keeps_limits(limits)
@@ -158,6 +175,7 @@ fn limits_of(plan: Plan) -> List<Limit> {
 // Each pair of plates gets a limit. But a cook's plates land in order, so it's enough to wish that
 // each cook's last is close to each cook's first. That spares the solver most of its circles.
 fn add_together(edit limits: List<Limit>, plan: Plan, together: Together) {
+  claim (old limits).is_prefix_of(limits)
   claim every timing: Timing {
     timing.keeps_limits(limits)
       == (timing.keeps_limits(old limits) and timing.keeps_together(together))

@@ -1,0 +1,113 @@
+// What's true of the dispatcher always, during a call of `advance`, and between calls.
+part of dispatcher
+
+spec fn Dispatcher.has_shape(self) -> Bool {
+  @network.event_count == 2 * @ready_at.size + 1
+    and @aims.times.size == @network.event_count
+    and @windows.past.size == @network.event_count
+    and @windows.past[0] == 0
+    and @is_sliding.size == @network.event_count
+    and not @is_sliding.has(true)
+    and (every step in 0..@ready_at.size {
+      has_minimum(@network.limits, start(step), end(step), least: 1)
+    })
+    and every id, limit in @network.limits {
+      limit.is_maximum or @windows.is_given_up.get(id) == false
+    }
+}
+
+spec fn Dispatcher.has_happened(self, event: Int) -> Bool {
+  @windows.past.get(event) is some(some(_))
+}
+
+spec fn Dispatcher.has_stations_in_order(self) -> Bool {
+  are_in_order(@stations, @network) and every event in 0..@network.event_count {
+    @has_happened(event) != is_to_come(@stations, event)
+  }
+}
+
+// No event is at two stations, and at each one an event has to follow the one before it.
+spec fn are_in_order(stations: [Station], network: Network) -> Bool {
+  every index, station in stations {
+    0 < station.next <= station.last + 1 <= network.event_count
+      and station.last % 2 == 0
+      and (every later in index + 1..stations.size { station.last < stations[later].next })
+      and every event in station.next..station.last {
+        has_minimum(network.limits, event, event + 1, least: 0)
+      }
+  }
+}
+
+spec fn is_to_come(stations: [Station], event: Int) -> Bool {
+  any station in stations { station.next <= event <= station.last }
+}
+
+spec fn Dispatcher.has_no_idle_station(self) -> Bool {
+  every station in @stations { station.next <= station.last }
+}
+
+// A step is being worked on from its start until it's ready, and only ends after that.
+spec fn Dispatcher.knows_who_works(self) -> Bool {
+  (every step in @working { step < @ready_at.size }) and every step, ready_at in @ready_at {
+    @working.has(step) == (@has_happened(start(step)) and ready_at == not_ready)
+      and (ready_at == not_ready or @has_happened(start(step)))
+      and (ready_at != not_ready or not @has_happened(end(step)))
+  }
+}
+
+// Says that nothing has happened after `now`, and nothing is left that's aimed before it.
+spec fn Dispatcher.is_at(self, now: Int) -> Bool {
+  every event, aim in @aims.times {
+    if @has_happened(event) { aim <= now } else { aim >= now }
+  }
+}
+
+spec fn Dispatcher.has_only_happened_before(self, now: Int) -> Bool {
+  every event, aim in @aims.times { event == 0 or not @has_happened(event) or aim < now }
+}
+
+spec fn Dispatcher.keeps_working_past(self, now: Int) -> Bool {
+  every step in @working {
+    end(step) < @aims.times.size and @aims.times[end(step)] > now
+  }
+}
+
+// Says that a station has no start, or no end, that's due.
+spec fn Dispatcher.is_clear(self, station: Station, now: Int, starts: Bool) -> Bool {
+  station.next > station.last
+    or (station.next % 2 == 1) != starts
+    or (station.next < @aims.times.size and @aims.times[station.next] > now)
+}
+
+pub spec fn Dispatcher.is_between_calls(self) -> Bool {
+  @last_call >= -1
+    and @knows_who_works()
+    and @has_no_idle_station()
+    and every event, aim in @aims.times {
+      event == 0 or @has_happened(event) == (aim <= @last_call)
+    }
+}
+
+// If no station's next event is aimed before `time`, then nor is any event to come.
+proof fn all_are_after(dispatcher: Dispatcher, time: Int) {
+  require every station in dispatcher.stations {
+    station.next <= station.last and dispatcher.aims.times[station.next] >= time
+  }
+
+  claim every event, aim in dispatcher.aims.times { dispatcher.has_happened(event) or aim >= time }
+
+  prove every station in dispatcher.stations {
+    every event in station.next..=station.last { dispatcher.aims.times[event] >= time }
+  } by {
+    never_fall(dispatcher.aims.times, station.next, station.last)
+  }
+}
+
+proof fn never_fall(times: [Int], first: Int, last: Int) {
+  require 0 <= first <= last < times.size,
+    every event in first..last { times[event] <= times[event + 1] }
+  decreases last - first
+  claim every event in first..=last { times[first] <= times[event] }
+
+  if first < last { never_fall(times, first, last - 1) }
+}
