@@ -2,10 +2,10 @@
 // a step will take: it's only told the time, and which cooks have just become ready.
 import ./aims { Aims }
 import ./meaning { end, start }
-import ./network { LimitId, Network, has_minimum, is_in_turn }
+import ./network { Limit, LimitId, Network, has_minimum, is_in_turn }
 import ./plan { Event, Plan, end_of, is_start, start_of, step_of }
 import ./solver { Timetable }
-import ./timeline { Breach, Happening, Neighbor, Timeline }
+import ./timeline { Breach, Happening, Neighbor, Timeline, are_forced }
 import ./windows { Windows, is_no_earlier, leave_nothing_out }
 
 part proofs/dispatcher
@@ -14,7 +14,7 @@ part proofs/dispatcher
 data Station { next: Event, last: Event }
 
 pub type Dispatcher {
-  network: read Network,
+  pub readonly network: read Network,
   windows: Windows,
   aims: Aims,
   stations: List<Station>,
@@ -30,6 +30,8 @@ pub type Dispatcher {
   claim @aims.fit(@network, @windows)
   claim @has_shape()
   claim @has_stations_in_order()
+  claim @has_reported_breaches()
+  claim are_forced(@breaches, @network.limits, @aims.times)
 
 // `wake_at` is when the dispatcher next has to act, unless a cook becomes ready before then.
 pub data Orders { released: List<Size>, wake_at: Int? }
@@ -39,7 +41,7 @@ const not_ready = -1
 pub fn Dispatcher.new(plan: Plan, network: Network, timetable: Timetable) -> Dispatcher {
   proved require plan.is_well_formed() and network.is_compiled_from(plan)
   proved require timetable.fits(network)
-  claim result.is_between_calls()
+  claim result.is_between_calls() and result.network == network
 
   Dispatcher {
     network,
@@ -133,6 +135,7 @@ pub fn Dispatcher.advance(edit self, now: Int, ready: [Size]) -> Orders {
 
 pub fn Dispatcher.finish(take self) -> Timeline {
   require @is_done()
+  claim are_forced(result.breaches, @network.limits, result.times)
 
   Timeline {
     times: @aims.times,
@@ -165,7 +168,14 @@ fn Dispatcher.postpone(edit self, time: Int) -> List<Event> {
   claim every event in result { event < @aims.times.size }
   claim if @working.is_empty() { result.is_empty() }
 
-  @aims.postpone(@network, @windows, @working, time)
+  moved = @aims.postpone(@network, @windows, @working, time)
+  prove every index, breach in @breaches {
+    timeline.is_forced(breach, @breaches[..index], @network.limits, @aims.times)
+  } by {
+    stays_forced(breach, @breaches[..index], @network.limits, (old @aims).times, @aims.times)
+  }
+
+  moved
 }
 
 fn Dispatcher.note_ready(edit self, now: Int, ready: [Size]) {
@@ -193,7 +203,7 @@ fn Dispatcher.note_ready(edit self, now: Int, ready: [Size]) {
 
 // Gives up limits until each step that isn't ready may end after `now`.
 fn Dispatcher.make_room(edit self, now: Int) {
-  proved require @knows_who_works()
+  proved require @knows_who_works() and @is_at(now) and @has_only_happened_before(now)
   claim @windows.past == old @windows.past
   claim every step in @working { @windows.capped(end(step), now + 1) == now + 1 }
 
@@ -290,6 +300,7 @@ fn Dispatcher.is_overdue(self, event: Event, now: Int) -> Bool {
 }
 
 fn Dispatcher.give_up_limit(edit self, overdue: Event, now: Int) {
+  proved require @is_at(now) and @has_only_happened_before(now) and now > 0
   claim @windows.past == old @windows.past and is_no_earlier(@windows.latest, old @windows.latest)
 
   chain = @windows.closing_chain(@network, overdue)
@@ -300,10 +311,12 @@ fn Dispatcher.give_up_limit(edit self, overdue: Event, now: Int) {
     else panic("the chain begins at an overdue step")
   late_step = step_of(@network.limits[chain[first]].from)
   limit = limit_to_give_up(@network, chain[first..])
+  since = @aims.times[@network.limits[chain[chain.size - 1]].to]
+  breach = Breach { time: now, late_step, limit, since }
+  proof closed_window_forces(self, breach)
   proof leave_nothing_out(@windows, @network, @aims.times)
   @windows.give_up(@network, limit)
-  since = @aims.times[@network.limits[chain[chain.size - 1]].to]
-  @breaches.push(Breach { time: now, late_step, limit, since })
+  @breaches.push(breach)
 }
 
 // Picks the maximum nearest the past, which spares the limits that haven't begun to run. But it's

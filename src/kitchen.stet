@@ -74,6 +74,9 @@ pub fn rehearse(
 
 fn dispatch(plan: Plan, take dispatcher: Dispatcher) -> Timeline {
   proved require dispatcher.is_between_calls()
+  claim if succeeds {
+    timeline.are_forced(result.breaches, (old dispatcher).network.limits, result.times)
+  }
 
   loop {
     invariant dispatcher.is_between_calls()

@@ -1,6 +1,8 @@
 // What happened in a rehearsal.
-import ./network { LimitId }
+import ./meaning { end }
+import ./network { Limit, LimitId }
 import ./plan { Event, start_of }
+import ./verify
 import ./windows { Window }
 
 // A step's start or end, and the window that it had at that moment.
@@ -32,4 +34,32 @@ pub fn Timeline.earlier_delays(self, breach: Breach) -> List<Size> {
   }
 
   steps
+}
+
+// Says that no limit was given up while the plan could still be saved.
+pub spec fn are_forced(breaches: [Breach], limits: [Limit], times: [Int]) -> Bool {
+  every index, breach in breaches { is_forced(breach, breaches[..index], limits, times) }
+}
+
+// Says that by what had already happened, and the limits that were left, the late step had to end
+// by the time of its breach.
+pub spec fn is_forced(breach: Breach, earlier: [Breach], limits: [Limit], times: [Int]) -> Bool {
+  opaque
+  every other: List<Int> {
+    if agrees_before(breach.time, other, times) and keeps_all_but(earlier, limits, other) {
+      end(breach.late_step) < other.size and other[end(breach.late_step)] <= breach.time
+    }
+  }
+}
+
+pub spec fn agrees_before(time: Int, other: [Int], times: [Int]) -> Bool {
+  other.size == times.size and every event, then in times { then >= time or other[event] == then }
+}
+
+pub spec fn keeps_all_but(breaches: [Breach], limits: [Limit], times: [Int]) -> Bool {
+  every id, limit in limits { is_given_up(id, breaches) or verify.is_kept(limit, times) }
+}
+
+pub spec fn is_given_up(id: Int, breaches: [Breach]) -> Bool {
+  any breach in breaches { breach.limit == id }
 }

@@ -42,6 +42,16 @@ spec fn is_to_come(stations: [Station], event: Int) -> Bool {
   any station in stations { station.next <= event <= station.last }
 }
 
+// Each limit that's given up has a breach, and what came before a breach can't change any more.
+spec fn Dispatcher.has_reported_breaches(self) -> Bool {
+  (every id, is_given_up in @windows.is_given_up {
+    is_given_up == timeline.is_given_up(id, @breaches)
+  })
+    and every breach in @breaches {
+      every event, aim in @aims.times { aim >= breach.time or @has_happened(event) }
+    }
+}
+
 spec fn Dispatcher.has_no_idle_station(self) -> Bool {
   every station in @stations { station.next <= station.last }
 }
@@ -110,4 +120,35 @@ proof fn never_fall(times: [Int], first: Int, last: Int) {
   claim every event in first..=last { times[first] <= times[event] }
 
   if first < last { never_fall(times, first, last - 1) }
+}
+
+proof fn closed_window_forces(dispatcher: Dispatcher, breach: Breach) {
+  require dispatcher.has_only_happened_before(breach.time), breach.time > 0
+  require end(breach.late_step) < dispatcher.windows.latest.size
+  require dispatcher.windows.latest[end(breach.late_step)] <= breach.time
+  claim timeline.is_forced(
+    breach, dispatcher.breaches, dispatcher.network.limits, dispatcher.aims.times,
+  )
+
+  prove every other: List<Int> {
+    if timeline.agrees_before(breach.time, other, dispatcher.aims.times)
+        and timeline.keeps_all_but(dispatcher.breaches, dispatcher.network.limits, other) {
+      other[end(breach.late_step)] <= breach.time
+    }
+  } by {
+    prove dispatcher.windows.is_way_on(dispatcher.network, other)
+    leave_nothing_out(dispatcher.windows, dispatcher.network, other)
+  }
+}
+
+proof fn stays_forced(
+  breach: Breach,
+  earlier: [Breach],
+  limits: [Limit],
+  times: [Int],
+  later: [Int],
+) {
+  require timeline.is_forced(breach, earlier, limits, times),
+    timeline.agrees_before(breach.time, later, times)
+  claim timeline.is_forced(breach, earlier, limits, later)
 }
