@@ -43,6 +43,7 @@ pub fn Aims.postpone(
   claim every event in 0..@times.size { result.has(event) == (@times[event] > (old @times)[event]) }
   claim every event in result { event < @times.size }
   claim if steps.is_empty() { result.is_empty() }
+  claim @slide_together(old @times, network, windows, steps, time)
   claim terminates
 
   proof leave_nothing_out(windows, network, @times)
@@ -50,6 +51,7 @@ pub fn Aims.postpone(
     invariant @are_sliding(network, windows)
     invariant every done in steps[..at] { @will_reach(end(done), windows.capped(end(done), time)) }
     invariant if steps.is_empty() { @frontier.moves().is_empty() }
+    invariant every move in @frontier.moves() { is_for_late_step(move, steps, time) }
 
     @propose(windows, Move { event: end_of(step), time })
   }
@@ -69,7 +71,17 @@ pub fn Aims.postpone(
       @times[limit.from] == (old @times)[limit.from] or @is_followed(network, windows, id)
     }
 
+    invariant every queued in @frontier.moves() {
+      is_for_late_step(queued, steps, time)
+        or (@is_for_wish(queued, network, windows)
+          and queued.via is some(id)
+          and @times[network.limits[id].from] > (old @times)[network.limits[id].from])
+    }
+
+    invariant @slide_together(old @times, network, windows, steps, time)
+
     if move.time <= @times[move.event] { continue }
+    spec before = self
     @times[move.event] = move.time
     @put_back_by[move.event] = match move.via {
       some(id) => @put_back_by[network.limits[id].from]
@@ -78,6 +90,7 @@ pub fn Aims.postpone(
 
     moved.push(move.event)
     @follow_all(network, windows, network.limits_from(move.event))
+    proof slides_too(before, self, move, old @times, network, windows, steps, time)
   }
 
   moved
@@ -88,12 +101,14 @@ fn Aims.follow_all(edit self, network: Network, windows: Windows, ids: [LimitId]
   claim @are_sliding(network, windows)
   claim every move in (old @frontier).moves() { @frontier.moves().has(move) }
   claim every id in ids { @is_followed(network, windows, id) }
+  claim @has_only_added(old self, ids, network, windows)
   claim terminates
 
   for at, id in ids {
     invariant @are_sliding(network, windows)
     invariant every move in (old @frontier).moves() { @frontier.moves().has(move) }
     invariant every done in ids[..at] { @is_followed(network, windows, done) }
+    invariant @has_only_added(old self, ids, network, windows)
 
     if windows.is_given_up[id] { continue }
     limit = network.limits[id]

@@ -120,7 +120,9 @@ pub fn Dispatcher.advance(edit self, now: Int, ready: [Size]) -> Orders {
 
   // The rest can't end until the next second.
   @make_room(now)
+  spec unmoved = self
   sliding = @postpone(now + 1)
+  spec moved = self
   prove @is_at(now) and @keeps_working_past(now) and @knows_who_works()
 
   // Ends come first, since they free their cooks.
@@ -130,6 +132,7 @@ pub fn Dispatcher.advance(edit self, now: Int, ready: [Size]) -> Orders {
   wake_at = @next_decision(now, sliding)
   @last_call = now
   @wake_at = wake_at
+  proof sliding_lets_clock_jump(unmoved.aims, moved, self, sliding)
   Orders { released, wake_at }
 }
 
@@ -152,10 +155,7 @@ fn Dispatcher.catch_up(edit self, now: Int) {
   claim @is_at(now) and @has_only_happened_before(now) and @knows_who_works()
 
   _ = @postpone(now)
-  if @stations.any(station => @aims.times[station.next] < now) {
-    panic("the clock jumped past an event")
-  }
-
+  proof jumped(old self, @aims.times, now)
   proof all_are_after(self, now)
 }
 
@@ -167,6 +167,8 @@ fn Dispatcher.postpone(edit self, time: Int) -> List<Event> {
 
   claim every event in result { event < @aims.times.size }
   claim if @working.is_empty() { result.is_empty() }
+  claim @aims.slide_together((old @aims).times, @network, @windows, @working, time)
+  claim @aims.timetable == (old @aims).timetable
 
   moved = @aims.postpone(@network, @windows, @working, time)
   prove every index, breach in @breaches {
@@ -233,6 +235,7 @@ fn Dispatcher.let_happen(edit self, now: Int, starts: Bool) -> List<Size> {
   }
 
   claim @working == if starts { old @working + result } else { old @working }
+  claim @windows.are_within(old @windows)
 
   var steps = List<Size>()
   for index in 0..@stations.size {
@@ -243,6 +246,7 @@ fn Dispatcher.let_happen(edit self, now: Int, starts: Bool) -> List<Size> {
       @is_clear(station, now, starts) and @is_clear(station, now, starts: false)
     }
 
+    invariant @windows.are_within(old @windows)
     invariant @working == if starts { old @working + steps } else { old @working }
 
     event = @stations[index].next
@@ -264,6 +268,7 @@ fn Dispatcher.carry_out(edit self, index: Size, now: Int) {
   claim @is_at(now) and @knows_who_works() and @keeps_working_past(now)
   claim @stations
     == (old @stations).with_item_at(index, Station { ..station, next: station.next + 1 })
+  claim @windows.are_within(old @windows)
   claim @windows.past == (old @windows).past.with_item_at(station.next, now)
   claim @working
     == if is_start(station.next) { old @working + [step_of(station.next)] } else { old @working }
@@ -339,6 +344,7 @@ fn Dispatcher.next_decision(edit self, now: Int, sliding: [Event]) -> Int? {
   }
 
   claim if result is some(time) { time > now }
+  claim @may_sleep_until(result, now, sliding, @stations)
   claim if sliding.is_empty() and not @stations.is_empty() {
     any station in @stations { result == @aims.times[station.next] }
   }
@@ -349,6 +355,7 @@ fn Dispatcher.next_decision(edit self, now: Int, sliding: [Event]) -> Int? {
     invariant @is_sliding.size == @network.event_count
       and every other, is_sliding in @is_sliding { is_sliding == sliding[..at].has(other) }
     invariant if soonest is some(time) { time > now and at > 0 }
+    invariant @may_sleep_until(soonest, now, sliding[..at], [])
 
     @is_sliding[event] = true
     latest = @windows.of(event).latest else continue
@@ -357,6 +364,7 @@ fn Dispatcher.next_decision(edit self, now: Int, sliding: [Event]) -> Int? {
 
   for at, station in @stations {
     invariant if soonest is some(time) { time > now }
+    invariant @may_sleep_until(soonest, now, sliding, @stations[..at])
     invariant if sliding.is_empty() {
       if at == 0 {
         soonest is none

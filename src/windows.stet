@@ -66,6 +66,11 @@ pub spec fn Windows.capped(self, event: Int, time: Int) -> Int {
   if closes == never_closes { time } else { min(time, closes) }
 }
 
+// Says that no window closes later than it did, and that no other limit has been given up.
+pub spec fn Windows.are_within(self, before: Windows) -> Bool {
+  is_no_earlier(before.latest, @latest) and @is_given_up == before.is_given_up
+}
+
 pub spec fn is_no_earlier(times: [Int], than: [Int]) -> Bool {
   times.size == than.size and every event in 0..times.size { times[event] >= than[event] }
 }
@@ -138,11 +143,10 @@ pub fn Windows.fix(edit self, network: Network, event: Event, time: Int) {
   proved require @earliest[event] <= time <= @latest[event]
   claim @are_settled(network)
   claim @past == (old @past).with_item_at(event, time)
-  claim @is_given_up == old @is_given_up and @floor == old @floor
+  claim @are_within(old self) and @floor == old @floor
 
   // Whichever time was picked from the window, here's a timing that has it and keeps the limits.
   claim (old self).allows(network, @earliest) and @earliest[event] == time
-  claim is_no_earlier(old @latest, @latest)
   claim terminates
 
   // Putting everything back by the same amount keeps the limits, so nothing has to move further.

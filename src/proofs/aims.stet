@@ -52,3 +52,116 @@ spec fn Aims.is_followed(self, network: Network, windows: Windows, id: Int) -> B
         windows.capped(limit.to, @times[limit.from] + @timetable.wishes[id]),
       ))
 }
+
+spec fn is_for_late_step(move: Move, steps: [Size], time: Int) -> Bool {
+  move.time <= time and any step in steps { move.event == end(step) }
+}
+
+spec fn Aims.is_for_wish(self, move: Move, network: Network, windows: Windows) -> Bool {
+  @have_shape(network)
+    and move.via is some(id)
+    and network.limits.get(id) is some(limit)
+    and windows.is_given_up.get(id) == false
+    and move.event == limit.to
+    and move.time <= @times[limit.from] + @timetable.wishes[id]
+}
+
+spec fn Aims.has_only_added(
+  self,
+  before: Aims,
+  ids: [LimitId],
+  network: Network,
+  windows: Windows,
+) -> Bool {
+  every move in @frontier.moves() {
+    before.frontier.moves().has(move)
+      or (@is_for_wish(move, network, windows) and move.via is some(id) and ids.has(id))
+  }
+}
+
+// The events that have moved since `first` hang on the late steps by their wishes. So if those
+// steps run `more` seconds later still, and no window holds an event back, all of them move as far.
+pub spec fn Aims.slide_together(
+  self,
+  first: [Int],
+  network: Network,
+  windows: Windows,
+  steps: [Size],
+  time: Int,
+) -> Bool {
+  opaque
+  every later: List<Int> {
+    every more: Int {
+      if @are_pulled(first, later, more, network, windows, steps, time) {
+        @have_slid(first, later, more)
+      }
+    }
+  }
+}
+
+pub spec fn Aims.are_pulled(
+  self,
+  first: [Int],
+  later: [Int],
+  more: Int,
+  network: Network,
+  windows: Windows,
+  steps: [Size],
+  time: Int,
+) -> Bool {
+  @have_shape(network)
+    and first.size == @times.size
+    and later.size == @times.size
+    and (every step in steps {
+      end(step) < later.size
+        and (@times[end(step)] <= first[end(step)]
+          or later[end(step)] >= min(time, @times[end(step)]) + more)
+    })
+    and every id, limit in network.limits {
+      windows.is_given_up.get(id) == true
+        or @times[limit.from] <= first[limit.from]
+        or @times[limit.to] <= first[limit.to]
+        or later[limit.to]
+          >= min(later[limit.from] + @timetable.wishes[id], @times[limit.to] + more)
+    }
+}
+
+pub spec fn Aims.have_slid(self, first: [Int], later: [Int], more: Int) -> Bool {
+  first.size == @times.size
+    and later.size == @times.size
+    and every event, aim in @times { aim <= first[event] or later[event] >= aim + more }
+}
+
+proof fn slides_too(
+  before: Aims,
+  after: Aims,
+  move: Move,
+  first: [Int],
+  network: Network,
+  windows: Windows,
+  steps: [Size],
+  time: Int,
+) {
+  require before.have_shape(network),
+    after.timetable == before.timetable,
+    is_no_earlier(before.times, first)
+  require move.event < before.times.size, move.time > before.times[move.event]
+  require after.times == before.times.with_item_at(move.event, move.time)
+  require is_for_late_step(move, steps, time)
+    or (before.is_for_wish(move, network, windows)
+      and move.via is some(id)
+      and before.times[network.limits[id].from] > first[network.limits[id].from])
+  require before.slide_together(first, network, windows, steps, time)
+  claim after.slide_together(first, network, windows, steps, time)
+
+  prove every later: List<Int> {
+    every more: Int {
+      if after.are_pulled(first, later, more, network, windows, steps, time) {
+        after.have_slid(first, later, more)
+      }
+    }
+  } by {
+    prove before.are_pulled(first, later, more, network, windows, steps, time)
+    prove before.have_slid(first, later, more)
+  }
+}

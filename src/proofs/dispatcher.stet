@@ -93,6 +93,7 @@ pub spec fn Dispatcher.is_between_calls(self) -> Bool {
   @last_call >= -1
     and @knows_who_works()
     and @has_no_idle_station()
+    and @lets_clock_jump()
     and every event, aim in @aims.times {
       event == 0 or @has_happened(event) == (aim <= @last_call)
     }
@@ -151,4 +152,113 @@ proof fn stays_forced(
   require timeline.is_forced(breach, earlier, limits, times),
     timeline.agrees_before(breach.time, later, times)
   claim timeline.is_forced(breach, earlier, limits, later)
+}
+
+// Whenever the next call comes, catching up leaves no station's next event in the past.
+spec fn Dispatcher.lets_clock_jump(self) -> Bool {
+  opaque
+  every later: List<Int> {
+    every time: Int {
+      if @could_catch_up_to(later, time) {
+        every station in @stations { station.next < later.size and later[station.next] >= time }
+      }
+    }
+  }
+}
+
+spec fn Dispatcher.could_catch_up_to(self, later: [Int], time: Int) -> Bool {
+  @last_call < time <= (@wake_at else time)
+    and @aims.are_postponed_to(later, @network, @windows, @working, time)
+}
+
+proof fn jumped(dispatcher: Dispatcher, later: List<Int>, time: Int) {
+  require dispatcher.lets_clock_jump(), dispatcher.could_catch_up_to(later, time)
+  claim every station in dispatcher.stations {
+    station.next < later.size and later[station.next] >= time
+  }
+}
+
+// Says that before `wake_at`, no sliding event reaches the end of its window, and no other is due.
+spec fn Dispatcher.may_sleep_until(
+  self,
+  wake_at: Int?,
+  now: Int,
+  sliding: [Event],
+  stations: [Station],
+) -> Bool {
+  (every event in sliding {
+    event < @aims.times.size
+      and event < @windows.latest.size
+      and (@windows.latest[event] == Int.max_value()
+        or (wake_at is some(time)
+          and @aims.times[event] + time - now - 1 <= @windows.latest[event]))
+  })
+    and every station in stations {
+      sliding.has(station.next)
+        or (wake_at is some(time)
+          and station.next < @aims.times.size
+          and time <= @aims.times[station.next])
+    }
+}
+
+// `moved` is the dispatcher once the late steps have put back the aims, and `last` as its call
+// ends.
+proof fn sliding_lets_clock_jump(
+  unmoved: Aims,
+  moved: Dispatcher,
+  last: Dispatcher,
+  sliding: [Event],
+) {
+  spec now = last.last_call
+
+  require last.network == moved.network,
+    last.aims == moved.aims,
+    last.windows.are_within(moved.windows)
+  require unmoved.timetable == moved.aims.timetable
+  require every step in moved.working { last.working.has(step) }
+  require unmoved.are_postponed_to(
+    moved.aims.times,
+    moved.network,
+    moved.windows,
+    moved.working,
+    now + 1,
+  )
+  require moved.aims.slide_together(
+    unmoved.times,
+    moved.network,
+    moved.windows,
+    moved.working,
+    now + 1,
+  )
+  require every event in 0..moved.aims.times.size {
+    sliding.has(event) == (moved.aims.times[event] > unmoved.times[event])
+  }
+
+  require last.may_sleep_until(last.wake_at, now, sliding, last.stations)
+  require every station in last.stations {
+    station.next <= station.last and last.aims.times[station.next] > now
+  }
+
+  require now >= 0
+
+  claim last.lets_clock_jump()
+
+  prove every later: List<Int> {
+    every time: Int {
+      if last.could_catch_up_to(later, time) {
+        every station in last.stations { station.next < later.size and later[station.next] >= time }
+      }
+    }
+  } by {
+    prove moved.aims.are_pulled(
+      unmoved.times,
+      later,
+      time - now - 1,
+      moved.network,
+      moved.windows,
+      moved.working,
+      now + 1,
+    )
+    prove moved.aims.have_slid(unmoved.times, later, time - now - 1)
+  }
 }
