@@ -42,6 +42,7 @@ pub fn Dispatcher.new(plan: Plan, network: Network, timetable: Timetable) -> Dis
   proved require plan.is_well_formed() and network.is_compiled_from(plan)
   proved require timetable.fits(network)
   claim result.is_between_calls() and result.network == network
+  claim result.last_call == -1 and result.wake_at == 0 and result.working.is_empty()
 
   Dispatcher {
     network,
@@ -115,6 +116,16 @@ pub fn Dispatcher.advance(edit self, now: Int, ready: [Size]) -> Orders {
   claim @is_done() or result.wake_at is not none or not @working.is_empty()
   claim if result.wake_at is some(time) { time > now }
 
+  // If only the dispatcher was waiting, then something happens when it's woken.
+  claim @events_left() + result.released.size <= (old self).events_left()
+  claim if (old self).is_due(now) { @events_left() < (old self).events_left() }
+  claim every step: Size {
+    @working.has(step)
+      == (result.released.has(step) or ((old @working).has(step) and not ready.has(step)))
+  }
+
+  claim terminates
+
   @catch_up(now)
   @note_ready(now, ready)
 
@@ -129,6 +140,10 @@ pub fn Dispatcher.advance(edit self, now: Int, ready: [Size]) -> Orders {
   _ = @let_happen(now, starts: false)
   released = @let_happen(now, starts: true)
   proof all_are_after(self, now + 1)
+  prove if (old self).is_due(now) { @stations != old @stations } by {
+    prove moved.working.is_empty() and @aims.times == (old @aims).times
+  }
+
   wake_at = @next_decision(now, sliding)
   @last_call = now
   @wake_at = wake_at
@@ -138,7 +153,16 @@ pub fn Dispatcher.advance(edit self, now: Int, ready: [Size]) -> Orders {
 
 pub fn Dispatcher.finish(take self) -> Timeline {
   require @is_done()
+  proved require @is_between_calls()
+  claim @events_left() == 0 and @working.is_empty()
+  claim timeline.keeps_all_but(result.breaches, @network.limits, result.times)
+  claim every breach in result.breaches { @network.limits.get(breach.limit)?.is_maximum == true }
   claim are_forced(result.breaches, @network.limits, result.times)
+
+  prove every event in 0..@network.event_count { @has_happened(event) }
+  prove if not @working.is_empty() {
+    @has_happened(end(@working[0])) and @working.has(@working[0])
+  }
 
   Timeline {
     times: @aims.times,
@@ -153,6 +177,7 @@ pub fn Dispatcher.finish(take self) -> Timeline {
 fn Dispatcher.catch_up(edit self, now: Int) {
   proved require @is_between_calls() and @last_call < now <= (@wake_at else now)
   claim @is_at(now) and @has_only_happened_before(now) and @knows_who_works()
+  claim if @working.is_empty() { @aims.times == (old @aims).times }
 
   _ = @postpone(now)
   proof jumped(old self, @aims.times, now)
@@ -182,7 +207,7 @@ fn Dispatcher.postpone(edit self, time: Int) -> List<Event> {
 
 fn Dispatcher.note_ready(edit self, now: Int, ready: [Size]) {
   proved require @knows_who_works() and now >= 0 and every step in ready { @working.has(step) }
-  claim @knows_who_works()
+  claim @knows_who_works() and @working.size <= old @working.size
   claim every step in 0..@ready_at.size {
     @ready_at[step] == if ready.has(step) { now } else { (old @ready_at)[step] }
   }
@@ -214,6 +239,7 @@ fn Dispatcher.make_room(edit self, now: Int) {
     invariant every done in @working[..at] { @windows.capped(end(done), now + 1) == now + 1 }
 
     while @is_overdue(end_of(step), now) {
+      decreases @limits_left()
       invariant @windows.past == old @windows.past
       invariant every done in @working[..at] { @windows.capped(end(done), now + 1) == now + 1 }
 
@@ -236,6 +262,8 @@ fn Dispatcher.let_happen(edit self, now: Int, starts: Bool) -> List<Size> {
 
   claim @working == if starts { old @working + result } else { old @working }
   claim @windows.are_within(old @windows)
+  claim @events_left() == (old self).events_left() - result.size
+  claim if result.is_empty() { @stations == old @stations }
 
   var steps = List<Size>()
   for index in 0..@stations.size {
@@ -247,6 +275,8 @@ fn Dispatcher.let_happen(edit self, now: Int, starts: Bool) -> List<Size> {
     }
 
     invariant @windows.are_within(old @windows)
+    invariant @events_left() == (old self).events_left() - steps.size
+    invariant if steps.is_empty() { @stations == old @stations }
     invariant @working == if starts { old @working + steps } else { old @working }
 
     event = @stations[index].next
@@ -270,6 +300,7 @@ fn Dispatcher.carry_out(edit self, index: Size, now: Int) {
     == (old @stations).with_item_at(index, Station { ..station, next: station.next + 1 })
   claim @windows.are_within(old @windows)
   claim @windows.past == (old @windows).past.with_item_at(station.next, now)
+  claim @events_left() == (old self).events_left() - 1
   claim @working
     == if is_start(station.next) { old @working + [step_of(station.next)] } else { old @working }
 
@@ -307,6 +338,7 @@ fn Dispatcher.is_overdue(self, event: Event, now: Int) -> Bool {
 fn Dispatcher.give_up_limit(edit self, overdue: Event, now: Int) {
   proved require @is_at(now) and @has_only_happened_before(now) and now > 0
   claim @windows.past == old @windows.past and is_no_earlier(@windows.latest, old @windows.latest)
+  claim @limits_left() < (old self).limits_left()
 
   chain = @windows.closing_chain(@network, overdue)
 

@@ -2,6 +2,7 @@ import random
 import ./model
 import ./network { compile }
 import ./parser
+import ./proofs/service
 import ./unthreaded
 
 // `rehearse` returns only once every cook has gone home, and a deadlock fails the test.
@@ -9,6 +10,7 @@ fn expect_same_as_unthreaded(written: Plan, work: [Int], max_threads: Int) {
   compiled = compile(written)
   :possible(timetable) = solver.solve(compiled) else return
   expected = unthreaded.rehearse(written, work)
+  expect service.serve(written, compiled, timetable, work) == expected
   simulate(only: [], () => {
     expect rehearse(written, compiled, timetable, work, max_threads) == expected
   })

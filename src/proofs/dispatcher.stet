@@ -48,8 +48,20 @@ spec fn Dispatcher.has_reported_breaches(self) -> Bool {
     is_given_up == timeline.is_given_up(id, @breaches)
   })
     and every breach in @breaches {
-      every event, aim in @aims.times { aim >= breach.time or @has_happened(event) }
+      breach.limit < @network.limits.size
+        and every event, aim in @aims.times { aim >= breach.time or @has_happened(event) }
     }
+}
+
+pub spec fn Dispatcher.events_left(self) -> Int { @windows.past.count(time => time is none) }
+
+spec fn Dispatcher.limits_left(self) -> Int {
+  @windows.is_given_up.count(is_given_up => not is_given_up)
+}
+
+// Says that no cook is working, and the dispatcher asked to be woken at `now`.
+pub spec fn Dispatcher.is_due(self, now: Int) -> Bool {
+  @last_call >= 0 and @working.is_empty() and not @stations.is_empty() and @wake_at == now
 }
 
 spec fn Dispatcher.has_no_idle_station(self) -> Bool {
@@ -94,6 +106,10 @@ pub spec fn Dispatcher.is_between_calls(self) -> Bool {
     and @knows_who_works()
     and @has_no_idle_station()
     and @lets_clock_jump()
+    and (@last_call < 0
+      or not @working.is_empty()
+      or @stations.is_empty()
+      or any station in @stations { @wake_at == @aims.times.get(station.next) })
     and every event, aim in @aims.times {
       event == 0 or @has_happened(event) == (aim <= @last_call)
     }

@@ -1,0 +1,63 @@
+// Proves that service comes to an end, however long the cooks take. A proof can't follow threads,
+// so this drives the dispatcher from a plain loop, and the tests compare that with the kitchen.
+import /src/dispatcher { Dispatcher }
+import /src/network { Network }
+import /src/plan { Plan }
+import /src/solver { Timetable }
+import /src/timeline { Timeline }
+
+pub fn serve(plan: Plan, network: Network, timetable: Timetable, work: [Int]) -> Timeline {
+  proved require plan.is_well_formed() and network.is_compiled_from(plan)
+  proved require timetable.fits(network)
+  proved require work.size == plan.steps.size and every seconds in work { seconds > 0 }
+  claim terminates
+
+  var dispatcher = Dispatcher.new(plan, network, timetable), now = 0
+  var alarms = List.filled(work.size, 0)  // by step: when its cook will be ready, once it has begun
+  loop {
+    // Each call after the first either lets an event happen, or is nearer to a cook's alarm.
+    decreases (
+      if dispatcher.last_call < 0 { 1 } else { 0 },
+      dispatcher.events_left(),
+      alarms.sum(alarm => max(alarm - dispatcher.last_call, 0)),
+    )
+    invariant dispatcher.is_between_calls()
+      and dispatcher.network == network
+      and alarms.size == work.size
+    invariant dispatcher.last_call < now <= (dispatcher.wake_at else now)
+    invariant every step in dispatcher.working { step < alarms.size and alarms[step] >= now }
+    invariant dispatcher.last_call < 0
+      or not dispatcher.working.is_empty()
+      or dispatcher.is_due(now)
+
+    spec before = dispatcher
+    spec alarms_before = alarms
+    orders = dispatcher.advance(now, dispatcher.working.filter(step => alarms[step] == now))
+    if dispatcher.is_done() { return dispatcher.finish() }
+    for at, step in orders.released {
+      invariant alarms.size == work.size and if at == 0 { alarms == alarms_before }
+      invariant every other in dispatcher.working {
+        alarms[other] > now or orders.released[at..].has(other)
+      }
+
+      alarms[step] = now + work[step]
+    }
+
+    prove dispatcher.events_left() >= 0 and alarms.sum(alarm => max(alarm - now, 0)) >= 0
+    prove if orders.released.is_empty() and not before.working.is_empty() {
+      alarms.sum(alarm => max(alarm - now, 0))
+        < alarms_before.sum(alarm => max(alarm - before.last_call, 0))
+    } by {
+      comes_nearer(alarms, before.working[0], before.last_call, now)
+    }
+
+    var wakes = dispatcher.working.map(step => alarms[step])
+    if orders.wake_at is some(time) { wakes.push(time) }
+    now = wakes.min() else panic("everyone is waiting for someone else")
+  }
+}
+
+proof fn comes_nearer(alarms: [Int], step: Int, then: Int, now: Int) {
+  require 0 <= step < alarms.size, then < now <= alarms[step]
+  claim alarms.sum(alarm => max(alarm - now, 0)) < alarms.sum(alarm => max(alarm - then, 0))
+}
