@@ -7,6 +7,7 @@ import ./frontier { Frontier, Move }
 import ./meaning { end }
 import ./network { LimitId, Network }
 import ./plan { Event, end_of, step_of }
+import ./seconds { minus, plus }
 import ./solver { Timetable }
 import ./windows { Windows, is_no_earlier, leave_nothing_out }
 
@@ -37,6 +38,7 @@ pub fn Aims.postpone(
   steps: [Size],
   time: Int,
 ) -> List<Event> {
+  proved require every step in steps { end(step) < network.event_count }
   proved require windows.are_settled(network) and @fit(network, windows)
   claim @fit(network, windows) and @timetable == old @timetable
   claim (old self).are_postponed_to(@times, network, windows, steps, time)
@@ -45,6 +47,7 @@ pub fn Aims.postpone(
   claim if steps.is_empty() { result.is_empty() }
   claim @slide_together(old @times, network, windows, steps, time)
   claim terminates
+  claim never panics except [plus, minus]
 
   proof leave_nothing_out(windows, network, @times)
   for at, step in steps {
@@ -103,6 +106,7 @@ fn Aims.follow_all(edit self, network: Network, windows: Windows, ids: [LimitId]
   claim every id in ids { @is_followed(network, windows, id) }
   claim @has_only_added(old self, ids, network, windows)
   claim terminates
+  claim never panics except [plus, minus]
 
   for at, id in ids {
     invariant @are_sliding(network, windows)
@@ -112,12 +116,12 @@ fn Aims.follow_all(edit self, network: Network, windows: Windows, ids: [LimitId]
 
     if windows.is_given_up[id] { continue }
     limit = network.limits[id]
-    wished = @times[limit.from] + @timetable.wishes[id]
+    wished = plus(@times[limit.from], @timetable.wishes[id])
     @propose(windows, Move { event: limit.to, time: wished, via: id })
   }
 }
 
-fn Aims.propose(edit self, windows: Windows, move: Move) {
+inline fn Aims.propose(edit self, windows: Windows, move: Move) {
   time = min(move.time, windows.of(move.event).latest else move.time)
   if time > @times[move.event] { @frontier.raise(Move { ..move, time }, @timetable.times) }
 }

@@ -4,6 +4,7 @@ import ./aims { Aims }
 import ./meaning { end, start }
 import ./network { Limit, LimitId, Network, has_minimum, is_in_turn }
 import ./plan { Event, Plan, end_of, is_start, start_of, step_of }
+import ./seconds { minus, plus }
 import ./solver { Timetable }
 import ./timeline { Breach, Happening, Neighbor, Timeline, are_forced }
 import ./windows { Windows, is_no_earlier, leave_nothing_out }
@@ -43,6 +44,7 @@ pub fn Dispatcher.new(plan: Plan, network: Network, timetable: Timetable) -> Dis
   proved require timetable.fits(network)
   claim result.is_between_calls() and result.network == network
   claim result.last_call == -1 and result.wake_at == 0 and result.working.is_empty()
+  claim never panics except [plus, minus]
 
   Dispatcher {
     network,
@@ -58,6 +60,7 @@ fn stations_for(plan: Plan, network: Network) -> List<Station> {
   proved require plan.is_well_formed() and network.is_compiled_from(plan)
   claim are_in_order(result, network) and every station in result { station.next <= station.last }
   claim every event in 1..network.event_count { is_to_come(result, event) }
+  claim never panics
 
   var stations = List<Station>()
   for index, cook in plan.cooks {
@@ -117,6 +120,7 @@ pub fn Dispatcher.advance(edit self, now: Int, ready: [Size]) -> Orders {
   claim if result.wake_at is some(time) { time > now }
 
   // If only the dispatcher was waiting, then something happens when it's woken.
+  claim every step in @working { end(step) < @network.event_count }
   claim @events_left() + result.released.size <= (old self).events_left()
   claim if (old self).is_due(now) { @events_left() < (old self).events_left() }
   claim every step: Size {
@@ -125,6 +129,7 @@ pub fn Dispatcher.advance(edit self, now: Int, ready: [Size]) -> Orders {
   }
 
   claim terminates
+  claim never panics except [plus, minus]
 
   @catch_up(now)
   @note_ready(now, ready)
@@ -132,7 +137,7 @@ pub fn Dispatcher.advance(edit self, now: Int, ready: [Size]) -> Orders {
   // The rest can't end until the next second.
   @make_room(now)
   spec unmoved = self
-  sliding = @postpone(now + 1)
+  sliding = @postpone(plus(now, 1))
   spec moved = self
   prove @is_at(now) and @keeps_working_past(now) and @knows_who_works()
 
@@ -178,6 +183,7 @@ fn Dispatcher.catch_up(edit self, now: Int) {
   proved require @is_between_calls() and @last_call < now <= (@wake_at else now)
   claim @is_at(now) and @has_only_happened_before(now) and @knows_who_works()
   claim if @working.is_empty() { @aims.times == (old @aims).times }
+  claim never panics except [plus, minus]
 
   _ = @postpone(now)
   proof jumped(old self, @aims.times, now)
@@ -185,6 +191,7 @@ fn Dispatcher.catch_up(edit self, now: Int) {
 }
 
 fn Dispatcher.postpone(edit self, time: Int) -> List<Event> {
+  proved require every step in @working { step < @ready_at.size }
   claim (old @aims).are_postponed_to(@aims.times, @network, @windows, @working, time)
   claim every event in 0..@aims.times.size {
     result.has(event) == (@aims.times[event] > (old @aims).times[event])
@@ -194,6 +201,7 @@ fn Dispatcher.postpone(edit self, time: Int) -> List<Event> {
   claim if @working.is_empty() { result.is_empty() }
   claim @aims.slide_together((old @aims).times, @network, @windows, @working, time)
   claim @aims.timetable == (old @aims).timetable
+  claim never panics except [plus, minus]
 
   moved = @aims.postpone(@network, @windows, @working, time)
   prove every index, breach in @breaches {
@@ -216,6 +224,8 @@ fn Dispatcher.note_ready(edit self, now: Int, ready: [Size]) {
     @working.has(step) == ((old @working).has(step) and not ready.has(step))
   }
 
+  claim never panics
+
   for at, step in ready {
     invariant @ready_at.size == old @ready_at.size
     invariant every other in 0..@ready_at.size {
@@ -233,6 +243,7 @@ fn Dispatcher.make_room(edit self, now: Int) {
   proved require @knows_who_works() and @is_at(now) and @has_only_happened_before(now)
   claim @windows.past == old @windows.past
   claim every step in @working { @windows.capped(end(step), now + 1) == now + 1 }
+  claim never panics except [minus]
 
   for at, step in copy @working {
     invariant @windows.past == old @windows.past
@@ -264,6 +275,7 @@ fn Dispatcher.let_happen(edit self, now: Int, starts: Bool) -> List<Size> {
   claim @windows.are_within(old @windows)
   claim @events_left() == (old self).events_left() - result.size
   claim if result.is_empty() { @stations == old @stations }
+  claim never panics except [plus, minus]
 
   var steps = List<Size>()
   for index in 0..@stations.size {
@@ -303,6 +315,7 @@ fn Dispatcher.carry_out(edit self, index: Size, now: Int) {
   claim @events_left() == (old self).events_left() - 1
   claim @working
     == if is_start(station.next) { old @working + [step_of(station.next)] } else { old @working }
+  claim never panics except [plus, minus]
 
   event = @stations[index].next
   window = @windows.of(event)
@@ -320,7 +333,7 @@ fn Dispatcher.carry_out(edit self, index: Size, now: Int) {
 }
 
 // Returns the events that a limit ties to this one, and that aren't due until after `now`.
-fn Dispatcher.neighbors_to_come(self, event: Event, now: Int) -> List<Neighbor> {
+inline fn Dispatcher.neighbors_to_come(self, event: Event, now: Int) -> List<Neighbor> {
   var events = @network.limits_from(event).map(id => @network.limits[id].to)
   events.retain(neighbor => @aims.times[neighbor] > now)
   events.sort()
@@ -329,7 +342,7 @@ fn Dispatcher.neighbors_to_come(self, event: Event, now: Int) -> List<Neighbor> 
 }
 
 // Returns whether this is the end of a step that's still not ready, in its window's last second.
-fn Dispatcher.is_overdue(self, event: Event, now: Int) -> Bool {
+inline fn Dispatcher.is_overdue(self, event: Event, now: Int) -> Bool {
   not is_start(event)
     and @ready_at[step_of(event)] == not_ready
     and @windows.of(event).is_closed_after(now)
@@ -337,8 +350,12 @@ fn Dispatcher.is_overdue(self, event: Event, now: Int) -> Bool {
 
 fn Dispatcher.give_up_limit(edit self, overdue: Event, now: Int) {
   proved require @is_at(now) and @has_only_happened_before(now) and now > 0
+  proved require 0 < overdue < @network.event_count
+    and @is_overdue(overdue, now)
+    and not @has_happened(overdue)
   claim @windows.past == old @windows.past and is_no_earlier(@windows.latest, old @windows.latest)
   claim @limits_left() < (old self).limits_left()
+  claim never panics except [minus]
 
   chain = @windows.closing_chain(@network, overdue)
 
@@ -347,6 +364,7 @@ fn Dispatcher.give_up_limit(edit self, overdue: Event, now: Int) {
   first = chain.find_last_where(id => @is_overdue(@network.limits[id].from, now))
     else panic("the chain begins at an overdue step")
   late_step = step_of(@network.limits[chain[first]].from)
+  proof leads_back_in_time(self, chain[chain.size - 1], now)
   limit = limit_to_give_up(@network, chain[first..])
   since = @aims.times[@network.limits[chain[chain.size - 1]].to]
   breach = Breach { time: now, late_step, limit, since }
@@ -371,6 +389,7 @@ fn limit_to_give_up(network: Network, chain: [LimitId]) -> LimitId {
 // none can come due before one of them reaches the end of its window. That lets a long delay pass
 // in one jump.
 fn Dispatcher.next_decision(edit self, now: Int, sliding: [Event]) -> Int? {
+  proved require now >= 0 and every event in sliding { event < @network.event_count }
   proved require every station in @stations {
     station.next <= station.last and @aims.times[station.next] > now
   }
@@ -380,6 +399,8 @@ fn Dispatcher.next_decision(edit self, now: Int, sliding: [Event]) -> Int? {
   claim if sliding.is_empty() and not @stations.is_empty() {
     any station in @stations { result == @aims.times[station.next] }
   }
+
+  claim never panics except [plus]
 
   proof leave_nothing_out(@windows, @network, @aims.times)
   var soonest: Int? = none
@@ -391,7 +412,7 @@ fn Dispatcher.next_decision(edit self, now: Int, sliding: [Event]) -> Int? {
 
     @is_sliding[event] = true
     latest = @windows.of(event).latest else continue
-    soonest = sooner(soonest, now + 1 + latest - @aims.times[event])
+    soonest = sooner(soonest, plus(plus(now, 1), latest - @aims.times[event]))
   }
 
   for at, station in @stations {

@@ -5,6 +5,7 @@
 // along a limit, so an event's first move is also its last.
 import ./network { LimitId }
 import ./plan { Event }
+import ./seconds { minus }
 
 // A new time for an event, and the limit that calls for it, if any.
 pub data Move { event: Event, time: Int, via: LimitId? = none }
@@ -33,17 +34,17 @@ pub fn Frontier.new() -> Frontier {
 }
 
 // Queues a move that makes an event later. `feasible` keeps every limit that's being followed.
-pub fn Frontier.raise(edit self, move: Move, feasible: [Int]) {
+pub inline fn Frontier.raise(edit self, move: Move, feasible: [Int]) {
   claim @is_with(old self, move)
 
-  @heap.push(Ranked { rank: move.time - feasible[move.event], move }, goes_first)
+  @heap.push(Ranked { rank: minus(move.time, feasible[move.event]), move }, goes_first)
 }
 
 // Queues a move that makes an event earlier. Don't mix these with moves that make one later.
 pub fn Frontier.lower(edit self, move: Move, feasible: [Int]) {
   claim @is_with(old self, move)
 
-  @heap.push(Ranked { rank: feasible[move.event] - move.time, move }, goes_first)
+  @heap.push(Ranked { rank: minus(feasible[move.event], move.time), move }, goes_first)
 }
 
 pub fn Frontier.next(edit self) -> Move? {

@@ -30,10 +30,11 @@ pub type Network {
   inward: List<List<LimitId>>,
 }
   claim every limit in @limits { limit.from < @event_count and limit.to < @event_count }
+  claim every limit in @limits { limit.is_maximum or limit.offset >= 0 }
   claim @outward.size == @event_count and is_index(@outward, @limits.map(limit => limit.from))
   claim @inward.size == @event_count and is_index(@inward, @limits.map(limit => limit.to))
 
-pub fn Network.limits_from(self, event: Event) -> [LimitId] {
+pub inline fn Network.limits_from(self, event: Event) -> [LimitId] {
   claim every id in result { id < @limits.size and @limits[id].from == event }
   claim every id, limit in @limits {
     if limit.from == event { result.has(id) }

@@ -5,6 +5,12 @@ pub const max_seconds = 1_000_000_000
 
 pub type Seconds = Int where 0 <= it <= max_seconds
 
+// During service, times are only added or subtracted here. An overflow would take billions of steps
+// or delays, and it's the one way to panic that proofs/service.stet doesn't rule out.
+pub fn plus(a: Int, b: Int) -> Int { a + b }
+
+pub fn minus(a: Int, b: Int) -> Int { a - b }
+
 // For messages about a time that can't be read.
 pub const expected_form = "a time such as 45s, 4m or 1h2m3s, of at most {max_seconds}s"
 

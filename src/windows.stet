@@ -5,6 +5,7 @@
 import ./frontier { Frontier, Move }
 import ./network { LimitId, Network }
 import ./plan { Event, service_begins }
+import ./seconds { minus, plus }
 import ./verify
 
 part proofs/windows
@@ -71,13 +72,23 @@ pub spec fn Windows.are_within(self, before: Windows) -> Bool {
   is_no_earlier(before.latest, @latest) and @is_given_up == before.is_given_up
 }
 
+// Says that this limit is what closes the window of its `from`, an event that's still to come.
+pub spec fn Windows.is_closing(self, network: Network, id: Int) -> Bool {
+  @have_shape(network)
+    and network.limits.get(id) is some(limit)
+    and not @is_given_up[id]
+    and @past[limit.from] is none
+    and @latest[limit.to] != never_closes
+    and @latest[limit.from] == @latest[limit.to] - limit.offset
+}
+
 pub spec fn is_no_earlier(times: [Int], than: [Int]) -> Bool {
   times.size == than.size and every event in 0..times.size { times[event] >= than[event] }
 }
 
 // No window leaves out a time that the limits allow. `fix` claims that none has a time too many.
 pub proof fn leave_nothing_out(windows: Windows, network: Network, times: List<Int>) {
-  require windows.are_settled(network)
+  require windows.are_settled(network), every time in times { time <= never_closes }
   claim if windows.is_way_on(network, times) { is_no_earlier(windows.latest, times) }
   claim if windows.allows(network, times) { is_no_earlier(times, windows.earliest) }
 
@@ -95,6 +106,7 @@ pub fn Windows.new(network: Network, feasible: List<Int>) -> Windows {
     and every time in feasible { time >= 0 }
   claim result.are_settled(network)
   claim terminates
+  claim never panics except [plus, minus]
   claim every is_given_up in result.is_given_up { not is_given_up }
   claim every time in result.floor { time == 0 }
   claim every event, time in result.past {
@@ -127,7 +139,7 @@ pub fn Windows.new(network: Network, feasible: List<Int>) -> Windows {
   windows
 }
 
-pub fn Windows.of(self, event: Event) -> Window {
+pub inline fn Windows.of(self, event: Event) -> Window {
   claim every time: Int {
     result.has(time) == (@earliest[event] <= time <= @latest[event])
   }
@@ -148,6 +160,7 @@ pub fn Windows.fix(edit self, network: Network, event: Event, time: Int) {
   // Whichever time was picked from the window, here's a timing that has it and keeps the limits.
   claim (old self).allows(network, @earliest) and @earliest[event] == time
   claim terminates
+  claim never panics except [plus, minus]
 
   // Putting everything back by the same amount keeps the limits, so nothing has to move further.
   spec shifted = Times { of: @earliest.map(opens => opens + time - @earliest[event]) }
@@ -172,14 +185,27 @@ pub fn Windows.fix(edit self, network: Network, event: Event, time: Int) {
 
 // Returns the chain of limits that closes an event's window, which leads from it to a past event.
 pub fn Windows.closing_chain(self, network: Network, event: Event) -> List<LimitId> {
-  proved require @are_settled(network)
-  claim every id in result { @is_given_up.get(id) == false }
+  proved require @are_settled(network) and event < network.event_count
+  claim every id in result { @is_closing(network, id) }
+  claim if @latest[event] != never_closes and @past[event] is none {
+    result.first() is some(first) and network.limits[first].from == event
+  }
+
+  claim if result.last() is some(last) { @past[network.limits[last].to] is not none }
   claim terminates
+  claim never panics
 
   var chain = List<LimitId>(), at = event
   while @closed_by[at] is some(id) {
     decreases @stamps.of.get(at) else 0
-    invariant every link in chain { @is_given_up.get(link) == false }
+    invariant every link in chain { @is_closing(network, link) }
+    invariant if chain.first() is some(first) {
+      network.limits[first].from == event
+    } else {
+      at == event
+    }
+
+    invariant if chain.last() is some(last) { network.limits[last].to == at }
 
     chain.push(id)
     at = network.limits[id].to
@@ -190,12 +216,14 @@ pub fn Windows.closing_chain(self, network: Network, event: Event) -> List<Limit
 
 // Stops keeping a maximum, so the windows that it was closing close later. No window opens earlier.
 pub fn Windows.give_up(edit self, network: Network, id: LimitId) {
+  proved require network.limits.get(id) is some(limit) and limit.is_maximum
   require network.limits[id].is_maximum  // A minimum is a prerequisite, and is always kept.
   proved require @are_settled(network)
   claim @are_settled(network)
   claim @is_given_up == (old @is_given_up).with_item_at(id, true) and @past == old @past
   claim @earliest == old @earliest and @floor == @earliest and is_no_earlier(@latest, old @latest)
   claim terminates
+  claim never panics except [minus]
 
   // Forget the latest times that relied on this limit, and then work them out from the others.
   reopened = @forget_closed_by(network, id)
@@ -215,6 +243,7 @@ pub fn Windows.give_up(edit self, network: Network, id: LimitId) {
 
 // Reopens each window whose closing chain has this limit, and returns their events.
 fn Windows.forget_closed_by(edit self, network: Network, id: LimitId) -> List<Event> {
+  proved require id < network.limits.size
   proved require @are_settled(network)
   claim @have_forgotten(old self, result)
   claim every link in @closed_by {
@@ -222,6 +251,7 @@ fn Windows.forget_closed_by(edit self, network: Network, id: LimitId) -> List<Ev
   }
 
   claim terminates
+  claim never panics
 
   var reopened = List<Event>(), next = 0
   @forget_if_closed_by(network, id, edit reopened)
@@ -275,6 +305,7 @@ fn Windows.spread_earliest(edit self, network: Network) {
   }
 
   claim terminates
+  claim never panics except [plus, minus]
 
   while @frontier.next() is some(move) {
     decreases (@earliest.sum(time => never_closes - time), @frontier.moves().size)
@@ -294,6 +325,7 @@ fn Windows.spread_earliest(edit self, network: Network) {
 }
 
 fn Windows.follow_all(edit self, network: Network, ids: [LimitId]) {
+  proved require every id in ids { id < network.limits.size }
   proved require @are_opening(network)
   claim @are_opening(network)
     and every move in (old @frontier).moves() { @frontier.moves().has(move) }
@@ -303,6 +335,7 @@ fn Windows.follow_all(edit self, network: Network, ids: [LimitId]) {
   }
 
   claim terminates
+  claim never panics except [plus, minus]
 
   for at, id in ids {
     invariant @are_opening(network)
@@ -316,7 +349,7 @@ fn Windows.follow_all(edit self, network: Network, ids: [LimitId]) {
 
     if @is_given_up[id] { continue }
     limit = network.limits[id]
-    time = @earliest[limit.from] + limit.offset
+    time = plus(@earliest[limit.from], limit.offset)
     if time > @earliest[limit.to] { @frontier.raise(Move { event: limit.to, time }, @feasible) }
   }
 }
@@ -335,6 +368,7 @@ fn Windows.spread_latest(edit self, network: Network) {
   }
 
   claim terminates
+  claim never panics except [minus]
 
   while @frontier.next() is some(move) {
     decreases (@latest.sum(), @frontier.moves().size)
@@ -361,6 +395,7 @@ fn Windows.spread_latest(edit self, network: Network) {
 
 // Queues the latest time that each limit allows its `from`, if that's any tighter.
 fn Windows.follow_all_back(edit self, network: Network, ids: [LimitId]) {
+  proved require every id in ids { id < network.limits.size }
   proved require @are_closing(network)
   claim @are_closing(network)
     and every move in (old @frontier).moves() { @frontier.moves().has(move) }
@@ -370,6 +405,7 @@ fn Windows.follow_all_back(edit self, network: Network, ids: [LimitId]) {
   }
 
   claim terminates
+  claim never panics except [minus]
 
   for at, id in ids {
     invariant @are_closing(network)
@@ -383,7 +419,7 @@ fn Windows.follow_all_back(edit self, network: Network, ids: [LimitId]) {
 
     limit = network.limits[id]
     if @is_given_up[id] or @latest[limit.to] == never_closes { continue }
-    time = @latest[limit.to] - limit.offset
+    time = minus(@latest[limit.to], limit.offset)
     if time < @latest[limit.from] {
       @frontier.lower(Move { event: limit.from, time, via: id }, @feasible)
     }

@@ -3,6 +3,8 @@ part of aims
 
 spec fn Aims.have_shape(self, network: Network) -> Bool {
   @times.size == network.event_count
+    and @put_back_by.size == network.event_count
+    and @timetable.times.size == network.event_count
     and @timetable.wishes.size == network.limits.size
     and every id, limit in network.limits { @timetable.wishes[id] >= limit.offset }
 }
@@ -32,8 +34,12 @@ pub spec fn Aims.are_postponed_to(
 spec fn Aims.are_sliding(self, network: Network, windows: Windows) -> Bool {
   @have_shape(network)
     and is_no_earlier(windows.latest, @times)
+    and windows.earliest.size == @times.size
+    and windows.is_given_up.size == network.limits.size
     and every move in @frontier.moves() {
-      move.event < @times.size and move.time <= windows.latest[move.event]
+      move.event < @times.size
+        and move.time <= windows.latest[move.event]
+        and if move.via is some(id) { id < network.limits.size }
     }
 }
 

@@ -139,6 +139,15 @@ proof fn never_fall(times: [Int], first: Int, last: Int) {
   if first < last { never_fall(times, first, last - 1) }
 }
 
+proof fn leads_back_in_time(dispatcher: Dispatcher, id: LimitId, now: Int) {
+  require dispatcher.is_at(now), dispatcher.has_only_happened_before(now), now > 0
+  require dispatcher.windows.is_closing(dispatcher.network, id)
+  require dispatcher.has_happened(dispatcher.network.limits[id].to)
+  claim dispatcher.network.limits[id].is_maximum
+
+  leave_nothing_out(dispatcher.windows, dispatcher.network, dispatcher.aims.times)
+}
+
 proof fn closed_window_forces(dispatcher: Dispatcher, breach: Breach) {
   require dispatcher.has_only_happened_before(breach.time), breach.time > 0
   require end(breach.late_step) < dispatcher.windows.latest.size

@@ -3,14 +3,16 @@
 import /src/dispatcher { Dispatcher }
 import /src/network { Network }
 import /src/plan { Plan }
+import /src/seconds { plus }
 import /src/solver { Timetable }
 import /src/timeline { Timeline }
 
 pub fn serve(plan: Plan, network: Network, timetable: Timetable, work: [Int]) -> Timeline {
   proved require plan.is_well_formed() and network.is_compiled_from(plan)
   proved require timetable.fits(network)
-  proved require work.size == plan.steps.size and every seconds in work { seconds > 0 }
+  proved require work.size == plan.steps.size and every needed in work { needed > 0 }
   claim terminates
+  claim never panics except [plus, seconds.minus]
 
   var dispatcher = Dispatcher.new(plan, network, timetable), now = 0
   var alarms = List.filled(work.size, 0)  // by step: when its cook will be ready, once it has begun
@@ -40,7 +42,7 @@ pub fn serve(plan: Plan, network: Network, timetable: Timetable, work: [Int]) ->
         alarms[other] > now or orders.released[at..].has(other)
       }
 
-      alarms[step] = now + work[step]
+      alarms[step] = plus(now, work[step])
     }
 
     prove dispatcher.events_left() >= 0 and alarms.sum(alarm => max(alarm - now, 0)) >= 0

@@ -36,6 +36,7 @@ spec fn Windows.have_shape(self, network: Network) -> Bool {
     and @latest.size == network.event_count
     and @closed_by.size == network.event_count
     and @past.size == network.event_count
+    and @feasible.size == network.event_count
     and @floor.size == network.event_count
     and @stamps.of.size == network.event_count
     and @is_given_up.size == network.limits.size
@@ -75,7 +76,9 @@ spec fn Windows.could_close(self, network: Network, id: LimitId, event: Int, tim
 
 // Follows the links from an event to the past.
 proof fn closes_no_sooner(windows: Windows, network: Network, times: List<Int>, event: Int) {
-  require windows.are_settled(network), windows.is_way_on(network, times), 0 <= event < times.size
+  require windows.have_causes(network), windows.keeps_limits_if_closed(network, windows.latest)
+  require windows.is_way_on(network, times), 0 <= event < times.size
+  require every time in times { time <= never_closes }
   decreases windows.stamps.of[event]
   claim times[event] <= windows.latest[event]
 
