@@ -25,7 +25,7 @@ pub type Board {
   claim every activity in @cooks {
     if activity is :working(until) { until > @now }
   }
-  claim every method { @now >= old @now }
+  claim every method { @now >= old @now and (@is_closed or not old @is_closed) }
 
 fn is_busy(activity: Activity) -> Bool { activity is :has_ticket(_) | :woken | :thinking }
 
@@ -49,6 +49,8 @@ pub fn Board.hand_out(edit self, cook: Size, step: Size) {
 // Returns none if the cook has to wait.
 pub fn Board.take_message(edit self, cook: Size) -> Message? {
   claim if @is_closed { result == :go_home }
+  claim if not @is_closed and (old @cooks)[cook] is :has_ticket(step) { result == :start(step) }
+  claim if not @is_closed and (old @cooks)[cook] is :woken { result == :time_is_up }
 
   if @is_closed { return :go_home }
   message: Message = match @cooks[cook] {
@@ -117,4 +119,8 @@ fn soonest(cooks: [Activity], wake_at: Int?) -> Int? {
   time
 }
 
-pub fn Board.close(edit self) { @is_closed = true }
+pub fn Board.close(edit self) {
+  claim @is_closed
+
+  @is_closed = true
+}

@@ -74,6 +74,7 @@ pub fn rehearse(
 
 fn dispatch(plan: Plan, take dispatcher: Dispatcher) -> Timeline {
   proved require dispatcher.is_between_calls()
+  claim if succeeds { Pass.close called }
   claim if succeeds {
     timeline.are_forced(result.breaches, (old dispatcher).network.limits, result.times)
   }

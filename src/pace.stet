@@ -8,6 +8,11 @@ pub data BadDelay { message: Text }
 // A step takes its shortest time, or with a seed, any time in its range. Then come the `delays`
 // that name it, such as "sear=90s".
 pub fn work_for(plan: Plan, delays: [Text], seed: u64? = none) -> List<Int> {
+  claim if succeeds {
+    result.size == plan.steps.size
+      and every index, step in plan.steps { result[index] >= step.duration.least }
+  }
+
   var work = plan.steps.map(step => Int(step.duration.least))
   if seed is some(number) {
     var rng = random.new(number)
