@@ -114,6 +114,42 @@ fn random_range(edit rng: random.Rng, lowest: Int) -> Range {
 
 fn random_width(edit rng: random.Rng) -> Int { [0, 1, 2, 4, 8, 16][rng.below(6)] }
 
+// Returns a plan's text, and the plan with the line numbers that it has there.
+pub fn written_out(made: Plan) -> (Text, Plan) {
+  var lines = List<Text>(), numbered = copy made
+  for cook in made.cooks {
+    lines.push("cook {cook.name}")
+    for index in cook.first_step..cook.first_step + cook.step_count {
+      lines.push("step {made.steps[index].name} {range_text(made.steps[index].duration)}")
+      numbered.steps[index].line = lines.size
+    }
+  }
+
+  for edit gap in numbered.gaps {
+    (earlier, later) = (name_of(made, gap.earlier), name_of(made, gap.later))
+    lines.push("gap {earlier} -> {later} {range_text(gap.range)}")
+    gap.line = lines.size
+  }
+
+  for edit together in numbered.togethers {
+    names = together.steps.map(step => made.steps[step].name)
+    lines.push("together {together.spread}s {names.join(" ")}")
+    together.line = lines.size
+  }
+
+  (lines.join("\n"), numbered)
+}
+
+pub fn name_of(made: Plan, event: Int) -> Text {
+  if event == 0 { return "service" }
+  made.steps[(event - 1) / 2].name + [".end", ".start"][event % 2]
+}
+
+fn range_text(range: Range) -> Text {
+  most = range.most else return "{range.least}s.."
+  if most == range.least { "{most}s" } else { "{range.least}s..{most}s" }
+}
+
 // Says that event `b` comes at most `most` seconds after event `a`, because of this line.
 pub data Bound { a: Int, b: Int, most: Int, line: Int, is_maximum: Bool = false }
 

@@ -1,3 +1,6 @@
+import random
+import ./model
+
 const sample = """
   # A gap may come before its steps.
   gap sear -> carve 5m..8m
@@ -30,6 +33,12 @@ test "reads every kind of line" {
     ],
     togethers: [Together { steps: [1, 2], spread: 30, line: 11 }],
   }
+}
+
+test "a random plan reads back as it was written" (seed: u32) {
+  var rng = random.new(seed)
+  (text, written) = model.written_out(model.random_plan(edit rng))
+  expect parse(text) == written
 }
 
 test "events have the names that a plan gives them" {

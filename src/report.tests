@@ -1,8 +1,9 @@
 import random
-import ./model
+import ./model { Bound }
 import ./network { compile }
 import ./parser
 import ./plan { Step }
+import ./solver
 import ./trials { Trial, random_trials, trial_of }
 import ./unthreaded
 
@@ -175,4 +176,49 @@ test "a row prints its window, its delay, its hold and its neighbors' windows" (
 
 fn span(window: Window) -> Text {
   "{as_clock(window.earliest)}..{window.latest.map(time => as_clock(time)) else ""}"
+}
+
+test "a timetable prints the model's windows" (seed: u32) {
+  for trial in random_trials(seed, 0.0) {
+    times = trial.timetable.times
+    text = timetable(trial.written, times, Windows.new(compile(trial.written), times))
+    (open, _) = trial.windows_around()[0]
+    for index, step in trial.written.steps {
+      (start, end) = (2 * index + 1, 2 * index + 2)
+      planned = "{as_clock(times[start])} to {as_clock(times[end])}"
+      expect text.lines()[index + 1].words().list().join(" ")
+        == "cook{step.cook} {step.name} {planned} {span(open[start])} {span(open[end])}"
+    }
+  }
+}
+
+// Returns the ways that a refusal may word a bound.
+fn wordings(written: Plan, bound: Bound) -> List<Text> {
+  (a, b) = (model.name_of(written, bound.a), model.name_of(written, bound.b))
+  start = "  line {bound.line}:"
+  if bound.is_maximum {
+    return ["{start} {b} is at most {as_length(bound.most)} after {a}"]
+  }
+
+  at_least = "{start} {a} is at least {as_length(-bound.most)} after {b}"
+  if bound.most == 0 { [at_least, "{start} {a} waits for {b}"] } else { [at_least] }
+}
+
+test "a refusal prints a closed circle of the plan's own limits, and its excess" (seed: u32) {
+  var rng = random.new(seed)
+  for _ in 0..20 {
+    written = model.random_plan(edit rng)
+    compiled = compile(written)
+    :impossible(ids) = solver.solve(compiled) else continue
+    lines = refusal(written, compiled, ids).lines()
+    circle = lines[1..lines.size - 1].map(line => {
+      model.bounds_of(written).first_where(bound => wordings(written, bound).has(line))
+        else panic("the plan doesn't say {line}")
+    })
+
+    for index, bound in circle { expect bound.a == circle[(index + 1) % circle.size].b }
+    (event, excess) = (model.name_of(written, circle[0].b), -circle.sum(bound => bound.most))
+    expect excess > 0
+    expect lines.last() == "Together they put {event} {as_length(excess)} after itself."
+  }
 }
