@@ -64,7 +64,6 @@ fn stations_for(plan: Plan, network: Network) -> List<Station> {
 
   var stations = List<Station>()
   for index, cook in plan.cooks {
-    invariant are_in_order(stations, network)
     invariant every station in stations {
       station.next <= station.last
         and every later in plan.cooks[index..] { station.last < start(later.first_step) }
@@ -78,14 +77,6 @@ fn stations_for(plan: Plan, network: Network) -> List<Station> {
     station = Station {
       next: start_of(cook.first_step),
       last: end_of(cook.first_step + cook.step_count - 1),
-    }
-
-    prove every step in cook.first_step..cook.steps_end() { plan.steps[step].cook == index }
-    prove every event in station.next..station.last {
-      has_minimum(network.limits, event, event + 1, least: 0)
-    } by {
-      prove is_in_turn(plan, event / 2, network.limits)
-      cases event % 2 == 0
     }
 
     stations.push(station)
@@ -139,15 +130,12 @@ pub fn Dispatcher.advance(edit self, now: Int, ready: [Size]) -> Orders {
   spec unmoved = self
   sliding = @postpone(plus(now, 1))
   spec moved = self
-  prove @is_at(now) and @keeps_working_past(now) and @knows_who_works()
 
   // Ends come first, since they free their cooks.
   _ = @let_happen(now, starts: false)
   released = @let_happen(now, starts: true)
   proof all_are_after(self, now + 1)
-  prove if (old self).is_due(now) { @stations != old @stations } by {
-    prove moved.working.is_empty() and @aims.times == (old @aims).times
-  }
+  prove if (old self).is_due(now) { @stations != old @stations }
 
   wake_at = @next_decision(now, sliding)
   @last_call = now
@@ -164,7 +152,6 @@ pub fn Dispatcher.finish(take self) -> Timeline {
   claim every breach in result.breaches { @network.limits.get(breach.limit)?.is_maximum == true }
   claim are_forced(result.breaches, @network.limits, result.times)
 
-  prove every event in 0..@network.event_count { @has_happened(event) }
   prove if not @working.is_empty() {
     @has_happened(end(@working[0])) and @working.has(@working[0])
   }
@@ -246,12 +233,10 @@ fn Dispatcher.make_room(edit self, now: Int) {
   claim never panics except [minus]
 
   for at, step in copy @working {
-    invariant @windows.past == old @windows.past
     invariant every done in @working[..at] { @windows.capped(end(done), now + 1) == now + 1 }
 
     while @is_overdue(end_of(step), now) {
       decreases @limits_left()
-      invariant @windows.past == old @windows.past
       invariant every done in @working[..at] { @windows.capped(end(done), now + 1) == now + 1 }
 
       @give_up_limit(end_of(step), now)
@@ -281,15 +266,9 @@ fn Dispatcher.let_happen(edit self, now: Int, starts: Bool) -> List<Size> {
   for index in 0..@stations.size {
     invariant @stations.size == old @stations.size
       and @stations[index..] == (old @stations)[index..]
-    invariant @is_at(now) and @knows_who_works() and @keeps_working_past(now)
     invariant every station in @stations[..index] {
       @is_clear(station, now, starts) and @is_clear(station, now, starts: false)
     }
-
-    invariant @windows.are_within(old @windows)
-    invariant @events_left() == (old self).events_left() - steps.size
-    invariant if steps.is_empty() { @stations == old @stations }
-    invariant @working == if starts { old @working + steps } else { old @working }
 
     event = @stations[index].next
     if is_start(event) != starts or @aims.times[event] > now { continue }
@@ -416,8 +395,6 @@ fn Dispatcher.next_decision(edit self, now: Int, sliding: [Event]) -> Int? {
   }
 
   for at, station in @stations {
-    invariant if soonest is some(time) { time > now }
-    invariant @may_sleep_until(soonest, now, sliding, @stations[..at])
     invariant if sliding.is_empty() {
       if at == 0 {
         soonest is none

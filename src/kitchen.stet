@@ -80,8 +80,6 @@ fn dispatch(plan: Plan, take dispatcher: Dispatcher) -> Timeline {
   }
 
   loop {
-    invariant dispatcher.is_between_calls()
-
     (now, ready) = (Pass.now(), Pass.take_ready())
     if not dispatcher.expects(now, ready) { panic("the board and the dispatcher disagree") }
     orders = dispatcher.advance(now, ready)

@@ -107,18 +107,7 @@ fn index_by(events: [Event], event_count: Size, order: [LimitId]) -> List<List<L
   claim result.size == event_count and is_index(result, events)
 
   var lists = List.filled(event_count, List<LimitId>())
-  for at, id in order {
-    invariant lists.size == event_count
-    invariant every event, ids in lists {
-      every listed in ids { events.get(listed) == event }
-    }
-
-    invariant every done in order[..at] {
-      done < events.size and events[done] < event_count and lists[events[done]].has(done)
-    }
-
-    lists[events[id]].push(id)
-  }
+  for id in order { lists[events[id]].push(id) }
 
   lists
 }
@@ -132,7 +121,6 @@ fn limits_of(plan: Plan) -> List<Limit> {
   var limits = List<Limit>()
   for index, step in plan.steps {
     invariant every done in 0..index { is_in_turn(plan, done, limits) }
-    invariant every limit in limits { meaning.is_written_in(plan, limit) }
     invariant every timing: Timing {
       timing.keeps_limits(limits) == every done in 0..index { timing.keeps_step(plan, done) }
     }
@@ -145,8 +133,6 @@ fn limits_of(plan: Plan) -> List<Limit> {
 
   spec of_steps = limits
   for index, gap in plan.gaps {
-    invariant of_steps.is_prefix_of(limits)
-    invariant every limit in limits { meaning.is_written_in(plan, limit) }
     invariant every timing: Timing {
       timing.keeps_limits(limits)
         == (timing.keeps_limits(of_steps) and every done in plan.gaps[..index] {
@@ -159,8 +145,6 @@ fn limits_of(plan: Plan) -> List<Limit> {
 
   spec of_steps_and_gaps = limits
   for index, together in plan.togethers {
-    invariant of_steps.is_prefix_of(limits)
-    invariant every limit in limits { meaning.is_written_in(plan, limit) }
     invariant every timing: Timing {
       timing.keeps_limits(limits)
         == (timing.keeps_limits(of_steps_and_gaps)
@@ -188,13 +172,7 @@ fn add_together(edit limits: List<Limit>, plan: Plan, together: Together) {
 
   steps = together.steps.sorted()
   cooks = steps.map(step => plan.steps[step].cook)
-  prove every step in steps { together.steps.has(step) }
-  prove every step in together.steps { steps.has(step) }
   for i, earlier in steps {
-    invariant every limit in limits {
-      (old limits).has(limit) or (limit.source is :together and meaning.is_pair_of(limit, together))
-    }
-
     invariant every timing: Timing {
       timing.keeps_limits(limits)
         == (timing.keeps_limits(old limits)

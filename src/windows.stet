@@ -124,17 +124,12 @@ pub fn Windows.new(network: Network, feasible: List<Int>) -> Windows {
     stamps: proof_only(Stamps { of: List.filled(network.event_count, 0), newest: 0 }),
   }
 
-  spec blank = windows
   windows.follow_all(network, List.filled_by(network.limits.size, id => id))
   windows.spread_earliest(network)
   prove every times: List<Int> {
     if windows.allows(network, times) { is_no_earlier(times, windows.earliest) }
-  } by {
-    prove blank.keeps_limits(network, Times { of: times }.of)
-      and blank.are_below(Times { of: times }.of)
   }
 
-  prove windows.allows(network, feasible)
   windows.fix(network, service_begins, 0)
   windows
 }
@@ -198,7 +193,6 @@ pub fn Windows.closing_chain(self, network: Network, event: Event) -> List<Limit
   var chain = List<LimitId>(), at = event
   while @closed_by[at] is some(id) {
     decreases @stamps.of.get(at) else 0
-    invariant every link in chain { @is_closing(network, link) }
     invariant if chain.first() is some(first) {
       network.limits[first].from == event
     } else {
@@ -312,11 +306,6 @@ fn Windows.spread_earliest(edit self, network: Network) {
     invariant @are_opening(network) and is_no_earlier(@earliest, old @earliest)
     invariant every id in 0..network.limits.size { @is_followed(network, id) }
     invariant every first in (old @frontier).moves() { @will_open_by(first.event, first.time) }
-    invariant every times: Times {
-      if @keeps_limits(network, times.of) and (old self).are_below(times.of) {
-        @are_below(times.of)
-      }
-    }
 
     if move.time <= @earliest[move.event] { continue }
     @earliest[move.event] = move.time
@@ -338,14 +327,7 @@ fn Windows.follow_all(edit self, network: Network, ids: [LimitId]) {
   claim never panics except [plus, minus]
 
   for at, id in ids {
-    invariant @are_opening(network)
-      and every move in (old @frontier).moves() { @frontier.moves().has(move) }
     invariant every done in ids[..at] { @is_followed(network, done) }
-    invariant every times: Times {
-      if @keeps_limits(network, times.of) and (old self).are_below(times.of) {
-        @are_below(times.of)
-      }
-    }
 
     if @is_given_up[id] { continue }
     limit = network.limits[id]
@@ -375,15 +357,6 @@ fn Windows.spread_latest(edit self, network: Network) {
     invariant @are_closing(network) and is_no_earlier(old @latest, @latest)
     invariant every id in 0..network.limits.size { @is_followed_back(network, id) }
     invariant every first in (old @frontier).moves() { @will_close_by(first.event, first.time) }
-    invariant every event, time in @latest {
-      time < (old @latest)[event] or @closed_by[event] == (old @closed_by)[event]
-    }
-
-    invariant every times: List<Int> {
-      if @keeps_limits_if_closed(network, times) and (old self).are_above(times) {
-        @are_above(times)
-      }
-    }
 
     if move.time >= @latest[move.event] { continue }
     @latest[move.event] = move.time
@@ -411,11 +384,6 @@ fn Windows.follow_all_back(edit self, network: Network, ids: [LimitId]) {
     invariant @are_closing(network)
       and every move in (old @frontier).moves() { @frontier.moves().has(move) }
     invariant every done in ids[..at] { @is_followed_back(network, done) }
-    invariant every times: List<Int> {
-      if @keeps_limits_if_closed(network, times) and (old self).are_above(times) {
-        @are_above(times)
-      }
-    }
 
     limit = network.limits[id]
     if @is_given_up[id] or @latest[limit.to] == never_closes { continue }

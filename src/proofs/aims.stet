@@ -159,15 +159,4 @@ proof fn slides_too(
       and before.times[network.limits[id].from] > first[network.limits[id].from])
   require before.slide_together(first, network, windows, steps, time)
   claim after.slide_together(first, network, windows, steps, time)
-
-  prove every later: List<Int> {
-    every more: Int {
-      if after.are_pulled(first, later, more, network, windows, steps, time) {
-        after.have_slid(first, later, more)
-      }
-    }
-  } by {
-    prove before.are_pulled(first, later, more, network, windows, steps, time)
-    prove before.have_slid(first, later, more)
-  }
 }

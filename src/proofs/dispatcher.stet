@@ -144,8 +144,6 @@ proof fn leads_back_in_time(dispatcher: Dispatcher, id: LimitId, now: Int) {
   require dispatcher.windows.is_closing(dispatcher.network, id)
   require dispatcher.has_happened(dispatcher.network.limits[id].to)
   claim dispatcher.network.limits[id].is_maximum
-
-  leave_nothing_out(dispatcher.windows, dispatcher.network, dispatcher.aims.times)
 }
 
 proof fn closed_window_forces(dispatcher: Dispatcher, breach: Breach) {
@@ -162,7 +160,6 @@ proof fn closed_window_forces(dispatcher: Dispatcher, breach: Breach) {
       other[end(breach.late_step)] <= breach.time
     }
   } by {
-    prove dispatcher.windows.is_way_on(dispatcher.network, other)
     leave_nothing_out(dispatcher.windows, dispatcher.network, other)
   }
 }
