@@ -19,7 +19,8 @@ pub spec fn Frontier.moves(self) -> [Move] {
   @heap.items().map(ranked => ranked.move)
 }
 
-// The order only saves time, so no claim says what it is.
+// Says that this has the moves of `rest`, and one more. Their order only saves time, so no claim
+// says what it is.
 pub spec fn Frontier.is_with(self, rest: Frontier, move: Move) -> Bool {
   @moves().size == rest.moves().size + 1
     and @moves().has(move)

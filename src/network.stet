@@ -81,13 +81,7 @@ pub spec fn has_minimum(limits: [Limit], from: Int, to: Int, least: Int) -> Bool
 
 pub fn compile(plan: Plan) -> Network {
   proved require plan.is_well_formed()
-
-  // No limit is dropped, turned around or made up.
-  claim every timing: Timing {
-    timing.keeps_limits(result.limits) == timing.keeps_plan(plan)
-  }
-
-  claim every limit in result.limits { meaning.is_written_in(plan, limit) }
+  claim result.is_compiled_from(plan)
 
   var limits = limits_of(plan)
 
@@ -95,9 +89,9 @@ pub fn compile(plan: Plan) -> Network {
   limits.sort_by_int(limit => max(progress(plan, limit.from), progress(plan, limit.to)))
 
   event_count = plan.event_count()
-  outward =
-    index_by(limits.map(limit => limit.from), event_count, List.filled_by(limits.size, id => id))
-  inward = index_by(limits.map(limit => limit.to), event_count, outward.flat_map(ids => ids))
+  ids = List<LimitId>.filled_by(limits.size, id => id)
+  outward = index_by(limits.map(limit => limit.from), event_count, ids)
+  inward = index_by(limits.map(limit => limit.to), event_count, outward.flat_map(list => list))
   Network { event_count, limits, outward, inward }
 }
 

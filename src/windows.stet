@@ -294,6 +294,8 @@ fn Windows.spread_earliest(edit self, network: Network) {
   proved require every id in 0..network.limits.size { @is_followed(network, id) }
   claim @are_opening(network) and @frontier.moves().is_empty()
   claim @keeps_limits(network, @earliest) and (old self).are_below(@earliest)
+
+  // No window opens later than it has to.
   claim every times: Times {
     if @keeps_limits(network, times.of) and (old self).are_below(times.of) { @are_below(times.of) }
   }
@@ -313,6 +315,7 @@ fn Windows.spread_earliest(edit self, network: Network) {
   }
 }
 
+// Queues the earliest time that each limit allows its `to`, if that's any tighter.
 fn Windows.follow_all(edit self, network: Network, ids: [LimitId]) {
   proved require every id in ids { id < network.limits.size }
   proved require @are_opening(network)
@@ -345,6 +348,7 @@ fn Windows.spread_latest(edit self, network: Network) {
     time < (old @latest)[event] or @closed_by[event] == (old @closed_by)[event]
   }
 
+  // No window closes sooner than it has to.
   claim every times: List<Int> {
     if @keeps_limits_if_closed(network, times) and (old self).are_above(times) { @are_above(times) }
   }

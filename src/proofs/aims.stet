@@ -105,6 +105,7 @@ pub spec fn Aims.slide_together(
   }
 }
 
+// Says that `later` has the late steps `more` seconds on, and keeps the moved events' wishes.
 pub spec fn Aims.are_pulled(
   self,
   first: [Int],
@@ -138,6 +139,7 @@ pub spec fn Aims.have_slid(self, first: [Int], later: [Int], more: Int) -> Bool 
     and every event, aim in @times { aim <= first[event] or later[event] >= aim + more }
 }
 
+// An event that moves hangs on a late step, or on an event that had already moved.
 proof fn slides_too(
   before: Aims,
   after: Aims,

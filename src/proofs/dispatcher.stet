@@ -139,6 +139,7 @@ proof fn never_fall(times: [Int], first: Int, last: Int) {
   if first < last { never_fall(times, first, last - 1) }
 }
 
+// A limit that leads from an event to come to a past one can only be a maximum.
 proof fn leads_back_in_time(dispatcher: Dispatcher, id: LimitId, now: Int) {
   require dispatcher.is_at(now), dispatcher.has_only_happened_before(now), now > 0
   require dispatcher.windows.is_closing(dispatcher.network, id)

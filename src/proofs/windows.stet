@@ -14,6 +14,8 @@ spec fn Stamps.renewed(self, event: Int) -> Stamps {
   Stamps { of: @of.with_item_at(event, @newest + 1), newest: @newest + 1 }
 }
 
+// The earliest times are themselves the first timing that's allowed, and each latest time has a
+// chain of limits behind it.
 pub spec fn Windows.are_settled(self, network: Network) -> Bool {
   @have_shape(network)
     and @frontier.moves().is_empty()
@@ -109,6 +111,7 @@ spec fn Windows.is_followed(self, network: Network, id: Int) -> Bool {
       or @will_open_by(limit.to, @earliest[limit.from] + limit.offset))
 }
 
+// Says that no window opens after these times, or is queued to.
 spec fn Windows.are_below(self, times: [Int]) -> Bool {
   is_no_earlier(times, @earliest) and every move in @frontier.moves() {
     move.event < times.size and move.time <= times[move.event]
@@ -142,6 +145,7 @@ spec fn Windows.is_followed_back(self, network: Network, id: Int) -> Bool {
       or @will_close_by(limit.from, @latest[limit.to] - limit.offset))
 }
 
+// Says that no window closes before these times, or is queued to.
 spec fn Windows.are_above(self, times: [Int]) -> Bool {
   is_no_earlier(@latest, times) and every move in @frontier.moves() {
     move.event < times.size and move.time >= times[move.event]
