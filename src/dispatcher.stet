@@ -173,7 +173,8 @@ fn Dispatcher.catch_up(edit self, now: Int) {
   claim never panics except [plus, minus]
 
   _ = @postpone(now)
-  proof jumped(old self, @aims.times, now)
+  prove (old self).could_catch_up_to(@aims.times, now)
+  proof unfold (old self).lets_clock_jump()
   proof all_are_after(self, now)
 }
 

@@ -194,13 +194,6 @@ spec fn Dispatcher.could_catch_up_to(self, later: [Int], time: Int) -> Bool {
     and @aims.are_postponed_to(later, @network, @windows, @working, time)
 }
 
-proof fn jumped(dispatcher: Dispatcher, later: List<Int>, time: Int) {
-  require dispatcher.lets_clock_jump(), dispatcher.could_catch_up_to(later, time)
-  claim every station in dispatcher.stations {
-    station.next < later.size and later[station.next] >= time
-  }
-}
-
 // Says that before `wake_at`, no sliding event reaches the end of its window, and no other is due.
 spec fn Dispatcher.may_sleep_until(
   self,
