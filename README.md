@@ -53,18 +53,28 @@ A service of 280 steps takes about 10 ms. A delay touches everything that it put
 
 ## What's proved, checked and tested
 
-**Proved:** the simulated clock only moves forward, and never passes the time when a cook or the dispatcher asked to be woken. It always moves if one of them has asked.
+**Proved,** for every plan and every delay:
+- A timing keeps the compiled network exactly when it keeps the plan that was read, and each limit is one that its line of the plan states. src/meaning.stet says what a plan asks.
+- Each window is what the limits allow, given the events so far. It leaves out no time that they allow, and any time in it leaves a way to keep them all. The one exception is that giving up a limit opens no window earlier.
+- Every start and end is inside its current window, and no step ends before its cook has reported it ready. A jump of the clock skips no event.
+- Every minimum is kept, so no step starts before its prerequisites. Every maximum is kept, or is among those given up.
+- A limit is given up only when the past and the remaining limits leave the named step no way to end after that second. That its cook really needed longer is checked on every run.
+- The dispatcher leaves no cook waiting forever. However long the steps take, service comes to an end with every step done. On the way, only a time too large for 64 bits could make it panic.
+- The simulated clock only moves forward, and never passes the time when a cook or the dispatcher asked to be woken. It always moves if one of them has asked.
 
-**Checked on every run,** where a failure would stop the program. The first three checks are proved to mean what's said here.
-- A plan is refused only with a circle that no timing can satisfy.
-- An accepted plan has a timing that keeps every limit.
-- In a finished rehearsal every minimum was kept, so no step started before its prerequisites, and every maximum was kept or is among those given up.
-- Every start and end is inside its current window.
+The proofs stop at the threads. That service ends is proved of the real dispatcher driven by a plain loop, in src/proofs/service.stet. They also don't say that the solver always finds an answer, or how long anything takes.
 
-Those are about the compiled network. Reading the plan, compiling it and printing the answer are only tested.
+**Checked on every run,** where a failure would stop the program. The checks are proved to mean what's said here, of the plan that was read. That they never fail is only tested.
+- A plan is refused only if it's impossible, with a circle of its own limits that no timing can satisfy.
+- An accepted plan has a timetable that keeps every limit.
+- The threads report only steps that were being worked on, and the dispatcher is woken no later than it asked.
+- A finished rehearsal is audited (src/audit.stet). It keeps the plan, but for the maximums that it reports. It lists every start and end once, and gave each cook all the time they needed. Each step that's blamed was late and still cooking, so with no delay no limit breaks.
 
-**Only tested,** on random plans and delays, against a slow model where one applies:
-- Each window is what the limits allow, given the events so far.
-- With no delay, no limit breaks. Otherwise one is given up in the very second that the plan becomes impossible, and the step that's named was late.
-- Every step is done once, and every cook goes home.
-- The timeline is the same in any order of the threads. This is tried in simulation and on real threads.
+**Only tested,** on random plans and delays, against a slow model where one applies. The plans have up to 6 cooks, 12 gaps and 4 `together` lines, which may share steps.
+- On threads, every cook goes home, and the timeline is the plain loop's in any order. This is tried in simulation and on real threads.
+- Reading a plan, and printing its windows, its circle or its timeline.
+- Which neighbors a completion lists.
+- A limit is given up in the very second that the plan becomes impossible, and it's one of those that closed the late step's window.
+- Which earlier delays a breach names, and why a limit held after all.
+
+Which of several closing limits is given up, and how much room the timetable leaves, are tested only on examples.
