@@ -68,6 +68,23 @@ test "a delay from before a limit began to run isn't blamed for it" {
   expect text.ends_with("Earlier delays had put it back: 5s in fry.\n")
 }
 
+test "a delay is named if it used up the room, even though it was over before the limit began" {
+  text = """
+    cook grill
+      step season 10s..
+      step steak 90s..3m
+    cook fish
+      step sole 100s..110s
+    together 20s steak sole
+    """
+  expect report_of(text, [10, 91, 100]).ends_with("and kept every limit.\n")
+  expect report_of(text, [40, 91, 100]).ends_with("had put it back: 30s in season.\n")
+
+  // Here the steak is to blame for most of the time that the sole was held.
+  expect report_of(text, [10, 113, 100]).ends_with("and kept every limit.\n")
+  expect report_of(text, [18, 113, 100]).ends_with("had put it back: 8s in season.\n")
+}
+
 test "of many earlier delays, only the longest are named" {
   steps = List.filled_by(8, index => "step s{index} 1s..\n").join("")
   text = report_of("cook a\n{steps}gap service -> s7.end ..36s", [2, 3, 4, 5, 6, 7, 8, 2])
