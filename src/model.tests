@@ -78,6 +78,32 @@ fn crowded_plan(edit rng: random.Rng) -> Plan {
   made
 }
 
+// Makes a plan for one table: up to 4 cooks, whose last steps land together, often in one second.
+pub fn table_plan(edit rng: random.Rng) -> Plan {
+  var made = Plan {}, line = 0, plates = List<Size>()
+  for cook in 0..rng.between(2, 4) {
+    step_count = rng.between(1, 3)
+    made.cooks.push(Cook { name: "cook{cook}", first_step: made.steps.size, step_count })
+    for _ in 0..step_count {
+      line += 1
+      duration = range_around(edit rng, rng.between(1, 12), lowest: 1)
+      made.steps.push(Step { name: "step{line}", cook, duration, line })
+    }
+
+    plates.push(made.steps.size - 1)
+  }
+
+  for _ in 0..rng.below(4) {
+    line += 1
+    (earlier, later) = (rng.below(made.event_count()), rng.between(1, made.event_count() - 1))
+    made.gaps.push(Gap { earlier, later, range: random_range(edit rng, 0), line })
+  }
+
+  spread = [0, 0, 2, 8][rng.below(4)]
+  made.togethers.push(Together { steps: plates, spread, line: line + 1 })
+  made
+}
+
 fn range_around(edit rng: random.Rng, length: Int, lowest: Int) -> Range {
   least = max(length - random_room(edit rng), lowest)
   most: Seconds? = if rng.chance(0.2) { none } else { max(length + random_room(edit rng), 0) }

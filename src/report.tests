@@ -4,7 +4,7 @@ import ./network { compile }
 import ./parser
 import ./plan { Step }
 import ./solver
-import ./trials { Trial, random_trials, trial_of }
+import ./trials { Trial, barely_broken_trials, random_trials, trial_of }
 import ./unthreaded
 
 fn report_of(text: Str, work: [Int]) -> Text {
@@ -127,6 +127,19 @@ test "a breach prints its five longest earlier delays, and counts the rest" (see
       expect lines.size == if steps.is_empty() { 2 } else { 3 }
       expect lines[2..].all(line => line == "Earlier delays had put it back: {names.join(", ")}.")
     }
+  }
+}
+
+test "the delays that are named for the first breach are enough to break a limit" (seed: u32) {
+  for trial in barely_broken_trials(seed) {
+    words = paragraphs(trial)[2].join(" ").replace(",", "").replace(".", "").words().list()
+    named_only = List.filled_by(trial.work.size, index => {
+      step = trial.written.steps[index]
+      if words.has(step.name) { trial.work[index] } else { Int(step.duration.least) }
+    })
+
+    again = unthreaded.rehearse(trial.written, named_only) else panic("it was possible")
+    expect not again.breaches.is_empty()
   }
 }
 

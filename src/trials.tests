@@ -32,6 +32,28 @@ pub fn random_trials(seed: u32, chance_of_delay: F64) -> List<Trial> {
   trials
 }
 
+// Up to four steps take turns to run a second later, each within its own range, until a limit
+// breaks. So it often takes several delays together, where a long one would break it alone.
+pub fn barely_broken_trials(seed: u32) -> List<Trial> {
+  var rng = random.new(seed), trials = List<Trial>()
+  while trials.size < 40 {
+    written = if rng.chance(0.5) { model.table_plan(edit rng) } else { model.random_plan(edit rng) }
+    var work = written.steps.map(step => Int(step.duration.least))
+    late_steps = List.filled_by(4, _ => rng.below(work.size))
+    for _ in 0..40 {
+      step = late_steps[rng.below(4)]
+      if written.steps[step].duration.most == work[step] { continue }
+      work[step] += 1
+      outcome = rehearse(written, work) else break
+      if outcome.breaches.is_empty() { continue }
+      trials.push(trial_of(written, work) else panic("it was possible"))
+      break
+    }
+  }
+
+  trials
+}
+
 // Returns none if the plan is impossible.
 pub fn trial_of(written: Plan, work: [Int]) -> Trial? {
   outcome = try rehearse(written, work)
