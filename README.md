@@ -62,7 +62,7 @@ A service of 280 steps takes about 10 ms. A delay touches everything that it put
 - The dispatcher leaves no cook waiting forever. However long the steps take, service comes to an end with every step done. On the way, only a time too large for 64 bits could make it panic.
 - The simulated clock only moves forward, and never passes the time when a cook or the dispatcher asked to be woken. It always moves if one of them has asked.
 
-The proofs stop at the threads. That service ends is proved of the real dispatcher driven by a plain loop, in src/proofs/service.stet. They also don't say that the solver always finds an answer, or how long anything takes.
+The proofs stop at the threads. That service ends is proved of the real dispatcher driven by a plain loop, in src/service.stet. They also don't say that the solver always finds an answer, or how long anything takes.
 
 **Checked on every run,** where a failure would stop the program. The checks are proved to mean what's said here, of the plan that was read. That they never fail is only tested.
 - A plan is refused only if it's impossible, with a circle of its own limits that no timing can satisfy.
@@ -75,6 +75,6 @@ The proofs stop at the threads. That service ends is proved of the real dispatch
 - Reading a plan, and printing its windows, its circle or its timeline.
 - Which neighbors a completion lists.
 - A limit is given up in the very second that the plan becomes impossible, and it's one of those that closed the late step's window.
-- Which earlier delays a breach names, and why a limit held after all.
+- Which earlier delays a breach names, and why a limit held after all. Those behind the first breach are enough to break a limit, which `run` makes sure of by rehearsing again with only them. For a later breach they're only traced back, which can miss one.
 
 Which of several closing limits is given up, and how much room the timetable leaves, are tested only on examples.

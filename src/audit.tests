@@ -21,10 +21,18 @@ fn ending_at(time: Int, ready: Int, breaches: List<Breach> = []) -> Timeline {
     Happening { event: 2, time, window, tightened: [] },
   ]
 
-  Timeline { times: [0, 0, time], ready_at: [ready], put_back_by: [], happenings, breaches }
+  Timeline {
+    planned: [],
+    times: [0, 0, time],
+    ready_at: [ready],
+    put_back_by: [],
+    anchors: [],
+    happenings,
+    breaches,
+  }
 }
 
-fn breach(limit: Size, at: Int) -> Breach { Breach { time: at, late_step: 0, limit, since: 0 } }
+fn breach(limit: Size, at: Int) -> Breach { Breach { time: at, late_step: 0, limit, origin: 0 } }
 
 test "the audit refuses a broken minimum, and a broken maximum that wasn't reported" {
   expect accepts(ending_at(8, ready: 8), work: 8)

@@ -24,6 +24,7 @@ pub type Dispatcher {
   pub readonly wake_at: Int? = 0,
   is_sliding: List<Bool>,  // by event: scratch space for `next_decision`
   ready_at: List<Int>,
+  anchors: List<Event>,
   happenings: List<Happening> = [],
   breaches: List<Breach> = [],
 }
@@ -53,6 +54,7 @@ pub fn Dispatcher.new(plan: Plan, network: Network, timetable: Timetable) -> Dis
     stations: stations_for(plan, network),
     is_sliding: List.filled(network.event_count, false),
     ready_at: List.filled(plan.steps.size, not_ready),
+    anchors: List<Event>.filled_by(network.event_count, event => event),
   }
 }
 
@@ -157,9 +159,11 @@ pub fn Dispatcher.finish(take self) -> Timeline {
   }
 
   Timeline {
+    planned: @aims.timetable.times,
     times: @aims.times,
     ready_at: take @ready_at,
     put_back_by: @aims.put_back_by,
+    anchors: take @anchors,
     happenings: take @happenings,
     breaches: take @breaches,
   }
@@ -300,6 +304,10 @@ fn Dispatcher.carry_out(edit self, index: Size, now: Int) {
   event = @stations[index].next
   window = @windows.of(event)
   neighbors = if is_start(event) { List<Neighbor>() } else { @neighbors_to_come(event, now) }
+  if window.is_closed_after(now) and @aims.put_back_by[event] is not none {
+    @anchors[event] = @anchors[@windows.origin_of(@network, event)]
+  }
+
   proof leave_nothing_out(@windows, @network, @aims.times)
   @windows.fix(@network, event, now)
   @stations[index].next += 1
@@ -346,8 +354,8 @@ fn Dispatcher.give_up_limit(edit self, overdue: Event, now: Int) {
   late_step = step_of(@network.limits[chain[first]].from)
   proof leads_back_in_time(self, chain[chain.size - 1], now)
   limit = limit_to_give_up(@network, chain[first..])
-  since = @aims.times[@network.limits[chain[chain.size - 1]].to]
-  breach = Breach { time: now, late_step, limit, since }
+  origin = @network.limits[chain[chain.size - 1]].to
+  breach = Breach { time: now, late_step, limit, origin }
   proof closed_window_forces(self, breach)
   proof leave_nothing_out(@windows, @network, @aims.times)
   @windows.give_up(@network, limit)

@@ -194,13 +194,10 @@ test "a limit that's given up was closing the late step's window, from a past ev
       (bounds, lost) = (trial.bounds_left(index), trial.given_up[index])
       expect bounds.has(lost)
       onward = lost.most + model.longest_after(lost.b, times.size, bounds)[2 * breach.late_step + 2]
-      origins = List.filled_by(times.size, event => event).filter(event => {
-        times[event] == breach.since
-          and breach.since + model.longest_after(event, times.size, bounds)[lost.a] + onward
-            == breach.time
-      })
-
-      expect breach.since < breach.time and not origins.is_empty()
+      since = times[breach.origin]
+      expect since < breach.time
+      expect since + model.longest_after(breach.origin, times.size, bounds)[lost.a] + onward
+        == breach.time
     }
   }
 }

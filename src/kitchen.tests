@@ -2,7 +2,7 @@ import random
 import ./model
 import ./network { compile }
 import ./parser
-import ./proofs/service
+import ./service
 import ./unthreaded
 
 // `rehearse` returns only once every cook has gone home, and a deadlock fails the test.

@@ -2,6 +2,7 @@
 import cli
 import io
 import system
+import ./blame
 import ./kitchen
 import ./network { Network }
 import ./pace
@@ -86,8 +87,9 @@ fn run(plan: Plan, options: RunOptions) -> Answer {
 
   if_possible(plan, (compiled, timetable) => {
     timeline = kitchen.rehearse(plan, compiled, timetable, work)
+    missed = blame.missed_delays(plan, compiled, timetable, work, timeline)
     Answer {
-      text: report.rehearsal(plan, compiled, timeline),
+      text: report.rehearsal(plan, compiled, timeline, missed),
       exit_code: if timeline.breaches.is_empty() { all_is_well } else { broken_limit },
     }
   })

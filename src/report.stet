@@ -49,8 +49,9 @@ pub fn refusal(plan: Plan, network: Network, circle: [LimitId]) -> Text {
   text + "Together they put {event} {excess} after itself.\n"
 }
 
-// Lists what happened in order, and then the limits that broke.
-pub fn rehearsal(plan: Plan, network: Network, timeline: Timeline) -> Text {
+// Lists what happened in order, and then the limits that broke. `missed` has the delays behind the
+// first breach that aren't among its `earlier_delays`.
+pub fn rehearsal(plan: Plan, network: Network, timeline: Timeline, missed: [Size]) -> Text {
   proved require audit.is_honest(timeline, plan, network.limits)
 
   // The sort is stable, so in any one second a breach comes before what it allowed.
@@ -72,7 +73,13 @@ pub fn rehearsal(plan: Plan, network: Network, timeline: Timeline) -> Text {
   text.add(
     "\nService took {length}, and gave up {timeline.breaches.size.with_noun("limit", "limits")}.\n"
   )
-  for breach in timeline.breaches { text.add(breach_text(plan, network, timeline, breach)) }
+  for index, breach in timeline.breaches {
+    var earlier = timeline.earlier_delays(breach)
+    if index == 0 { earlier.extend(missed) }
+    text.add(breach_text(plan, network, timeline, breach))
+    text.add(earlier_delays_text(plan, timeline, earlier))
+  }
+
   text
 }
 
@@ -117,7 +124,6 @@ fn breach_text(plan: Plan, network: Network, timeline: Timeline, breach: Breach)
 
   "\nAt {as_clock(breach.time)}, a delay of {delay} in {name} made the plan impossible.\n"
     + "  Gave up {limit_text(plan, limit)}. {ending}.\n"
-    + earlier_delays_text(plan, timeline, breach)
 }
 
 // A limit that was given up can only hold if a later one breaks. That needn't take a second delay:
@@ -130,10 +136,9 @@ fn why_it_held(timeline: Timeline, breach: Breach, limit: Limit) -> Str {
 }
 
 // Late in a long service there can be hundreds, so this names the longest. The timeline has all.
-fn earlier_delays_text(plan: Plan, timeline: Timeline, breach: Breach) -> Text {
-  var steps = timeline.earlier_delays(breach)
-  if steps.is_empty() { return "" }
-  steps.sort_by_int(step => -delay_of(plan, timeline, step))
+fn earlier_delays_text(plan: Plan, timeline: Timeline, earlier: [Size]) -> Text {
+  if earlier.is_empty() { return "" }
+  steps = earlier.sorted_by(step => -delay_of(plan, timeline, step))
   var names = steps.first_items(most_delays_named).map(step => {
     "{as_length(delay_of(plan, timeline, step))} in {plan.steps[step].name}"
   })

@@ -1,4 +1,5 @@
 import random
+import ./blame
 import ./model { Bound }
 import ./network { compile }
 import ./parser
@@ -7,10 +8,17 @@ import ./solver
 import ./trials { Trial, barely_broken_trials, random_trials, trial_of }
 import ./unthreaded
 
+fn missed_in(trial: Trial) -> List<Size> {
+  Trial { written, timetable, work, outcome, .. } = trial
+  blame.missed_delays(written, compile(written), timetable, work, outcome)
+}
+
+fn report_on(trial: Trial) -> Text {
+  rehearsal(trial.written, compile(trial.written), trial.outcome, missed_in(trial))
+}
+
 fn report_of(text: Str, work: [Int]) -> Text {
-  written = parser.parse(text)
-  outcome = unthreaded.rehearse(written, work) else panic("the plan is possible")
-  rehearsal(written, compile(written), outcome)
+  report_on(trial_of(parser.parse(text), work) else panic("the plan is possible"))
 }
 
 test "a limit that was given up may hold after all" {
@@ -85,6 +93,21 @@ test "a delay is named if it used up the room, even though it was over before th
   expect report_of(text, [18, 113, 100]).ends_with("had put it back: 8s in season.\n")
 }
 
+test "a delay is named if it only widened the window that let another one through" {
+  text = """
+    cook grill
+      step steak 10s..
+    cook fish
+      step fillet 5s..
+      step sole 5s..10s
+      step wipe 5s..
+    together 1m steak sole
+    gap service -> wipe.end ..24s
+    """
+  expect report_of(text, [20, 5, 5, 6]).ends_with("and kept every limit.\n")
+  expect report_of(text, [20, 9, 5, 6]).ends_with("had put it back: 10s in steak, 4s in fillet.\n")
+}
+
 test "of many earlier delays, only the longest are named" {
   steps = List.filled_by(8, index => "step s{index} 1s..\n").join("")
   text = report_of("cook a\n{steps}gap service -> s7.end ..36s", [2, 3, 4, 5, 6, 7, 8, 2])
@@ -96,9 +119,8 @@ test "a report names the late step and the line of every breach" (seed: u32) {
   for _ in 0..20 {
     written = model.random_plan(edit rng)
     work = written.steps.map(step => step.duration.least + [0, 0, 3, 20][rng.below(4)])
-    outcome = unthreaded.rehearse(written, work) else continue
-    compiled = compile(written)
-    text = rehearsal(written, compiled, outcome)
+    trial = trial_of(written, work) else continue
+    (outcome, compiled, text) = (trial.outcome, compile(written), report_on(trial))
     expect text.contains("kept every limit") == outcome.breaches.is_empty()
     for breach in outcome.breaches {
       step = written.steps[breach.late_step]
@@ -111,14 +133,15 @@ test "a report names the late step and the line of every breach" (seed: u32) {
 
 // Returns a report's table, its summary and then a paragraph for each breach, as lists of lines.
 fn paragraphs(trial: Trial) -> List<List<Text>> {
-  text = rehearsal(trial.written, compile(trial.written), trial.outcome)
+  text = report_on(trial)
   text.split_text("\n\n").map(paragraph => paragraph.lines().map(line => "{line.trim()}"))
 }
 
 test "a breach prints its five longest earlier delays, and counts the rest" (seed: u32) {
   for trial in random_trials(seed, 0.8) {
     for index, lines in paragraphs(trial)[2..] {
-      steps = trial.outcome.earlier_delays(trial.outcome.breaches[index])
+      var steps = trial.outcome.earlier_delays(trial.outcome.breaches[index])
+      if index == 0 { steps.extend(missed_in(trial)) }
       var names = steps.sorted_by(step => -trial.delay_of(step)).map(step => {
         "{trial.delay_of(step)}s in {trial.written.steps[step].name}"
       })

@@ -6,7 +6,7 @@ pub const max_seconds = 1_000_000_000
 pub type Seconds = Int where 0 <= it <= max_seconds
 
 // The dispatcher's sums that could overflow go through these two. That would take billions of steps
-// or delays, and it's the one way to panic that proofs/service.stet doesn't rule out.
+// or delays, and it's the one way to panic that service.stet doesn't rule out.
 pub fn plus(a: Int, b: Int) -> Int { a + b }
 
 pub fn minus(a: Int, b: Int) -> Int { a - b }

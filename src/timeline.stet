@@ -12,28 +12,44 @@ pub data Happening { event: Event, time: Int, window: Window, tightened: List<Ne
 pub data Neighbor { event: Event, window: Window }
 
 // A maximum that was given up at `time`, because `late_step` wasn't ready as its window closed.
-// `since` is the time of the past event that the window was counted from.
-pub data Breach { time: Int, late_step: Size, limit: LimitId, since: Int }
+// `origin` is the past event that the window was counted from.
+pub data Breach { time: Int, late_step: Size, limit: LimitId, origin: Event }
 
 pub data Timeline {
+  planned: List<Int>,        // by event
   times: List<Int>,          // by event
   ready_at: List<Int>,       // by step: when its cook was done, though it may have been held longer
   put_back_by: List<Size?>,  // by event: the late step that last moved it
+  // By event: the past event that kept it from sliding any later, or itself if it still had room.
+  anchors: List<Event>,
   happenings: List<Happening>,
   breaches: List<Breach>,
 }
 
-// Returns the steps whose delays had already used up some of the late step's room, latest first:
-// the one that put its start back, the one that put that one's back, and so on.
+// Returns the steps whose delays had already used up some of the late step's room, latest first.
+// A delay used none if it put back the other end of the window just as far.
 pub fn Timeline.earlier_delays(self, breach: Breach) -> List<Size> {
-  var steps = List<Size>(), start = start_of(breach.late_step)
-  while @times[start] > breach.since and @put_back_by[start] is some(step) {
-    if @ready_at[step] <= breach.since { break }
+  other_end = Map.of_pairs(@delays_behind(@anchors[breach.origin]))
+  var steps = List<Size>()
+  for (step, seconds) in @delays_behind(start_of(breach.late_step)) {
+    if other_end.get(step) is some(as_far) and as_far >= seconds { break }
     steps.push(step)
-    start = start_of(step)
   }
 
   steps
+}
+
+// Returns the step that put an event back, the one that put that one's start back, and so on. With
+// each is how far it and those before it moved the event.
+fn Timeline.delays_behind(self, event: Event) -> List<(Size, Int)> {
+  var delays = List<(Size, Int)>(), at = event, seconds = Int.max_value()
+  while @put_back_by[at] is some(step) {
+    seconds = min(seconds, @times[at] - @planned[at])
+    delays.push((step, seconds))
+    at = start_of(step)
+  }
+
+  delays
 }
 
 // Says that no limit was given up while the plan could still be saved.

@@ -208,6 +208,17 @@ pub fn Windows.closing_chain(self, network: Network, event: Event) -> List<Limit
   chain
 }
 
+// Returns the past event that an event's window is counted from, or else the event itself.
+pub fn Windows.origin_of(self, network: Network, event: Event) -> Event {
+  proved require @are_settled(network) and event < network.event_count
+  claim result < network.event_count
+  claim terminates
+  claim never panics
+
+  last = @closing_chain(network, event).last() else return event
+  network.limits[last].to
+}
+
 // Stops keeping a maximum, so the windows that it was closing close later. No window opens earlier.
 pub fn Windows.give_up(edit self, network: Network, id: LimitId) {
   proved require network.limits.get(id) is some(limit) and limit.is_maximum

@@ -1,11 +1,11 @@
-// Proves that service comes to an end, however long the cooks take. A proof can't follow threads,
-// so this drives the dispatcher from a plain loop, and the tests compare that with the kitchen.
-import /src/dispatcher { Dispatcher }
-import /src/network { Network }
-import /src/plan { Plan }
-import /src/seconds { plus }
-import /src/solver { Timetable }
-import /src/timeline { Timeline }
+// Drives the dispatcher from a plain loop. A proof can't follow threads, so it's here that service
+// is proved to come to an end, however long the cooks take. The tests compare it with the kitchen.
+import ./dispatcher { Dispatcher }
+import ./network { Network }
+import ./plan { Plan }
+import ./seconds { plus }
+import ./solver { Timetable }
+import ./timeline { Timeline }
 
 pub fn serve(plan: Plan, network: Network, timetable: Timetable, work: [Int]) -> Timeline {
   proved require plan.is_well_formed() and network.is_compiled_from(plan)
