@@ -58,6 +58,36 @@ test "two steps that are late together can still land together" {
   expect summary(text, [200, 110]) == Summary { times: [0, 0, 200, 90, 200], broken: [(110, 1, 4)] }
 }
 
+test "two plates that land together keep their limit, though a third is late for both" {
+  text = """
+    cook grill
+      step steak 100s..
+    cook fish
+      step sole 10s..20s
+    cook veg
+      step beans 10s..20s
+    together 0s steak sole beans
+    """
+  expect summary(text, [200, 10, 10])
+    == Summary { times: [0, 0, 200, 90, 110, 90, 110], broken: [(110, 0, 7), (110, 0, 7)] }
+}
+
+test "a limit isn't given up for one late step if another's overrun makes room for it anyway" {
+  text = """
+    cook grill
+      step steak 20s..
+    cook fish
+      step sole 10s..20s
+    cook sauces
+      step sauce 20s..
+    gap service -> sole 0
+    gap sauce -> sole.end
+    together 0s steak sole
+    """
+  expect summary(text, [30, 10, 30])
+    == Summary { times: [0, 0, 30, 0, 30, 0, 30], broken: [(20, 2, 4)] }
+}
+
 test "a delay of years passes at once" {
   expect summary(two_plates, [1_000_000_000, 10]).times == [0, 0, 1_000_000_000, 90, 110]
 }
