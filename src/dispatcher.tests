@@ -94,9 +94,8 @@ test "a delay of years passes at once" {
 
 expect summary("cook idle", []) == Summary { times: [0] }
 
-// Returns whether the plan could still be kept at `now`, by what was known then.
-fn Trial.can_be_saved(self, now: Int, breach_count: Size) -> Bool {
-  var bounds = @bounds_left(breach_count)
+// Returns whether these bounds could still be kept at `now`, by what was known then.
+fn Trial.can_keep(self, take bounds: List<Bound>, now: Int) -> Bool {
   for event, time in @outcome.times {
     if time < now {
       bounds.append(model.happened_at(event, time))
@@ -146,14 +145,23 @@ test "a limit is given up in the very second that a late step dooms the plan" (s
   for trial in random_trials(seed, 0.5) {
     breaches = trial.outcome.breaches
     for index, breach in breaches {
-      expect not trial.can_be_saved(breach.time, index)
+      expect not trial.can_keep(trial.bounds_left(index), breach.time)
       start = trial.outcome.times[2 * breach.late_step + 1]
       due = start + trial.written.steps[breach.late_step].duration.least
       expect due <= breach.time < start + trial.work[breach.late_step]
     }
 
     for now in 0..=(trial.outcome.times.max() else 0) {
-      expect trial.can_be_saved(now, breaches.count(breach => breach.time <= now))
+      expect trial.can_keep(trial.bounds_left(breaches.count(breach => breach.time <= now)), now)
+    }
+  }
+}
+
+test "no limit is given up that could be kept once the rest of that second's are" (seed: u32) {
+  for trial in random_trials(seed, each(0.15, 0.5)) {
+    for index, breach in trial.outcome.breaches {
+      left = trial.bounds_left(trial.outcome.breaches.count(other => other.time <= breach.time))
+      expect not trial.can_keep(left + [trial.given_up[index]], breach.time)
     }
   }
 }

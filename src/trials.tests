@@ -20,8 +20,8 @@ pub data Trial {
 
 pub fn random_trials(seed: u32, chance_of_delay: F64) -> List<Trial> {
   var rng = random.new(seed), trials = List<Trial>()
-  while trials.size < 8 {
-    written = model.random_plan(edit rng)
+  while trials.size < 12 {
+    written = if trials.size < 8 { model.random_plan(edit rng) } else { model.table_plan(edit rng) }
     work = written.steps.map(step => {
       step.duration.least + if rng.chance(chance_of_delay) { rng.below(25) } else { 0 }
     })
