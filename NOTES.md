@@ -18,7 +18,7 @@
 - A step's delay is all the time that its cook needed beyond its shortest, even within its range.
 - The timetable keeps each maximum as near the bottom of its range as the others allow, and shares any shortfall among them in proportion to their room. So service may be planned to take longer than it strictly has to, though never past a deadline.
 - No event is brought forward. After a limit is given up, windows may close later, but none opens earlier.
-- Of the limits that close a late step's window, the one given up is the gap or `together` nearest the past. A duration goes only if there's no such limit, since food should wait rather than overcook.
+- Of the limits that close a late step's window, the one given up is the gap or `together` nearest the past. A duration goes only if there's no such limit, since food should wait rather than overcook. In any one second, durations go first, and no limit goes that the others would have spared.
 - A limit that's given up stays so, and counts for exit code 1, even if it holds after all. The report credits another delay if a different step, still cooking at the time, put back the event that the limit counts from. Otherwise it credits giving up another limit.
 - A `together` is given up, and reported, one pair of plates at a time.
 - A breach names the step whose window closed, and the five longest of the earlier delays that had put it back. A delay is left out if it put back the other end of that window just as far. For the first breach, any further delay is added that it takes to break a limit.

@@ -74,7 +74,7 @@ The proofs stop at the threads. That service ends is proved of the real dispatch
 - On threads, every cook goes home, and the timeline is the plain loop's in any order. This is tried in simulation and on real threads.
 - Reading a plan, and printing its windows, its circle or its timeline.
 - Which neighbors a completion lists.
-- A limit is given up in the very second that the plan becomes impossible, and it's one of those that closed the late step's window.
+- A limit is given up in the very second that the plan becomes impossible, and it's one of those that closed the late step's window. It couldn't have been kept by giving up only the others of that second.
 - Which earlier delays a breach names, and why a limit held after all. Those behind the first breach are enough to break a limit, which `run` makes sure of by rehearsing again with only them. For a later breach they're only traced back, which can miss one.
 
 Which of several closing limits is given up, and how much room the timetable leaves, are tested only on examples.

@@ -237,6 +237,16 @@ fn Dispatcher.make_room(edit self, now: Int) {
   claim every step in @working { @windows.capped(end(step), now + 1) == now + 1 }
   claim never panics except [minus]
 
+  // These have to go whatever else does, and they may make room for the other steps.
+  for step in copy @working {
+    while @is_overdue(end_of(step), now)
+        and @windows.closing_duration(@network, end_of(step)) is some(id) {
+      decreases @limits_left()
+
+      @give_up_duration(id, end_of(step), now)
+    }
+  }
+
   for at, step in copy @working {
     invariant every done in @working[..at] { @windows.capped(end(done), now + 1) == now + 1 }
 
@@ -244,7 +254,7 @@ fn Dispatcher.make_room(edit self, now: Int) {
       decreases @limits_left()
       invariant every done in @working[..at] { @windows.capped(end(done), now + 1) == now + 1 }
 
-      @give_up_limit(end_of(step), now)
+      @give_up_wait(end_of(step), now)
     }
   }
 }
@@ -336,7 +346,22 @@ inline fn Dispatcher.is_overdue(self, event: Event, now: Int) -> Bool {
     and @windows.of(event).is_closed_after(now)
 }
 
-fn Dispatcher.give_up_limit(edit self, overdue: Event, now: Int) {
+fn Dispatcher.give_up_duration(edit self, id: LimitId, overdue: Event, now: Int) {
+  proved require @is_at(now) and @has_only_happened_before(now) and now > 0
+  proved require 0 < overdue < @network.event_count and @is_overdue(overdue, now)
+  proved require @windows.is_closing(@network, id) and @has_happened(@network.limits[id].to)
+  claim @windows.past == old @windows.past and is_no_earlier(@windows.latest, old @windows.latest)
+  claim @limits_left() < (old self).limits_left()
+  claim never panics except [minus]
+
+  // A step that overruns its own duration is to blame for that, whoever else is late.
+  limit = @network.limits[id]
+  late_step = step_of(if @is_overdue(limit.from, now) { limit.from } else { overdue })
+  proof leads_back_in_time(self, id, now)
+  @give_up(Breach { time: now, late_step, limit: id, origin: limit.to })
+}
+
+fn Dispatcher.give_up_wait(edit self, overdue: Event, now: Int) {
   proved require @is_at(now) and @has_only_happened_before(now) and now > 0
   proved require 0 < overdue < @network.event_count
     and @is_overdue(overdue, now)
@@ -352,25 +377,38 @@ fn Dispatcher.give_up_limit(edit self, overdue: Event, now: Int) {
   first = chain.find_last_where(id => @is_overdue(@network.limits[id].from, now))
     else panic("the chain begins at an overdue step")
   late_step = step_of(@network.limits[chain[first]].from)
-  proof leads_back_in_time(self, chain[chain.size - 1], now)
-  limit = limit_to_give_up(@network, chain[first..])
-  origin = @network.limits[chain[chain.size - 1]].to
-  breach = Breach { time: now, late_step, limit, origin }
-  proof closed_window_forces(self, breach)
-  proof leave_nothing_out(@windows, @network, @aims.times)
-  @windows.give_up(@network, limit)
-  @breaches.push(breach)
-}
 
-// Picks the maximum nearest the past, which spares the limits that haven't begun to run. But it's
-// better that food waits than that it's overcooked, so a duration goes only if there's no gap.
-// The last limit is always a maximum, since it leads from the future to the past.
-fn limit_to_give_up(network: Network, chain: [LimitId]) -> LimitId {
-  gap = chain.last_where(id => {
-    network.limits[id].is_maximum and network.limits[id].source is not :duration
+  // The limit nearest the past spares those that haven't begun to run. But it's better that food
+  // waits than that it's overcooked, so the chain is cut before any event that a duration holds.
+  last = chain[chain.size - 1]
+  limit = chain[first..].first_where(id => {
+    @network.limits[id].is_on_waiting()
+      and @windows.closing_duration(@network, @network.limits[id].to) is not none
   })
 
-  gap else chain[chain.size - 1]
+  proof leads_back_in_time(self, last, now)
+  @give_up(Breach {
+    time: now,
+    late_step,
+    limit: limit else last,
+    origin: @network.limits[last].to,
+  })
+}
+
+fn Dispatcher.give_up(edit self, breach: Breach) {
+  proved require @is_at(breach.time) and @has_only_happened_before(breach.time) and breach.time > 0
+  proved require end(breach.late_step) < @network.event_count
+    and @windows.latest[end(breach.late_step)] <= breach.time
+  proved require @windows.is_closing(@network, breach.limit)
+    and @network.limits[breach.limit].is_maximum
+  claim @windows.past == old @windows.past and is_no_earlier(@windows.latest, old @windows.latest)
+  claim @limits_left() < (old self).limits_left()
+  claim never panics except [minus]
+
+  proof closed_window_forces(self, breach)
+  proof leave_nothing_out(@windows, @network, @aims.times)
+  @windows.give_up(@network, breach.limit)
+  @breaches.push(breach)
 }
 
 // The `sliding` events have just been moved by a late step. They'll go on moving with the clock, so

@@ -20,6 +20,9 @@ pub data Limit {
   line: Size,
 } where wish >= offset
 
+// Returns whether this limits how long food waits, and not how long it cooks.
+pub fn Limit.is_on_waiting(self) -> Bool { @is_maximum and @source is not :duration }
+
 // A position in a network's `limits`.
 pub type LimitId = Size
 

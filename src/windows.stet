@@ -208,6 +208,40 @@ pub fn Windows.closing_chain(self, network: Network, event: Event) -> List<Limit
   chain
 }
 
+// Searches all the chains that close an event's window for one that has no limit on waiting, and
+// returns its last limit. That's the duration of a step that has already begun.
+pub fn Windows.closing_duration(self, network: Network, event: Event) -> LimitId? {
+  proved require @are_settled(network) and event < network.event_count
+  claim if result is some(id) {
+    @is_closing(network, id) and @past[network.limits[id].to] is not none
+  }
+
+  claim terminates
+  claim never panics except [minus]
+
+  if @closed_by[event] is none { return none }
+  var to_visit: List<Event> = [event], is_visited = List.filled(network.event_count, false)
+  while to_visit.pop() is some(from) {
+    decreases (is_visited.count(visited => not visited), to_visit.size)
+    invariant is_visited.size == network.event_count
+    invariant every other in to_visit { other < network.event_count and @past[other] is none }
+
+    if is_visited[from] { continue }
+    is_visited[from] = true
+    for id in network.limits_from(from) {
+      invariant every other in to_visit { other < network.event_count and @past[other] is none }
+
+      limit = network.limits[id]
+      if limit.is_on_waiting() or @is_given_up[id] or @latest[limit.to] == never_closes { continue }
+      if @latest[from] != minus(@latest[limit.to], limit.offset) { continue }
+      if @closed_by[limit.to] is none { return id }
+      to_visit.push(limit.to)
+    }
+  }
+
+  none
+}
+
 // Returns the past event that an event's window is counted from, or else the event itself.
 pub fn Windows.origin_of(self, network: Network, event: Event) -> Event {
   proved require @are_settled(network) and event < network.event_count
