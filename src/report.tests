@@ -52,6 +52,25 @@ test "with only one delay, no other is credited for a limit that held after all"
   )
 }
 
+test "two delays that run out of time in the same second are both named" {
+  text = report_of(
+    """
+      cook grill
+        step steak 4m..
+        step plate 30s
+      cook sauces
+        step sauce 2m..
+      gap sauce -> plate
+      gap service -> sauce 2m
+      gap service -> plate.end ..5m
+      """,
+    [271, 30, 3720],
+  )
+
+  expect text.contains("At 4:30, a delay of 31s in steak made the plan impossible")
+  expect text.contains("At 4:30, a delay of 1h in sauce made the plan impossible")
+}
+
 const relay = """
   cook a
     step chop 10s..
