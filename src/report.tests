@@ -172,6 +172,27 @@ test "a breach prints its five longest earlier delays, and counts the rest" (see
   }
 }
 
+test "a step is blamed in just the seconds when its cook runs out of time" (seed: u32) {
+  for trial in random_trials(seed, 0.5) {
+    Timeline { times, ready_at, breaches, .. } = trial.outcome
+    text = report_on(trial)
+    for now in Set.of(breaches.map(breach => breach.time)) {
+      var bounds = trial.bounds_left(breaches.count(breach => breach.time < now))
+      for event, time in times {
+        if time < now { bounds.append(model.happened_at(event, time)) }
+      }
+
+      closes = model.latest_times(times.size, bounds) else panic("a dead end")
+      for index, step in trial.written.steps {
+        is_out_of_time = closes[2 * index + 2] <= now < ready_at[index]
+        sentence =
+          "At {as_clock(now)}, a delay of {trial.delay_of(index)}s in {step.name} made the plan"
+        expect text.contains(sentence) == is_out_of_time
+      }
+    }
+  }
+}
+
 test "the delays that are named for the first breach are enough to break a limit" (seed: u32) {
   for trial in barely_broken_trials(seed) {
     words = paragraphs(trial)[2].join(" ").replace(",", "").replace(".", "").words().list()
