@@ -21,6 +21,7 @@
 - Of the limits that close a late step's window, the one given up is the gap or `together` nearest the past. A duration goes only if there's no such limit, since food should wait rather than overcook. In any one second, durations go first, and no limit goes that the others would have spared.
 - A limit that's given up stays so, and counts for exit code 1, even if it holds after all. The report credits another delay if a different step, still cooking at the time, put back the event that the limit counts from. Otherwise it credits giving up another limit.
 - A `together` is given up, and reported, one pair of plates at a time.
+- Every step that isn't ready as its window closes is named, even if a limit that's given up for another step in that second makes room for it.
 - A breach names the step whose window closed, and the five longest of the earlier delays that had put it back. A delay is left out if it put back the other end of that window just as far. For the first breach, any further delay is added that it takes to break a limit.
 - A completion lists only the neighbors whose windows it changed, and that aren't due in the same second.
 - A range that's written backward is an impossible plan, with a circle, and not a mistake in the text.

@@ -2,13 +2,18 @@
 import ./meaning { Timing, end, start }
 import ./network { Limit, Network }
 import ./plan { Plan, end_of, service_begins, start_of }
-import ./timeline { Breach, Timeline }
+import ./timeline { Timeline }
 import ./verify
 
 pub spec fn is_honest(timeline: Timeline, plan: Plan, limits: [Limit]) -> Bool {
   meaning.is_timing_for(plan, timeline.times, excused: given_up(timeline, limits))
     and lists_every_event(timeline)
-    and every breach in timeline.breaches { is_overrun(breach, timeline, plan) }
+    and (every breach in timeline.breaches {
+      was_late(breach.late_step, breach.time, timeline, plan)
+    })
+    and every overrun in timeline.overruns {
+      was_late(overrun.late_step, overrun.time, timeline, plan)
+    }
 }
 
 pub spec fn given_up(timeline: Timeline, limits: [Limit]) -> [Limit] {
@@ -26,11 +31,11 @@ pub spec fn lists_every_event(timeline: Timeline) -> Bool {
 }
 
 // The step that's blamed had had its shortest time, and its cook still wasn't ready.
-pub spec fn is_overrun(breach: Breach, timeline: Timeline, plan: Plan) -> Bool {
-  plan.steps.get(breach.late_step) is some(step)
-    and timeline.times.get(start(breach.late_step)) is some(started)
-    and timeline.ready_at.get(breach.late_step) is some(ready)
-    and started + step.duration.least <= breach.time < ready
+pub spec fn was_late(late_step: Size, time: Int, timeline: Timeline, plan: Plan) -> Bool {
+  plan.steps.get(late_step) is some(step)
+    and timeline.times.get(start(late_step)) is some(started)
+    and timeline.ready_at.get(late_step) is some(ready)
+    and started + step.duration.least <= time < ready
 }
 
 // Each cook got all the time that they needed.
@@ -59,7 +64,8 @@ pub fn passes(timeline: Timeline, plan: Plan, network: Network, work: [Int]) -> 
     and has_full_steps(timeline, work)
     and has_every_event(timeline)
     and keeps_or_reports(timeline, network.limits)
-    and timeline.breaches.all(breach => blames_late_step(breach, timeline, plan))
+    and timeline.breaches.all(breach => is_late(breach.late_step, breach.time, timeline, plan))
+    and timeline.overruns.all(overrun => is_late(overrun.late_step, overrun.time, timeline, plan))
 }
 
 fn has_full_steps(timeline: Timeline, work: [Int]) -> Bool {
@@ -111,9 +117,8 @@ fn keeps_or_reports(timeline: Timeline, limits: [Limit]) -> Bool {
   true
 }
 
-fn blames_late_step(breach: Breach, timeline: Timeline, plan: Plan) -> Bool {
-  claim if result { is_overrun(breach, timeline, plan) }
+fn is_late(step: Size, time: Int, timeline: Timeline, plan: Plan) -> Bool {
+  claim if result { was_late(step, time, timeline, plan) }
 
-  due = timeline.times[start_of(breach.late_step)] + plan.steps[breach.late_step].duration.least
-  due <= breach.time < timeline.ready_at[breach.late_step]
+  timeline.times[start_of(step)] + plan.steps[step].duration.least <= time < timeline.ready_at[step]
 }

@@ -1,6 +1,6 @@
 import ./network { compile }
 import ./parser
-import ./timeline { Happening }
+import ./timeline { Breach, Happening, Overrun }
 import ./trials { random_trials }
 import ./windows { Window }
 
@@ -28,6 +28,7 @@ fn ending_at(time: Int, ready: Int, breaches: List<Breach> = []) -> Timeline {
     put_back_by: [],
     anchors: [],
     happenings,
+    overruns: [],
     breaches,
   }
 }
@@ -53,6 +54,13 @@ test "the audit refuses a limit that's given up twice, or while nobody is late" 
   expect not accepts(ending_at(9, ready: 9, [breach(maximum, at: 8), breach(maximum, at: 8)]), 9)
   expect not accepts(ending_at(9, ready: 5, [breach(maximum, at: each(0..10))]), work: 5)
   expect not accepts(ending_at(9, ready: 9, [breach(maximum, at: each(4, 9))]), work: 9)
+}
+
+test "the audit refuses an overrun by a step that wasn't due yet, or was ready" {
+  var timeline = ending_at(9, ready: 9, [breach(maximum, at: 8)])
+  time = each(4, 5, 8, 9)
+  timeline.overruns.push(Overrun { time, late_step: 0, origin: 0 })
+  expect accepts(timeline, work: 9) == (time is 5 | 8)
 }
 
 test "the audit refuses a row that's missing, repeated, mistimed or outside its window" {

@@ -21,7 +21,7 @@ pub fn missed_delays(
   proved require work.size == plan.steps.size and every needed in work { needed > 0 }
 
   breach = timeline.breaches.first() else return []
-  traced = Set.of(timeline.earlier_delays(breach) + [breach.late_step])
+  traced = Set.of(timeline.earlier_delays(breach.overrun()) + [breach.late_step])
   others = List<Size>.filled_by(work.size, step => step).filter(step => {
     work[step] > plan.steps[step].duration.least
       and timeline.times[start_of(step)] < breach.time
@@ -31,8 +31,8 @@ pub fn missed_delays(
   needed_among(others, chosen => {
     var trial = plan.steps.map(step => Int(step.duration.least))
     for step in traced.keys() + chosen { trial[step] = work[step] }
-    service.serve(plan, network, timetable, trial).breaches
-      .any(again => traced.has(again.late_step))
+    again = service.serve(plan, network, timetable, trial)
+    again.overruns.any(overrun => traced.has(overrun.late_step))
   })
 }
 

@@ -6,7 +6,7 @@ import ./network { Limit, LimitId, Network, has_minimum, is_in_turn }
 import ./plan { Event, Plan, end_of, is_start, start_of, step_of }
 import ./seconds { minus, plus }
 import ./solver { Timetable }
-import ./timeline { Breach, Happening, Neighbor, Timeline, are_forced }
+import ./timeline { Breach, Happening, Neighbor, Overrun, Timeline, are_forced }
 import ./windows { Windows, is_no_earlier, leave_nothing_out }
 
 part proofs/dispatcher
@@ -26,6 +26,7 @@ pub type Dispatcher {
   ready_at: List<Int>,
   anchors: List<Event>,
   happenings: List<Happening> = [],
+  overruns: List<Overrun> = [],
   breaches: List<Breach> = [],
 }
   claim @windows.are_settled(@network)
@@ -128,6 +129,7 @@ pub fn Dispatcher.advance(edit self, now: Int, ready: [Size]) -> Orders {
   @note_ready(now, ready)
 
   // The rest can't end until the next second.
+  @note_overruns(now)
   @make_room(now)
   spec unmoved = self
   sliding = @postpone(plus(now, 1))
@@ -165,6 +167,7 @@ pub fn Dispatcher.finish(take self) -> Timeline {
     put_back_by: @aims.put_back_by,
     anchors: take @anchors,
     happenings: take @happenings,
+    overruns: take @overruns,
     breaches: take @breaches,
   }
 }
@@ -228,6 +231,17 @@ fn Dispatcher.note_ready(edit self, now: Int, ready: [Size]) {
   }
 
   @working.retain(step => @ready_at[step] == not_ready)
+}
+
+fn Dispatcher.note_overruns(edit self, now: Int) {
+  proved require @knows_who_works()
+  claim never panics
+
+  for step in @working {
+    if not @is_overdue(end_of(step), now) { continue }
+    origin = @windows.origin_of(@network, end_of(step))
+    @overruns.push(Overrun { time: now, late_step: step, origin })
+  }
 }
 
 // Gives up limits until each step that isn't ready may end after `now`.

@@ -5,7 +5,7 @@ import ./meaning
 import ./network { Limit, LimitId, Network }
 import ./plan { Plan, end_of, is_start, start_of, step_of }
 import ./seconds { as_clock, as_length }
-import ./timeline { Breach, Happening, Timeline }
+import ./timeline { Breach, Happening, Overrun, Timeline }
 import ./verify
 import ./windows { Window, Windows }
 
@@ -55,7 +55,13 @@ pub fn rehearsal(plan: Plan, network: Network, timeline: Timeline, missed: [Size
   proved require audit.is_honest(timeline, plan, network.limits)
 
   // The sort is stable, so in any one second a breach comes before what it allowed.
-  var timed = timeline.breaches.map(breach => (breach.time, breach_row(plan, network, breach)))
+  spared = timeline.spared_overruns()
+  var timed = timeline.breaches.map(breach => {
+    note = "BREAKS {limit_text(plan, network.limits[breach.limit])}"
+    (breach.time, overrun_row(plan, breach.overrun(), note))
+  })
+
+  for overrun in spared { timed.push((overrun.time, overrun_row(plan, overrun, ""))) }
   for happening in timeline.happenings {
     timed.push((happening.time, happening_row(plan, timeline, happening)))
   }
@@ -73,13 +79,21 @@ pub fn rehearsal(plan: Plan, network: Network, timeline: Timeline, missed: [Size
   text.add(
     "\nService took {length}, and gave up {timeline.breaches.size.with_noun("limit", "limits")}.\n"
   )
+  var paragraphs = List<(Int, Text)>()
   for index, breach in timeline.breaches {
-    var earlier = timeline.earlier_delays(breach)
+    var earlier = timeline.earlier_delays(breach.overrun())
     if index == 0 { earlier.extend(missed) }
-    text.add(breach_text(plan, network, timeline, breach))
-    text.add(earlier_delays_text(plan, timeline, earlier))
+    outcome = breach_text(plan, network, timeline, breach)
+    paragraphs.push((breach.time, overrun_text(plan, timeline, breach.overrun(), outcome, earlier)))
   }
 
+  for overrun in spared {
+    (outcome, earlier) = ("No further limit had to be given up", timeline.earlier_delays(overrun))
+    paragraphs.push((overrun.time, overrun_text(plan, timeline, overrun, outcome, earlier)))
+  }
+
+  paragraphs.sort_by_int(((time, _)) => time)
+  for (_, paragraph) in paragraphs { text.add(paragraph) }
   text
 }
 
@@ -106,24 +120,34 @@ fn happening_row(plan: Plan, timeline: Timeline, happening: Happening) -> List<T
   ]
 }
 
-fn breach_row(plan: Plan, network: Network, breach: Breach) -> List<Text> {
-  step = plan.steps[breach.late_step]
-  note = "BREAKS {limit_text(plan, network.limits[breach.limit])}"
-  [as_clock(breach.time), plan.cooks[step.cook].name, "overruns {step.name}", "", note]
+fn overrun_row(plan: Plan, overrun: Overrun, note: Str) -> List<Text> {
+  step = plan.steps[overrun.late_step]
+  [as_clock(overrun.time), plan.cooks[step.cook].name, "overruns {step.name}", "", note]
+}
+
+fn overrun_text(
+  plan: Plan,
+  timeline: Timeline,
+  overrun: Overrun,
+  outcome: Str,
+  earlier: [Size],
+) -> Text {
+  name = plan.steps[overrun.late_step].name
+  delay = as_length(delay_of(plan, timeline, overrun.late_step))
+  "\nAt {as_clock(overrun.time)}, a delay of {delay} in {name} made the plan impossible.\n"
+    + "  {outcome}.\n"
+    + earlier_delays_text(plan, timeline, earlier)
 }
 
 fn breach_text(plan: Plan, network: Network, timeline: Timeline, breach: Breach) -> Text {
   limit = network.limits[breach.limit]
-  name = plan.steps[breach.late_step].name
-  delay = as_length(delay_of(plan, timeline, breach.late_step))
   ending = if verify.keeps(limit, timeline.times) {
     "{why_it_held(timeline, breach, limit)} made it hold after all"
   } else {
     "It came to {as_length(timeline.times[limit.from] - timeline.times[limit.to])}"
   }
 
-  "\nAt {as_clock(breach.time)}, a delay of {delay} in {name} made the plan impossible.\n"
-    + "  Gave up {limit_text(plan, limit)}. {ending}.\n"
+  "Gave up {limit_text(plan, limit)}. {ending}"
 }
 
 // A limit that was given up can only hold if a later one breaks. That needn't take a second delay:

@@ -67,8 +67,15 @@ test "two delays that run out of time in the same second are both named" {
     [271, 30, 3720],
   )
 
-  expect text.contains("At 4:30, a delay of 31s in steak made the plan impossible")
-  expect text.contains("At 4:30, a delay of 1h in sauce made the plan impossible")
+  expect text.contains("   4:30  sauces  overruns sauce\n")
+  expect text.ends_with("""
+    At 4:30, a delay of 31s in steak made the plan impossible.
+      Gave up line 8: plate.end is at most 5m after service. It came to 1h4m30s.
+
+    At 4:30, a delay of 1h in sauce made the plan impossible.
+      No further limit had to be given up.
+
+    """)
 }
 
 const relay = """
@@ -153,13 +160,15 @@ test "a report names the late step and the line of every breach" (seed: u32) {
 // Returns a report's table, its summary and then a paragraph for each breach, as lists of lines.
 fn paragraphs(trial: Trial) -> List<List<Text>> {
   text = report_on(trial)
-  text.split_text("\n\n").map(paragraph => paragraph.lines().map(line => "{line.trim()}"))
+  text.split_text("\n\n")
+    .filter(paragraph => not paragraph.contains("No further limit"))
+    .map(paragraph => paragraph.lines().map(line => "{line.trim()}"))
 }
 
 test "a breach prints its five longest earlier delays, and counts the rest" (seed: u32) {
   for trial in random_trials(seed, 0.8) {
     for index, lines in paragraphs(trial)[2..] {
-      var steps = trial.outcome.earlier_delays(trial.outcome.breaches[index])
+      var steps = trial.outcome.earlier_delays(trial.outcome.breaches[index].overrun())
       if index == 0 { steps.extend(missed_in(trial)) }
       var names = steps.sorted_by(step => -trial.delay_of(step)).map(step => {
         "{trial.delay_of(step)}s in {trial.written.steps[step].name}"

@@ -11,9 +11,16 @@ pub data Happening { event: Event, time: Int, window: Window, tightened: List<Ne
 // An event that's tied to a step's end by a limit, with its window just after that step ended.
 pub data Neighbor { event: Event, window: Window }
 
-// A maximum that was given up at `time`, because `late_step` wasn't ready as its window closed.
-// `origin` is the past event that the window was counted from.
-pub data Breach { time: Int, late_step: Size, limit: LimitId, origin: Event }
+// A step that wasn't ready as its window closed, at `time`. `origin` is the past event that the
+// window was counted from.
+pub data Overrun { time: Int, late_step: Size, origin: Event }
+
+// A maximum that was given up for an overrun. That can take several, or one can do for several.
+pub data Breach { time: Int, late_step: Size, origin: Event, limit: LimitId }
+
+pub fn Breach.overrun(self) -> Overrun {
+  Overrun { time: @time, late_step: @late_step, origin: @origin }
+}
 
 pub data Timeline {
   planned: List<Int>,        // by event
@@ -23,15 +30,22 @@ pub data Timeline {
   // By event: the past event that kept it from sliding any later, or itself if it still had room.
   anchors: List<Event>,
   happenings: List<Happening>,
+  overruns: List<Overrun>,
   breaches: List<Breach>,
+}
+
+// Returns the overruns that have no breach of their own, since another step's made room for them.
+pub fn Timeline.spared_overruns(self) -> List<Overrun> {
+  blamed = Set.of(@breaches.map(breach => (breach.time, breach.late_step)))
+  @overruns.filter(overrun => not blamed.has((overrun.time, overrun.late_step)))
 }
 
 // Returns the steps whose delays had already used up some of the late step's room, latest first.
 // A delay used none if it put back the other end of the window just as far.
-pub fn Timeline.earlier_delays(self, breach: Breach) -> List<Size> {
-  other_end = Map.of_pairs(@delays_behind(@anchors[breach.origin]))
+pub fn Timeline.earlier_delays(self, overrun: Overrun) -> List<Size> {
+  other_end = Map.of_pairs(@delays_behind(@anchors[overrun.origin]))
   var steps = List<Size>()
-  for (step, seconds) in @delays_behind(start_of(breach.late_step)) {
+  for (step, seconds) in @delays_behind(start_of(overrun.late_step)) {
     if other_end.get(step) is some(as_far) and as_far >= seconds { break }
     steps.push(step)
   }
