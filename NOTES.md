@@ -1,7 +1,11 @@
 # Notes
 
 ## Open questions about the spec
-- **Does service go on after a limit breaks?** The spec only says that nobody waits forever. Here it goes on. The dispatcher gives up one maximum, reports it, and widens the windows that it had closed.
+- **Should a step that has overrun its longest time still be held?** Here it is, to keep the other limits. A sole that's 1s over can stay in its pan for 20 minutes, waiting for a late steak that the report doesn't name. Ending it at once would cost a second limit.
+- **Should a delay be named if it would only have broken a limit that's already given up?** Here it's shown in the timeline, but isn't blamed. So "It came to 1h" may stand under a delay of 31s.
+- **Should a window allow for the clock?** Here it follows only from the limits and the events so far. So a sole that needs 5m, and hasn't been started, may be shown as free to end now. The dispatcher never uses such a time.
+- **Is a plan with no steps a mistake?** Here it's possible, with exit code 0. An empty pipe reads as one, and so does a file that begins with a comment and ends its lines with a bare CR.
+- **Does service go on after a limit breaks?** The spec only says that nobody waits forever. Here it goes on. The dispatcher gives up the maximums that closed the late step's window, reports them, and widens the windows that they had closed.
 - **May a cook finish early?** Here a step that's ready too soon is held, within its duration range, so only lateness can break a limit.
 - **Is a plan "possible" if some durations in its ranges would break it?** Here it is, as long as one timing keeps every limit. A rehearsal shows what the slower ones do.
 
@@ -16,7 +20,7 @@
 
 ## Other rules
 - A step's delay is all the time that its cook needed beyond its shortest, even within its range.
-- The timetable keeps each maximum as near the bottom of its range as the others allow, and shares any shortfall among them in proportion to their room. So service may be planned to take longer than it strictly has to, though never past a deadline.
+- The timetable aims each maximum at the bottom of its range. Where some can't all be there, they share the shortfall in proportion to their room, one circle at a time, so a few may give up more than they had to. Service may be planned to take longer than it strictly has to, right up to a deadline but never past it.
 - No event is brought forward. After a limit is given up, windows may close later, but none opens earlier.
 - Of the limits that close a late step's window, the one given up is the gap or `together` nearest the past. A duration goes only if there's no such limit, since food should wait rather than overcook. In any one second, durations go first, and no limit goes that the others would have spared.
 - A limit that's given up stays so, and counts for exit code 1, even if it holds after all. The report credits another delay if a different step, still cooking at the time, put back the event that the limit counts from. Otherwise it credits giving up another limit.

@@ -47,18 +47,18 @@ A time is written as `45s`, `4m`, `1h2m3s` or `0`. A range is `4m..6m`, `4m..`, 
 
 The plan becomes a simple temporal network (src/network.stet). The solver finds a timetable that leaves room for delays, so a sauce is started just in time, and not as early as it could be. During service, each event tightens its neighbors' windows, then theirs, until nothing changes (src/windows.stet).
 
-When a step runs late, the steps tied to it slide too, and one that's ready is held, as far as their windows allow. If the late step's own window closes, the dispatcher reports it, gives up one maximum, and carries on (src/dispatcher.stet). It never gives up a minimum, and it can't see a delay coming.
+When a step runs late, the steps tied to it slide too, and one that's ready is held, as far as their windows allow. If the late step's own window closes, the dispatcher reports it, gives up the maximums that closed it, and carries on (src/dispatcher.stet). It never gives up a minimum, and it can't see a delay coming.
 
-A service of 280 steps takes about 10 ms. A delay touches everything that it puts back, so 10,000 steps that are nearly all late take about 7 s. A `together` line makes a limit for each pair of its plates: 200 take a fraction of a second, and 1,000 can take a minute.
+A service of 280 steps takes about 10 ms. A delay touches everything that it puts back, so 10,000 steps that are nearly all late take about 7 s, or up to twice that if a limit breaks. A `together` line makes a limit for each pair of its plates: 200 take a fraction of a second, and 1,000 can take a minute. With `together 0s`, one long delay breaks nearly every pair, which takes 1 s for 100 plates and 15 s for 200.
 
 ## What's proved, checked and tested
 
 **Proved,** for every plan and every delay:
 - A timing keeps the compiled network exactly when it keeps the plan that was read, and each limit is one that its line of the plan states. src/meaning.stet says what a plan asks.
-- Each window is what the limits allow, given the events so far. It leaves out no time that they allow, and any time in it leaves a way to keep them all. The one exception is that giving up a limit opens no window earlier.
+- Each window is what the limits allow, given the events so far. It leaves out no time that they allow, and any time in it leaves a way to keep them all. But giving up a limit opens no window earlier. And the clock isn't counted, so a window may open at a time that a step which is still to come can no longer make.
 - Every start and end is inside its current window, and no step ends before its cook has reported it ready. A jump of the clock skips no event.
 - Every minimum is kept, so no step starts before its prerequisites. Every maximum is kept, or is among those given up.
-- A limit is given up only when the past and the remaining limits leave the named step no way to end after that second. That its cook really needed longer is checked on every run.
+- A limit is given up only when the past and the remaining limits leave the named step no way to end after that second. That its cook really needed longer is checked on every run. That the right limit is given up is only tested.
 - The dispatcher leaves no cook waiting forever. However long the steps take, service comes to an end with every step done. On the way, only a time too large for 64 bits could make it panic.
 - The simulated clock only moves forward, and never passes the time when a cook or the dispatcher asked to be woken. It always moves if one of them has asked.
 

@@ -54,8 +54,9 @@ pub fn refusal(plan: Plan, network: Network, circle: [LimitId]) -> Text {
 pub fn rehearsal(plan: Plan, network: Network, timeline: Timeline, missed: [Size]) -> Text {
   proved require audit.is_honest(timeline, plan, network.limits)
 
-  // The sort is stable, so in any one second a breach comes before what it allowed.
   spared = timeline.spared_overruns()
+
+  // The sort is stable, so in any one second a breach comes before what it allowed.
   var timed = timeline.breaches.map(breach => {
     note = "BREAKS {limit_text(plan, network.limits[breach.limit])}"
     (breach.time, overrun_row(plan, breach.overrun(), note))

@@ -157,7 +157,8 @@ test "a report names the late step and the line of every breach" (seed: u32) {
   }
 }
 
-// Returns a report's table, its summary and then a paragraph for each breach, as lists of lines.
+// Returns a report's table, its summary and then a paragraph for each breach, as lists of lines. It
+// leaves out the paragraphs of steps that have no breach of their own.
 fn paragraphs(trial: Trial) -> List<List<Text>> {
   text = report_on(trial)
   text.split_text("\n\n")
