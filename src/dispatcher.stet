@@ -181,7 +181,6 @@ fn Dispatcher.catch_up(edit self, now: Int) {
 
   _ = @postpone(now)
   prove (old self).could_catch_up_to(@aims.times, now)
-  proof unfold (old self).lets_clock_jump()
   proof all_are_after(self, now)
 }
 
@@ -371,6 +370,8 @@ fn Dispatcher.give_up_duration(edit self, id: LimitId, overdue: Event, now: Int)
   // A step that overruns its own duration is to blame for that, whoever else is late.
   limit = @network.limits[id]
   late_step = step_of(if @is_overdue(limit.from, now) { limit.from } else { overdue })
+
+  // The limit leads from the future to the past, so it's a maximum.
   proof leads_back_in_time(self, id, now)
   @give_up(Breach { time: now, late_step, limit: id, origin: limit.to })
 }
@@ -420,7 +421,6 @@ fn Dispatcher.give_up(edit self, breach: Breach) {
   claim never panics except [minus]
 
   proof closed_window_forces(self, breach)
-  proof leave_nothing_out(@windows, @network, @aims.times)
   @windows.give_up(@network, breach.limit)
   @breaches.push(breach)
 }
@@ -447,7 +447,6 @@ fn Dispatcher.next_decision(edit self, now: Int, sliding: [Event]) -> Int? {
   for at, event in sliding {
     invariant @is_sliding.size == @network.event_count
       and every other, is_sliding in @is_sliding { is_sliding == sliding[..at].has(other) }
-    invariant if soonest is some(time) { time > now and at > 0 }
     invariant @may_sleep_until(soonest, now, sliding[..at], [])
 
     @is_sliding[event] = true

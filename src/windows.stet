@@ -223,14 +223,11 @@ pub fn Windows.closing_duration(self, network: Network, event: Event) -> LimitId
   var to_visit: List<Event> = [event], is_visited = List.filled(network.event_count, false)
   while to_visit.pop() is some(from) {
     decreases (is_visited.count(visited => not visited), to_visit.size)
-    invariant is_visited.size == network.event_count
     invariant every other in to_visit { other < network.event_count and @past[other] is none }
 
     if is_visited[from] { continue }
     is_visited[from] = true
     for id in network.limits_from(from) {
-      invariant every other in to_visit { other < network.event_count and @past[other] is none }
-
       limit = network.limits[id]
       if limit.is_on_waiting() or @is_given_up[id] or @latest[limit.to] == never_closes { continue }
       if @latest[from] != minus(@latest[limit.to], limit.offset) { continue }
