@@ -132,6 +132,47 @@ test "a delay that breaks a limit is named, and every cook still finishes" with 
   })
 }
 
+fn expect_broken(plan: Str, delays: Str, expected: Str) {
+  with_tool(() => {
+    expect run_command("run - {delays}", input: plan)
+      == CommandResult { exit_code: 1, stdout: expected }
+  })
+}
+
+// Tracing back from the wipe finds only the steak. It takes a second rehearsal to find the fillet.
+test "run names every delay that it took to break the first limit" with scenarios {
+  plan = """
+    cook grill
+      step steak 10s..
+    cook fish
+      step fillet 5s..
+      step sole 5s..10s
+      step wipe 5s..
+    together 1m steak sole
+    gap service -> wipe.end ..24s
+    """
+  expected = """
+    time  cook   what           window      notes
+    0:00  grill  starts steak   0:00..1:09
+    0:00  fish   starts fillet  0:00..0:09
+    0:09  fish   ends fillet    0:05..0:14  delayed 4s
+    0:09  fish   starts sole    0:09..0:14
+    0:19  fish   ends sole      0:14..0:19  held 5s
+    0:19  fish   starts wipe    0:19..0:19
+    0:20  grill  ends steak     0:10..1:19  delayed 10s
+    0:24  fish   overruns wipe              BREAKS line 8: wipe.end is at most 24s after service
+    0:25  fish   ends wipe      0:24..      delayed 1s
+
+    Service took 25s, and gave up 1 limit.
+
+    At 0:24, a delay of 1s in wipe made the plan impossible.
+      Gave up line 8: wipe.end is at most 24s after service. It came to 25s.
+      Earlier delays had put it back: 10s in steak, 4s in fillet.
+
+    """
+  expect_broken(plan, "-d steak=10s -d fillet=4s -d wipe=1s", expected)
+}
+
 test "a reader that goes away ends the tool quietly" with scenarios {
   with_tool(() => {
     process = start_command("run table4.plan")
