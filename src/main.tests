@@ -63,6 +63,30 @@ test "a plan that can't be read" with scenarios {
   })
 }
 
+test "a plan with no steps is refused" with scenarios {
+  with_tool(() => {
+    command = each("check", "run")
+    text = each("", "# Tonight\ncook grill\ncook fish\n", "# Tonight\rcook grill\rstep sear 4m\r")
+    expect run_command("{command} -", input: text) == complaint("-: the plan has no steps")
+    scenarios.write_file("dinner.plan", text)
+    expect run_command("{command} dinner.plan") == complaint("dinner.plan: the plan has no steps")
+  })
+}
+
+test "a mistake on a line is reported before the lack of steps" with scenarios {
+  with_tool(() => {
+    expect run_command(each("check -", "run -"), input: "cook grill\ngap sear -> carve")
+      == complaint("-: line 2: there's no step named 'sear'")
+  })
+}
+
+test "a cook with no steps is fine beside one who has some" with scenarios {
+  with_tool(() => {
+    text = "cook idle\ncook grill\nstep sear 4m\ncook spare"
+    expect run_command(each("check -", "run -"), input: text).exit_code == 0
+  })
+}
+
 test "a delay that can't be read" with scenarios {
   with_tool(() => {
     expect run_command("run table4.plan --delay soup=1m")
