@@ -57,7 +57,7 @@ fn carry_out(command: Command) -> Answer {
 }
 
 fn read_plan(file: cli.FileOrDash) -> Plan {
-  claim if succeeds { result.is_well_formed() }
+  claim if succeeds { result.is_well_formed() and not result.steps.is_empty() }
 
   bytes = io.reader_or_stdin(file.path()).read_all() catch e {
     fail BadInput { message: e.unquoted() }
@@ -70,7 +70,7 @@ fn read_plan(file: cli.FileOrDash) -> Plan {
 }
 
 fn check(plan: Plan) -> Answer {
-  proved require plan.is_well_formed()
+  proved require plan.is_well_formed() and not plan.steps.is_empty()
 
   if_possible(plan, (compiled, timetable) => {
     windows = Windows.new(compiled, timetable.times)
@@ -79,7 +79,7 @@ fn check(plan: Plan) -> Answer {
 }
 
 fn run(plan: Plan, options: RunOptions) -> Answer {
-  proved require plan.is_well_formed()
+  proved require plan.is_well_formed() and not plan.steps.is_empty()
 
   work = pace.work_for(plan, options.delays, options.seed) catch e {
     fail BadInput { message: "--delay {e.message}" }
@@ -96,7 +96,7 @@ fn run(plan: Plan, options: RunOptions) -> Answer {
 }
 
 inline fn if_possible(plan: Plan, answer: fn(Network, Timetable) -> Answer) -> Answer {
-  proved require plan.is_well_formed()
+  proved require plan.is_well_formed() and not plan.steps.is_empty()
 
   compiled = network.compile(plan)
   match solver.solve(compiled) {
