@@ -4,7 +4,6 @@
 - **Should a step that has overrun its longest time still be held?** Here it is, to keep the other limits. A sole that's 1s over can stay in its pan for 20 minutes, waiting for a late steak that the report doesn't name. Ending it at once would cost a second limit.
 - **Should a delay be named if it would only have broken a limit that's already given up?** Here it's shown in the timeline, but isn't blamed. So "It came to 1h" may stand under a delay of 31s.
 - **Should a window allow for the clock?** Here it follows only from the limits and the events so far. So a sole that needs 5m, and hasn't been started, may be shown as free to end now. The dispatcher never uses such a time.
-- **Is a plan with no steps a mistake?** Here it's possible, with exit code 0. An empty pipe reads as one, and so does a file that begins with a comment and ends its lines with a bare CR.
 - **Does service go on after a limit breaks?** The spec only says that nobody waits forever. Here it goes on. The dispatcher gives up the maximums that closed the late step's window, reports them, and widens the windows that they had closed.
 - **May a cook finish early?** Here a step that's ready too soon is held, within its duration range, so only lateness can break a limit.
 - **Is a plan "possible" if some durations in its ranges would break it?** Here it is, as long as one timing keeps every limit. A rehearsal shows what the slower ones do.
@@ -29,6 +28,7 @@
 - A breach names the step whose window closed, and the five longest of the earlier delays that had put it back. A delay is left out if it put back the other end of that window just as far. For the first breach, any further delay is added that it takes to break a limit.
 - A completion lists only the neighbors whose windows it changed, and that aren't due in the same second.
 - A range that's written backward is an impossible plan, with a circle, and not a mistake in the text.
+- A plan with no steps is refused, but a mistake on a line is reported first. A cook with no steps is fine beside one who has some.
 - With `--seed`, a step with no longest time takes its shortest. Two delays for one step add up.
 - A time in a plan or a delay is at most 1,000,000,000 s, so that sums can't overflow.
 - A name can't contain a space, `#`, `.`, `=` or a control character, and no step may be named `service`.

@@ -24,7 +24,7 @@ Both commands refuse an impossible plan, and print a circle of its limits that c
 |-|-|
 | 0 | The plan is possible, and a rehearsal kept every limit |
 | 1 | A delay broke a limit |
-| 2 | The command line or the plan can't be read |
+| 2 | The command line or the plan can't be read, or the plan has no steps |
 | 3 | The plan is impossible |
 | 4 | The output couldn't be written (141 for a closed pipe) |
 

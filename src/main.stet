@@ -64,9 +64,15 @@ fn read_plan(file: cli.FileOrDash) -> Plan {
   }
 
   text = bytes.utf8() else fail BadInput { message: "{file.text()}: the plan isn't UTF-8" }
-  parser.parse(text) catch mistake {
+  plan = parser.parse(text) catch mistake {
     fail BadInput { message: "{file.text()}: line {mistake.line}: {mistake.message}" }
   }
+
+  if plan.steps.is_empty() {
+    fail BadInput { message: "{file.text()}: the plan has no steps" }
+  }
+
+  plan
 }
 
 fn check(plan: Plan) -> Answer {
