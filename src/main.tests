@@ -197,6 +197,38 @@ test "run names every delay that it took to break the first limit" with scenario
   expect_broken(plan, "-d steak=10s -d fillet=4s -d wipe=1s", expected)
 }
 
+test "a step that breaks its own longest time is blamed alone" with scenarios {
+  plan = """
+    cook grill
+      step sear 4m..6m
+      step carve 45s..
+    cook sauces
+      step bearnaise 2m
+      step nap 15s..40s
+    gap bearnaise -> nap ..45s
+    gap carve -> nap
+    """
+  expected = """
+    time  cook    what              window      notes
+    0:00  grill   starts sear       0:00..
+    2:45  sauces  starts bearnaise  2:00..
+    4:00  grill   ends sear         4:00..4:45
+    4:00  grill   starts carve      4:00..4:45
+    4:45  sauces  ends bearnaise    4:45..4:45
+    5:30  grill   ends carve        4:45..5:30  delayed 45s
+    5:30  sauces  starts nap        5:30..5:30
+    6:10  sauces  overruns nap                  BREAKS line 6: nap.end is at most 40s after nap.start
+    6:45  sauces  ends nap          5:45..      delayed 1m
+
+    Service took 6m45s, and gave up 1 limit.
+
+    At 6:10, a delay of 1m in nap made the plan impossible.
+      Gave up line 6: nap.end is at most 40s after nap.start. It came to 1m15s.
+
+    """
+  expect_broken(plan, "-d carve=45s -d nap=1m", expected)
+}
+
 test "a reader that goes away ends the tool quietly" with scenarios {
   with_tool(() => {
     process = start_command("run table4.plan")
