@@ -182,6 +182,19 @@ test "a breach prints its five longest earlier delays, and counts the rest" (see
   }
 }
 
+test "a step that overruns its own longest time takes the blame for that alone" (seed: u32) {
+  for trial in random_trials(seed, each(0.5, 0.8)) {
+    for index, lines in paragraphs(trial)[2..] {
+      (at, lost) = (trial.outcome.breaches[index].time, trial.given_up[index])
+      step = trial.written.steps.find_where(step => step.line == lost.line) else continue
+      if at < trial.outcome.times[lost.a] + lost.most or trial.work[step] <= lost.most { continue }
+      words = lines.join(" ").replace(",", " ").replace(".", " ").words().list()
+      expect trial.written.steps.filter(other => words.has(other.name))
+        == [trial.written.steps[step]]
+    }
+  }
+}
+
 test "a step is blamed in just the seconds when its cook runs out of time" (seed: u32) {
   for trial in random_trials(seed, 0.5) {
     Timeline { times, ready_at, breaches, .. } = trial.outcome
