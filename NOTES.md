@@ -16,6 +16,7 @@
 5. Every limit that breaks is reported with the delay that broke it, and none is given up while the plan can still be saved.
 6. No cook is left waiting forever: every step is done, once, and every cook goes home.
 7. The same rehearsal gives the same timeline, however the threads take turns.
+8. A step that overruns its own longest time takes the blame for that alone.
 
 ## Other rules
 - A step's delay is all the time that its cook needed beyond its shortest, even within its range.
@@ -25,7 +26,7 @@
 - A limit that's given up stays so, and counts for exit code 1, even if it holds after all. The report credits another delay if a different step, still cooking at the time, put back the event that the limit counts from. Otherwise it credits giving up another limit.
 - A `together` is given up, and reported, one pair of plates at a time.
 - Every step that isn't ready as its window closes is named, even if a limit that's given up for another step in that second makes room for it.
-- A breach names the step whose window closed, and the five longest of the earlier delays that had put it back. A delay is left out if it put back the other end of that window just as far. For the first breach, any further delay is added that it takes to break a limit.
+- A breach names the step whose window closed, and the five longest of the earlier delays that had put it back. A delay is left out if it put back the other end of that window just as far. For the first breach, any further delay is added that it takes to break a limit. But a paragraph in which a late step gives up its own duration names no earlier delays.
 - A completion lists only the neighbors whose windows it changed, and that aren't due in the same second.
 - A range that's written backward is an impossible plan, with a circle, and not a mistake in the text.
 - A plan with no steps is refused, but a mistake on a line is reported first. A cook with no steps is fine beside one who has some.

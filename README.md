@@ -76,6 +76,7 @@ The proofs stop at the threads. That service ends is proved of the real dispatch
 - Which neighbors a completion lists.
 - A limit is given up in the very second that the plan becomes impossible, and it's one of those that closed the late step's window. It couldn't have been kept by giving up only the others of that second.
 - Every step that runs out of time is named, even if several do in one second.
-- Which earlier delays a breach names, and why a limit held after all. Those behind the first breach are enough to break a limit, which `run` makes sure of by rehearsing again with only them. For a later breach they're only traced back, which can miss one.
+- A step that overruns its own longest time is blamed for that alone.
+- Which earlier delays any other breach names, and why a limit held after all. Those behind the first breach are enough to break a limit, which `run` makes sure of by rehearsing again with only them. For a later breach they're only traced back, which can miss one.
 
 Which of several closing limits is given up, and how much room the timetable leaves, are tested only on examples.

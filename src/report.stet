@@ -84,6 +84,7 @@ pub fn rehearsal(plan: Plan, network: Network, timeline: Timeline, missed: [Size
   for index, breach in timeline.breaches {
     var earlier = timeline.earlier_delays(breach.overrun())
     if index == 0 { earlier.extend(missed) }
+    if breach.is_of_own_duration(network.limits) { earlier.clear() }
     outcome = breach_text(plan, network, timeline, breach)
     paragraphs.push((breach.time, overrun_text(plan, timeline, breach.overrun(), outcome, earlier)))
   }

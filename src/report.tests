@@ -169,8 +169,10 @@ fn paragraphs(trial: Trial) -> List<List<Text>> {
 test "a breach prints its five longest earlier delays, and counts the rest" (seed: u32) {
   for trial in random_trials(seed, 0.8) {
     for index, lines in paragraphs(trial)[2..] {
-      var steps = trial.outcome.earlier_delays(trial.outcome.breaches[index].overrun())
+      breach = trial.outcome.breaches[index]
+      var steps = trial.outcome.earlier_delays(breach.overrun())
       if index == 0 { steps.extend(missed_in(trial)) }
+      if trial.given_up[index].line == trial.written.steps[breach.late_step].line { steps = [] }
       var names = steps.sorted_by(step => -trial.delay_of(step)).map(step => {
         "{trial.delay_of(step)}s in {trial.written.steps[step].name}"
       })

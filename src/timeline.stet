@@ -1,7 +1,7 @@
 // What happened in a rehearsal.
 import ./meaning { end }
 import ./network { Limit, LimitId }
-import ./plan { Event, start_of }
+import ./plan { Event, end_of, start_of }
 import ./verify
 import ./windows { Window }
 
@@ -20,6 +20,12 @@ pub data Breach { time: Int, late_step: Size, origin: Event, limit: LimitId }
 
 pub fn Breach.overrun(self) -> Overrun {
   Overrun { time: @time, late_step: @late_step, origin: @origin }
+}
+
+// Returns whether the late step overran its own longest time. It would have done that whenever it
+// started, so no earlier delay shares the blame.
+pub fn Breach.is_of_own_duration(self, limits: [Limit]) -> Bool {
+  limits[@limit].source is :duration and limits[@limit].from == end_of(@late_step)
 }
 
 pub data Timeline {
