@@ -2,11 +2,6 @@
 
 ## Open questions about the spec
 - **Should a step that has overrun its longest time still be held?** Here it is, to keep the other limits. A sole that's 1s over can stay in its pan for 20 minutes, waiting for a late steak that the report doesn't name. Ending it at once would cost a second limit.
-- **Should a delay be named if it would only have broken a limit that's already given up?** Here it's shown in the timeline, but isn't blamed. So "It came to 1h" may stand under a delay of 31s.
-- **Should a window allow for the clock?** Here it follows only from the limits and the events so far. So a sole that needs 5m, and hasn't been started, may be shown as free to end now. The dispatcher never uses such a time.
-- **Does service go on after a limit breaks?** The spec only says that nobody waits forever. Here it goes on. The dispatcher gives up the maximums that closed the late step's window, reports them, and widens the windows that they had closed.
-- **May a cook finish early?** Here a step that's ready too soon is held, within its duration range, so only lateness can break a limit.
-- **Is a plan "possible" if some durations in its ranges would break it?** Here it is, as long as one timing keeps every limit. A rehearsal shows what the slower ones do.
 
 ## Rules that always hold
 1. No step starts before its prerequisites, however late the kitchen runs.
@@ -19,6 +14,11 @@
 8. A step that overruns its own longest time takes the blame for that alone.
 
 ## Other rules
+- A plan is possible if one timing keeps every limit, even if other durations in its ranges would break it.
+- A step that's ready early is held, within its range, so only lateness can break a limit.
+- Service goes on after a limit breaks. The dispatcher gives up the maximums that closed the late step's window, reports them, and widens the windows that they had closed.
+- A delay that only worsens a limit that's already given up is shown in the timeline, but isn't blamed. So "It came to 1h" may stand under a delay of 31s.
+- A window follows from the limits and the events so far, and not from the clock. So a sole that needs 5m, and hasn't been started, may be shown as free to end now. The dispatcher never uses such a time.
 - A step's delay is all the time that its cook needed beyond its shortest, even within its range.
 - The timetable aims each maximum at the bottom of its range. Where some can't all be there, they share the shortfall in proportion to their room, one circle at a time, so a few may give up more than they had to. Service may be planned to take longer than it strictly has to, right up to a deadline but never past it.
 - No event is brought forward. After a limit is given up, windows may close later, but none opens earlier.
