@@ -229,6 +229,113 @@ test "a step that breaks its own longest time is blamed alone" with scenarios {
   expect_broken(plan, "-d carve=45s -d nap=1m", expected)
 }
 
+const sole_and_steak = """
+  cook grill
+    step steak 6m..30m
+  cook fish
+    step sole 5m..6m
+    step wipe 1m
+  together 20s steak sole
+  """
+
+test "an overcooked sole ends once it's ready, and the late steak is named" with scenarios {
+  expected = """
+     time  cook   what            window       notes
+     0:00  grill  starts steak    0:00..
+     1:00  fish   starts sole     0:00..25:20
+     7:00  fish   overruns sole                BREAKS line 4: sole.end is at most 6m after sole.start
+     7:01  fish   ends sole       6:00..30:20  delayed 1m1s; steak.end now 7:01..7:21
+     7:01  fish   starts wipe     7:01..
+     7:21  grill  overruns steak               BREAKS line 6: steak.end is at most 20s after sole.end
+     8:01  fish   ends wipe       8:01..8:01
+    26:00  grill  ends steak      6:41..30:00  delayed 20m
+
+    Service took 26m, and gave up 2 limits.
+
+    At 7:00, a delay of 1m1s in sole made the plan impossible.
+      Gave up line 4: sole.end is at most 6m after sole.start. It came to 6m1s.
+
+    At 7:21, a delay of 20m in steak made the plan impossible.
+      Gave up line 6: steak.end is at most 20s after sole.end. It came to 18m59s.
+
+    """
+  expect_broken(sole_and_steak, "-d steak=20m -d sole=61s", expected)
+}
+
+test "a steak that just catches up with an overcooked sole keeps its limit" with scenarios {
+  expected = """
+    time  cook   what           window       notes
+    0:00  grill  starts steak   0:00..
+    1:00  fish   starts sole    0:00..25:20
+    7:00  fish   overruns sole               BREAKS line 4: sole.end is at most 6m after sole.start
+    7:01  fish   ends sole      6:00..30:20  delayed 1m1s; steak.end now 7:01..7:21
+    7:01  fish   starts wipe    7:01..
+    7:21  grill  ends steak     6:41..7:21   delayed 1m21s
+    8:01  fish   ends wipe      8:01..8:01
+
+    Service took 8m1s, and gave up 1 limit.
+
+    At 7:00, a delay of 1m1s in sole made the plan impossible.
+      Gave up line 4: sole.end is at most 6m after sole.start. It came to 6m1s.
+
+    """
+  expect_broken(sole_and_steak, "-d steak=81s -d sole=61s", expected)
+}
+
+test "a steak that's ready is held for an overcooked sole" with scenarios {
+  expected = """
+    time  cook   what           window       notes
+    0:00  grill  starts steak   0:00..
+    1:00  fish   starts sole    0:00..25:20
+    7:00  fish   overruns sole               BREAKS line 4: sole.end is at most 6m after sole.start
+    7:01  grill  ends steak     6:00..30:00  held 1m1s
+    7:01  fish   ends sole      6:41..7:21   delayed 1m1s
+    7:01  fish   starts wipe    7:01..
+    8:01  fish   ends wipe      8:01..8:01
+
+    Service took 8m1s, and gave up 1 limit.
+
+    At 7:00, a delay of 1m1s in sole made the plan impossible.
+      Gave up line 4: sole.end is at most 6m after sole.start. It came to 6m1s.
+
+    """
+  expect_broken(sole_and_steak, "-d sole=61s", expected)
+}
+
+test "a minimum holds an overcooked sole only until it's met" with scenarios {
+  plan = """
+    cook grill
+      step steak 6m..30m
+    cook fish
+      step sole 5m..6m
+    cook garnish
+      step beans 6m..30m
+    gap steak.end -> sole.end
+    together 20s sole beans
+    """
+  expected = """
+     time  cook     what            window        notes
+     0:00  grill    starts steak    0:00..
+     0:00  garnish  starts beans    0:00..
+     1:00  fish     starts sole     0:00..25:20
+     7:00  grill    overruns steak                BREAKS line 4: sole.end is at most 6m after sole.start
+    10:00  grill    ends steak      6:00..30:00   delayed 4m
+    10:00  fish     ends sole       10:00..30:20  held 4m; beans.end now 10:00..10:20
+    10:20  garnish  overruns beans                BREAKS line 8: beans.end is at most 20s after sole.end
+    26:00  garnish  ends beans      9:40..30:00   delayed 20m
+
+    Service took 26m, and gave up 2 limits.
+
+    At 7:00, a delay of 4m in steak made the plan impossible.
+      Gave up line 4: sole.end is at most 6m after sole.start. It came to 9m.
+
+    At 10:20, a delay of 20m in beans made the plan impossible.
+      Gave up line 8: beans.end is at most 20s after sole.end. It came to 16m.
+
+    """
+  expect_broken(plan, "-d steak=4m -d beans=20m", expected)
+}
+
 test "a reader that goes away ends the tool quietly" with scenarios {
   with_tool(() => {
     process = start_command("run table4.plan")
