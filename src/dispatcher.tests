@@ -141,6 +141,28 @@ test "prerequisites always hold, and so does each maximum that isn't reported" (
   }
 }
 
+test "food that's ready is held past its longest time only for a minimum" (seed: u32) {
+  for trial in random_trials(seed, each(0.15, 0.5, 0.8)) {
+    Timeline { times, ready_at, .. } = trial.outcome
+    for index, step in trial.written.steps {
+      (most, end) = (step.duration.most else continue, 2 * index + 2)
+      if times[end] <= max(times[end - 1] + most, ready_at[index]) { continue }
+
+      // It ends in the very second that a minimum is met.
+      expect trial.bounds.any(bound => {
+        not bound.is_maximum and bound.a == end and times[bound.b] - times[end] == bound.most
+      })
+
+      // That minimum was waiting for a cook, and not for food that was being held in its turn.
+      after_end =
+        model.longest_after(end, times.size, model.without_waits(trial.written, trial.bounds))
+      expect List
+        .filled_by(ready_at.size, other => other)
+        .any(other => { ready_at[other] - after_end[2 * other + 2] >= times[end] })
+    }
+  }
+}
+
 test "a limit is given up in the very second that a late step dooms the plan" (seed: u32) {
   for trial in random_trials(seed, 0.5) {
     breaches = trial.outcome.breaches

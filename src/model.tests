@@ -216,6 +216,11 @@ fn range_bounds(earlier: Int, later: Int, range: Range, line: Int) -> List<Bound
   bounds
 }
 
+// Returns the minimums and the durations, which are the bounds that don't limit a wait.
+pub fn without_waits(written: Plan, bounds: [Bound]) -> List<Bound> {
+  bounds.filter(bound => not bound.is_maximum or written.steps.any(step => step.line == bound.line))
+}
+
 pub fn Bound.holds(self, times: [Int]) -> Bool { times[@b] - times[@a] <= @most }
 
 // Returns the latest time of each event, by Bellman-Ford, or none if the bounds contradict each
