@@ -2,6 +2,10 @@
 //
 // Fixing an event's time tightens its neighbors' windows, then theirs, and stops wherever a window
 // doesn't change. Any time in a window leaves a way to keep every limit.
+//
+// An event that's still to come can be pinned for a while, so that it may come no later than a
+// given time. That closes the other windows as if it had happened then, but opens none of them
+// later.
 import ./frontier { Frontier, Move }
 import ./network { LimitId, Network }
 import ./plan { Event, service_begins }
@@ -31,9 +35,11 @@ const never_closes = Int.max_value()
 pub type Windows {
   pub readonly earliest: List<Int>,
   pub readonly latest: List<Int>,
-  // The limit that sets each event's `latest`. These links form trees, rooted at past events.
+  // The limit that sets each event's `latest`. These links form trees, whose roots are past events
+  // or pinned ones.
   closed_by: List<LimitId?>,
   pub readonly is_given_up: List<Bool>,
+  pub readonly pinned: List<Event> = [],
   feasible: List<Int>,
   frontier: Frontier = Frontier.new(),
   // By event: its time, once it has happened.
@@ -59,6 +65,12 @@ pub spec fn Windows.keeps_limits(self, network: Network, times: [Int]) -> Bool {
 // Giving up a limit doesn't open any window earlier, so a timing also has to keep to the floor.
 pub spec fn Windows.allows(self, network: Network, times: [Int]) -> Bool {
   @is_way_on(network, times) and is_no_earlier(times, @floor)
+}
+
+pub spec fn Windows.keeps_pins(self, times: [Int]) -> Bool {
+  every event in @pinned {
+    event < times.size and event < @latest.size and times[event] <= @latest[event]
+  }
 }
 
 // Returns `time`, or the last second of the event's window if that's sooner.
@@ -89,10 +101,13 @@ pub spec fn is_no_earlier(times: [Int], than: [Int]) -> Bool {
 // No window leaves out a time that the limits allow. `fix` claims that none has a time too many.
 pub proof fn leave_nothing_out(windows: Windows, network: Network, times: List<Int>) {
   require windows.are_settled(network), every time in times { time <= never_closes }
-  claim if windows.is_way_on(network, times) { is_no_earlier(windows.latest, times) }
+  claim if windows.is_way_on(network, times) and windows.keeps_pins(times) {
+    is_no_earlier(windows.latest, times)
+  }
+
   claim if windows.allows(network, times) { is_no_earlier(times, windows.earliest) }
 
-  if windows.is_way_on(network, times) {
+  if windows.is_way_on(network, times) and windows.keeps_pins(times) {
     prove every event in 0..times.size { times[event] <= windows.latest[event] } by {
       closes_no_sooner(windows, network, times, event)
     }
@@ -104,7 +119,7 @@ pub fn Windows.new(network: Network, feasible: List<Int>) -> Windows {
   proved require feasible.size == network.event_count and feasible.first() == 0
   proved require verify.are_all_kept(network.limits, feasible)
     and every time in feasible { time >= 0 }
-  claim result.are_settled(network)
+  claim result.are_settled(network) and result.pinned.is_empty()
   claim terminates
   claim never panics except [plus, minus]
   claim every is_given_up in result.is_given_up { not is_given_up }
@@ -146,7 +161,7 @@ pub inline fn Windows.of(self, event: Event) -> Window {
 // Records that an event has happened. Every start and end is proved to be in its window.
 pub fn Windows.fix(edit self, network: Network, event: Event, time: Int) {
   require @of(event).has(time)
-  proved require @are_settled(network) and event < network.event_count
+  proved require @are_settled(network) and @pinned.is_empty() and event < network.event_count
   proved require @earliest[event] <= time <= @latest[event]
   claim @are_settled(network)
   claim @past == (old @past).with_item_at(event, time)
@@ -178,15 +193,54 @@ pub fn Windows.fix(edit self, network: Network, event: Event, time: Int) {
   @closed_by[event] = none
 }
 
-// Returns the chain of limits that closes an event's window, which leads from it to a past event.
+// Closes each event's window at the time that it has in `times`, until it's unpinned.
+pub fn Windows.pin(edit self, network: Network, events: [Event], times: [Int]) {
+  proved require @are_settled(network) and @pinned.is_empty() and @allows(network, times)
+  proved require every event in events { event < network.event_count and @past[event] is none }
+  claim @are_settled(network) and @are_within(old self) and @pinned == events
+  claim every event in events { @latest[event] == times[event] }
+  claim terminates
+  claim never panics except [minus]
+
+  @pinned = copy events
+  for at, event in events {
+    invariant @are_closing(network) and @are_above(times)
+    invariant every done in events[..at] { @will_close_by(done, times[done]) }
+
+    @frontier.lower(Move { event, time: times[event] }, @feasible)
+  }
+
+  @spread_latest(network)
+  for event in events { @closed_by[event] = none }
+}
+
+// Reopens the windows that these pins were closing.
+pub fn Windows.unpin(edit self, network: Network, events: [Event]) {
+  proved require @are_settled(network) and every event in events { @pinned.has(event) }
+  claim @are_settled(network) and is_no_earlier(@latest, old @latest)
+  claim @pinned == (old @pinned).filter(event => not events.has(event))
+  claim every event in @pinned { @latest[event] == (old @latest)[event] }
+  claim terminates
+  claim never panics except [minus]
+
+  reopened = @forget(network, events)
+  @pinned.retain(event => not events.has(event))
+  @close_again(network, reopened)
+}
+
+// Returns the chain of limits that closes an event's window, which leads from it to a past event or
+// a pinned one.
 pub fn Windows.closing_chain(self, network: Network, event: Event) -> List<LimitId> {
   proved require @are_settled(network) and event < network.event_count
   claim every id in result { @is_closing(network, id) }
-  claim if @latest[event] != never_closes and @past[event] is none {
+  claim if @latest[event] != never_closes and @past[event] is none and not @pinned.has(event) {
     result.first() is some(first) and network.limits[first].from == event
   }
 
-  claim if result.last() is some(last) { @past[network.limits[last].to] is not none }
+  claim if result.last() is some(last) {
+    @past[network.limits[last].to] is not none or @pinned.has(network.limits[last].to)
+  }
+
   claim terminates
   claim never panics
 
@@ -208,12 +262,29 @@ pub fn Windows.closing_chain(self, network: Network, event: Event) -> List<Limit
   chain
 }
 
+// Returns the duration of a step that has already begun, if one closes an event's window with no
+// help from a limit on waiting.
+pub inline fn Windows.closing_duration(self, network: Network, event: Event) -> LimitId? {
+  @closing_without_waits(network, event, to_pin: false)
+}
+
+// Returns a pinned event that closes another's window with no help from a limit on waiting.
+pub inline fn Windows.closing_pin(self, network: Network, event: Event) -> Event? {
+  if @pinned.is_empty() { return none }
+  network.limits[try @closing_without_waits(network, event, to_pin: true)].to
+}
+
 // Searches all the chains that close an event's window for one that has no limit on waiting, and
-// returns its last limit. That's the duration of a step that has already begun.
-pub fn Windows.closing_duration(self, network: Network, event: Event) -> LimitId? {
+// leads to a pin or else to the past. Returns its last limit.
+fn Windows.closing_without_waits(self, network: Network, event: Event, to_pin: Bool) -> LimitId? {
   proved require @are_settled(network) and event < network.event_count
   claim if result is some(id) {
-    @is_closing(network, id) and @past[network.limits[id].to] is not none
+    @is_closing(network, id)
+      and if to_pin {
+        @pinned.has(network.limits[id].to)
+      } else {
+        @past[network.limits[id].to] is not none
+      }
   }
 
   claim terminates
@@ -231,15 +302,19 @@ pub fn Windows.closing_duration(self, network: Network, event: Event) -> LimitId
       limit = network.limits[id]
       if limit.is_on_waiting() or @is_given_up[id] or @latest[limit.to] == never_closes { continue }
       if @latest[from] != minus(@latest[limit.to], limit.offset) { continue }
-      if @closed_by[limit.to] is none { return id }
-      to_visit.push(limit.to)
+      if @closed_by[limit.to] is not none {
+        to_visit.push(limit.to)
+      } else if @pinned.has(limit.to) == to_pin {
+        return id
+      }
     }
   }
 
   none
 }
 
-// Returns the past event that an event's window is counted from, or else the event itself.
+// Returns the past or pinned event that an event's window is counted from, or else the event
+// itself.
 pub fn Windows.origin_of(self, network: Network, event: Event) -> Event {
   proved require @are_settled(network) and event < network.event_count
   claim result < network.event_count
@@ -258,58 +333,62 @@ pub fn Windows.give_up(edit self, network: Network, id: LimitId) {
   claim @are_settled(network)
   claim @is_given_up == (old @is_given_up).with_item_at(id, true) and @past == old @past
   claim @earliest == old @earliest and @floor == @earliest and is_no_earlier(@latest, old @latest)
+  claim every event in @pinned { @latest[event] == (old @latest)[event] }
   claim terminates
   claim never panics except [minus]
 
   // Forget the latest times that relied on this limit, and then work them out from the others.
-  reopened = @forget_closed_by(network, id)
+  event = network.limits[id].from
+  reopened = if @closed_by[event] == id { @forget(network, [event]) } else { List<Event>() }
   @is_given_up[id] = true
   @floor = proof_only(@earliest)
-  for at, event in reopened {
-    invariant @are_closing(network) and @are_above(old @latest)
-    invariant every other, limit in network.limits {
-      @is_followed_back(network, other) or reopened[at..].has(limit.from)
-    }
-
-    @follow_all_back(network, network.limits_from(event))
-  }
-
-  @spread_latest(network)
+  @close_again(network, reopened)
 }
 
-// Reopens each window whose closing chain has this limit, and returns their events.
-fn Windows.forget_closed_by(edit self, network: Network, id: LimitId) -> List<Event> {
-  proved require id < network.limits.size
+// Reopens these events' windows, and each one that's closed through them. Returns all of them.
+fn Windows.forget(edit self, network: Network, events: [Event]) -> List<Event> {
   proved require @are_settled(network)
+  proved require every event in events { event < network.event_count and @past[event] is none }
   claim @have_forgotten(old self, result)
+  claim every event in events { result.has(event) }
+  claim every event in result { events.has(event) or (old @closed_by)[event] is not none }
   claim every link in @closed_by {
-    if link is some(by) { by != id and not result.has(network.limits[by].to) }
+    if link is some(by) { not result.has(network.limits[by].to) }
   }
 
   claim terminates
   claim never panics
 
   var reopened = List<Event>(), next = 0
-  @forget_if_closed_by(network, id, edit reopened)
+  for at, event in events {
+    invariant reopened == events[..at] and @have_forgotten(old self, reopened)
+
+    @forget_one(event, edit reopened)
+  }
+
   while reopened.get(next) is some(event) {
     decreases @closed_by.count(link => link is not none) + reopened.size - next
     invariant 0 <= next <= reopened.size and @have_forgotten(old self, reopened)
+    invariant events.is_prefix_of(reopened)
+    invariant every other in reopened { events.has(other) or (old @closed_by)[other] is not none }
     invariant every link in @closed_by {
-      if link is some(by) { by != id and not reopened[..next].has(network.limits[by].to) }
+      if link is some(by) { not reopened[..next].has(network.limits[by].to) }
     }
 
     spec before = self
     spec reopened_before = reopened
     inward = network.limits_to(event)
-    for at, limit in inward {
+    for at, id in inward {
       invariant @have_forgotten(old self, reopened) and reopened_before.is_prefix_of(reopened)
+      invariant every other in reopened { events.has(other) or (old @closed_by)[other] is not none }
       invariant @closed_by.count(link => link is not none) + reopened.size
         == before.closed_by.count(link => link is not none) + reopened_before.size
       invariant every other, link in @closed_by {
         if link is some(by) { link == before.closed_by[other] and not inward[..at].has(by) }
       }
 
-      @forget_if_closed_by(network, limit, edit reopened)
+      from = network.limits[id].from
+      if @closed_by[from] == id { @forget_one(from, edit reopened) }
     }
 
     next += 1
@@ -318,17 +397,48 @@ fn Windows.forget_closed_by(edit self, network: Network, id: LimitId) -> List<Ev
   reopened
 }
 
-inline fn Windows.forget_if_closed_by(
-  edit self,
-  network: Network,
-  id: LimitId,
-  edit reopened: List<Event>,
-) {
-  event = network.limits[id].from
-  if @closed_by[event] != id { return }
+inline fn Windows.forget_one(edit self, event: Event, edit reopened: List<Event>) {
   @latest[event] = never_closes
   @closed_by[event] = none
   reopened.push(event)
+}
+
+// Works out the latest times that were forgotten.
+fn Windows.close_again(edit self, network: Network, reopened: [Event]) {
+  proved require @are_closing(network) and every event in reopened { event < network.event_count }
+  proved require every id, limit in network.limits {
+    @is_followed_back(network, id) or reopened.has(limit.from)
+  }
+
+  claim @are_closing(network) and @frontier.moves().is_empty()
+  claim @keeps_limits_if_closed(network, @latest) and is_no_earlier(old @latest, @latest)
+  claim every event, time in @latest {
+    time < (old @latest)[event] or @closed_by[event] == (old @closed_by)[event]
+  }
+
+  claim every times: List<Int> {
+    if @keeps_limits_if_closed(network, times) and (old self).are_above(times) { @are_above(times) }
+  }
+
+  claim terminates
+  claim never panics except [minus]
+
+  for at, event in reopened {
+    invariant @are_closing(network)
+    invariant every id, limit in network.limits {
+      @is_followed_back(network, id) or reopened[at..].has(limit.from)
+    }
+
+    invariant every times: List<Int> {
+      if @keeps_limits_if_closed(network, times) and (old self).are_above(times) {
+        @are_above(times)
+      }
+    }
+
+    @follow_all_back(network, network.limits_from(event))
+  }
+
+  @spread_latest(network)
 }
 
 fn Windows.spread_earliest(edit self, network: Network) {

@@ -72,3 +72,28 @@ test "a window that a given-up limit was closing falls back on the next tightest
   expect windows.of(4) == Window { earliest: 11, latest: 30 }
   expect windows.closing_chain(compiled, 3).map(id => compiled.limits[id].line) == [3, 5]
 }
+
+test "pins close the windows that the model's bounds do, until they're taken out" (seed: u32) {
+  var rng = random.new(seed)
+  for _ in 0..20 {
+    written = model.random_plan(edit rng)
+    compiled = compile(written)
+    :possible(timetable) = solver.solve(compiled) else continue
+    (count, times) = (written.event_count(), timetable.times)
+    var windows = Windows.new(compiled, times)
+    var pins = List<Event>.filled_by(count - 1, index => index + 1).filter(_ => rng.chance(0.3))
+    opens = copy windows.earliest
+    windows.pin(compiled, pins, times)
+    loop {
+      bounds = pins.map(event => model.Bound { a: 0, b: event, most: times[event], line: 0 })
+      latest = model.latest_times(count, model.bounds_of(written) + bounds) else panic("a dead end")
+      for event in 0..count {
+        closes: Int? = if latest[event] > model.unbounded / 2 { none } else { latest[event] }
+        expect windows.of(event) == Window { earliest: opens[event], latest: closes }
+      }
+
+      if pins.is_empty() { break }
+      windows.unpin(compiled, pins.split_off(rng.below(pins.size)))
+    }
+  }
+}

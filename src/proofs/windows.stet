@@ -28,6 +28,9 @@ pub spec fn Windows.are_settled(self, network: Network) -> Bool {
         @earliest[event] == then and @latest[event] == then and @closed_by[event] is none
       }
     })
+    and (every event in @pinned {
+      event < network.event_count and @past[event] is none and @closed_by[event] is none
+    })
     and every times: List<Int> {
       if @allows(network, times) { is_no_earlier(times, @earliest) }
     }
@@ -53,7 +56,8 @@ spec fn Windows.keeps_limits_if_closed(self, network: Network, times: [Int]) -> 
   }
 }
 
-// A window only closes because its event has happened, or because of a limit that's still kept.
+// A window only closes because its event has happened or is pinned, or because of a limit that's
+// still kept.
 spec fn Windows.have_causes(self, network: Network) -> Bool {
   @have_shape(network) and every event, link in @closed_by {
     if link is some(id) {
@@ -61,7 +65,7 @@ spec fn Windows.have_causes(self, network: Network) -> Bool {
         and (@latest[event] > @latest[network.limits[id].to] - network.limits[id].offset
           or @stamps.of[network.limits[id].to] < @stamps.of[event])
     } else {
-      @latest[event] == never_closes or @past[event] == @latest[event]
+      @latest[event] == never_closes or @past[event] == @latest[event] or @pinned.has(event)
     }
   }
 }
@@ -76,10 +80,10 @@ spec fn Windows.could_close(self, network: Network, id: LimitId, event: Int, tim
     and time >= closes - limit.offset
 }
 
-// Follows the links from an event to the past.
+// Follows the links from an event to the past, or to a pin.
 proof fn closes_no_sooner(windows: Windows, network: Network, times: List<Int>, event: Int) {
   require windows.have_causes(network), windows.keeps_limits_if_closed(network, windows.latest)
-  require windows.is_way_on(network, times), 0 <= event < times.size
+  require windows.is_way_on(network, times), windows.keeps_pins(times), 0 <= event < times.size
   require every time in times { time <= never_closes }
   decreases windows.stamps.of[event]
   claim times[event] <= windows.latest[event]
@@ -127,7 +131,7 @@ spec fn Windows.are_closing(self, network: Network) -> Bool {
       and if move.via is some(id) {
         @could_close(network, id, move.event, move.time)
       } else {
-        @past[move.event] == move.time
+        @past[move.event] == move.time or @pinned.has(move.event)
       }
   }
 }
@@ -162,7 +166,7 @@ spec fn Windows.have_forgotten(self, before: Windows, events: [Event]) -> Bool {
       if events.has(event) {
         @latest[event] == never_closes
           and @closed_by[event] is none
-          and before.closed_by[event] is not none
+          and before.past.get(event) is some(none)
       } else {
         @latest[event] == before.latest[event] and @closed_by[event] == before.closed_by[event]
       }
