@@ -16,18 +16,73 @@ part proofs/aims
 pub type Aims {
   pub readonly times: List<Int>,
   pub readonly put_back_by: List<Size?>,  // by event: the late step that last moved it
+  // By event: for the end of an overcooked step, the late step that it's waiting for.
+  waits_for: List<Size?>,
   pub readonly timetable: Timetable,
   frontier: Frontier,
 }
 
 // The aims are a timing that the windows allow.
 pub spec fn Aims.fit(self, network: Network, windows: Windows) -> Bool {
-  @have_shape(network) and @frontier.moves().is_empty() and windows.allows(network, @times)
+  @have_shape(network)
+    and @frontier.moves().is_empty()
+    and windows.allows(network, @times)
+    and windows.keeps_pins(@times)
 }
 
 pub fn Aims.new(timetable: Timetable) -> Aims {
-  put_back_by = List<Size?>.filled(timetable.times.size, none)
-  Aims { times: timetable.times, put_back_by, timetable, frontier: Frontier.new() }
+  nobody = List<Size?>.filled(timetable.times.size, none)
+  Aims {
+    times: timetable.times,
+    put_back_by: nobody,
+    waits_for: nobody,
+    timetable,
+    frontier: Frontier.new(),
+  }
+}
+
+// From now on only this late step is named for moving the event, though others wish it just as
+// late.
+pub inline fn Aims.wait_for(edit self, event: Event, late_step: Size) {
+  @waits_for[event] = late_step
+}
+
+// Lowers just the wishes that would move these events any faster than the clock.
+//
+// A wish goes unmet while a window holds its event back. If that window reopens, the event makes up
+// the whole difference at once, and takes others along.
+pub fn Aims.cut_loose(edit self, network: Network, windows: Windows, events: [Event]) {
+  proved require every event in events { event < network.event_count }
+  proved require windows.are_settled(network) and @fit(network, windows)
+  claim @fit(network, windows) and @times == old @times
+  claim terminates
+  claim never panics except [minus]
+
+  // Each move has the latest time that its event can take without a wish moving one of `events`.
+  var frontier = Frontier.new(), is_visited = List.filled(network.event_count, false)
+  for event in events {
+    invariant @are_ceilings(frontier.moves())
+
+    frontier.lower(Move { event, time: @times[event] }, @timetable.times)
+  }
+
+  while frontier.next() is some(move) {
+    decreases (is_visited.count(visited => not visited), frontier.moves().size)
+    invariant @have_shape(network) and @are_ceilings(frontier.moves())
+
+    if is_visited[move.event] { continue }
+    is_visited[move.event] = true
+    for id in network.limits_to(move.event) {
+      invariant @have_shape(network) and @are_ceilings(frontier.moves())
+
+      from = network.limits[id].from
+      if windows.is_given_up[id] or windows.of(from).is_closed_after(@times[from]) { continue }
+      @timetable.wishes[id] = min(@timetable.wishes[id], minus(move.time, @times[from]))
+      time = minus(move.time, @timetable.wishes[id])
+      if windows.of(from).is_closed_after(time) { continue }
+      frontier.lower(Move { event: from, time }, @timetable.times)
+    }
+  }
 }
 
 // Aims to end these steps no sooner than `time`, and returns the events that moved.
@@ -86,7 +141,7 @@ pub fn Aims.postpone(
     if move.time <= @times[move.event] { continue }
     spec before = self
     @times[move.event] = move.time
-    @put_back_by[move.event] = match move.via {
+    @put_back_by[move.event] = @waits_for[move.event] else match move.via {
       some(id) => @put_back_by[network.limits[id].from]
       none => step_of(move.event)
     }

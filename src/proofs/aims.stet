@@ -4,6 +4,7 @@ part of aims
 spec fn Aims.have_shape(self, network: Network) -> Bool {
   @times.size == network.event_count
     and @put_back_by.size == network.event_count
+    and @waits_for.size == network.event_count
     and @timetable.times.size == network.event_count
     and @timetable.wishes.size == network.limits.size
     and every id, limit in network.limits { @timetable.wishes[id] >= limit.offset }
@@ -41,6 +42,10 @@ spec fn Aims.are_sliding(self, network: Network, windows: Windows) -> Bool {
         and move.time <= windows.latest[move.event]
         and if move.via is some(id) { id < network.limits.size }
     }
+}
+
+spec fn Aims.are_ceilings(self, moves: [Move]) -> Bool {
+  every move in moves { move.event < @times.size and move.time >= @times[move.event] }
 }
 
 spec fn Aims.will_reach(self, event: Int, time: Int) -> Bool {
