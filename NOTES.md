@@ -1,22 +1,26 @@
 # Notes
 
 ## Open questions about the spec
-- **Should a step that has overrun its longest time still be held?** Here it is, to keep the other limits. A sole that's 1s over can stay in its pan for 20 minutes, waiting for a late steak that the report doesn't name. Ending it at once would cost a second limit.
+- **Should a limit be given up for an overcooked step that isn't ready yet?** A minimum may settle that step's end well ahead, and leave a late step no time. Here the limit goes in that second, since no delay can be seen coming. If the overcooked step then turns out later still, the limit may hold after all. Waiting to find out could leave it in its pan.
 
 ## Rules that always hold
 1. No step starts before its prerequisites, however late the kitchen runs.
 2. No step starts or ends outside its current window.
 3. A plan is refused only if it's impossible, and I'm shown a circle of my own limits that can't all hold.
 4. If my plan is accepted and nobody is late, service keeps every limit.
-5. Every limit that breaks is reported with the delay that broke it, and none is given up while the plan can still be saved.
+5. Every limit that breaks is reported with the delay that broke it, and none is given up while the plan can still be saved without breaking rule 9.
 6. No cook is left waiting forever: every step is done, once, and every cook goes home.
 7. The same rehearsal gives the same timeline, however the threads take turns.
 8. A step that overruns its own longest time takes the blame for that alone.
+9. Food that's ready is never held past its longest time, unless a minimum makes it wait.
 
 ## Other rules
 - A plan is possible if one timing keeps every limit, even if other durations in its ranges would break it.
 - A step that's ready early is held, within its range, so only lateness can break a limit.
 - Service goes on after a limit breaks. The dispatcher gives up the maximums that closed the late step's window, reports them, and widens the windows that they had closed.
+- A step whose duration was given up is overcooked. It ends once it's ready and has had its longest time, even under `together 0s`. Only a minimum that leads to its end holds it longer, and only until that's met. Its duration is reported once, and its row's window is what the remaining limits allow.
+- An overcooked step waits only for cooks who are still working. So a sauce that has to end before it is no longer held for a late steak. What follows it isn't held back for the wait that it was spared.
+- A step that an overcooked one would have waited for may run out of time. It's named and loses limits like any other, in the second that they have to go.
 - A delay that only worsens a limit that's already given up is shown in the timeline, but isn't blamed. So "It came to 1h" may stand under a delay of 31s.
 - A window follows from the limits and the events so far, and not from the clock. So a sole that needs 5m, and hasn't been started, may be shown as free to end now. The dispatcher never uses such a time.
 - A step's delay is all the time that its cook needed beyond its shortest, even within its range.

@@ -17,7 +17,7 @@ pub type Aims {
   pub readonly times: List<Int>,
   pub readonly put_back_by: List<Size?>,  // by event: the late step that last moved it
   // By event: for the end of an overcooked step, the late step that it's waiting for.
-  waits_for: List<Size?>,
+  pub readonly waits_for: List<Size?>,
   pub readonly timetable: Timetable,
   frontier: Frontier,
 }

@@ -1,5 +1,9 @@
 // Decides when each step starts and ends. It has no clock or threads, and it never knows how long
 // a step will take: it's only told the time, and which cooks have just become ready.
+//
+// A step whose duration has been given up is overcooked, and has to end as soon as it can. Its end
+// moves with the clock while its cook, or a minimum, makes it wait. Otherwise it's pinned, so that
+// no limit on waiting can hold it. The pins aren't limits of the plan, so no row shows them.
 import ./aims { Aims }
 import ./meaning { end, start }
 import ./network { Limit, LimitId, Network, has_minimum, is_in_turn }
@@ -25,6 +29,7 @@ pub type Dispatcher {
   is_sliding: List<Bool>,  // by event: scratch space for `next_decision`
   ready_at: List<Int>,
   anchors: List<Event>,
+  overcooked: List<Event> = [],  // the ends of the overcooked steps, while they're still to come
   happenings: List<Happening> = [],
   overruns: List<Overrun> = [],
   breaches: List<Breach> = [],
@@ -129,15 +134,17 @@ pub fn Dispatcher.advance(edit self, now: Int, ready: [Size]) -> Orders {
   @note_ready(now, ready)
 
   // The rest can't end until the next second.
+  had_pins = not @windows.pinned.is_empty()
+  @pin_overcooked(now)
   @note_overruns(now)
   @make_room(now)
+
+  // An aim can only leap ahead of the clock where a window has reopened.
+  if had_pins or @breaches.last()?.time == now { @cut_loose() }
   spec unmoved = self
   sliding = @postpone(plus(now, 1))
   spec moved = self
-
-  // Ends come first, since they free their cooks.
-  _ = @let_happen(now, starts: false)
-  released = @let_happen(now, starts: true)
+  released = @let_all_happen(now)
   proof all_are_after(self, now + 1)
   prove if (old self).is_due(now) { @stations != old @stations }
 
@@ -230,6 +237,69 @@ fn Dispatcher.note_ready(edit self, now: Int, ready: [Size]) {
   }
 
   @working.retain(step => @ready_at[step] == not_ready)
+}
+
+// Pins the end of each overcooked step, unless a step that's late now makes it wait.
+fn Dispatcher.pin_overcooked(edit self, now: Int) {
+  if @overcooked.is_empty() { return }
+  var pins = List<Event>()
+  for event in @overcooked {
+    if @ready_at[step_of(event)] == not_ready and @aims.times[event] == now {
+      @aims.wait_for(event, step_of(event))
+    } else if @aims.waits_for[event] is some(step) and @ready_at[step] != not_ready {
+      pins.push(event)
+    }
+  }
+
+  @set_pins(pins)
+  for step in copy @working {
+    while @is_overdue(end_of(step), now)
+        and @windows.closing_pin(@network, end_of(step)) is some(pin) {
+      @unpin_for(pin, step)
+    }
+  }
+}
+
+// Moving a pin can change which of two equally tight limits closes a window. So a second in which
+// nothing happens has to leave them alone, or it would matter whether the clock jumped over it.
+fn Dispatcher.set_pins(edit self, pins: [Event]) {
+  if pins == @windows.pinned { return }
+  @windows.unpin(@network, copy @windows.pinned)
+  @windows.pin(@network, pins, @aims.times)
+}
+
+// Lets an overcooked step wait for a late one, which its minimums lead back to.
+fn Dispatcher.unpin_for(edit self, pin: Event, late_step: Size) {
+  @windows.unpin(@network, [pin])
+  @aims.wait_for(pin, late_step)
+}
+
+// Keeps the overcooked steps that aren't pinned from being put back further than they have to be.
+fn Dispatcher.cut_loose(edit self) {
+  moving = @overcooked.filter(event => not @windows.pinned.has(event))
+  if not moving.is_empty() { @aims.cut_loose(@network, @windows, moving) }
+}
+
+// Carries out all that's aimed at `now`, with the pins out, and returns the steps that it starts.
+fn Dispatcher.let_all_happen(edit self, now: Int) -> List<Size> {
+  if @stations.all(station => @aims.times[station.next] > now) { return [] }
+
+  // An event may be due only because of a pin, which won't be there as it's carried out.
+  pins = copy @windows.pinned
+  if not pins.is_empty() {
+    for station in copy @stations {
+      for event in station.next..=min(station.next + 1, station.last) { @note_anchor(event, now) }
+    }
+  }
+
+  // Ends come first, since they free their cooks.
+  @set_pins([])
+  _ = @let_happen(now, starts: false)
+  released = @let_happen(now, starts: true)
+
+  @overcooked.retain(event => @aims.times[event] > now)
+  @set_pins(pins.filter(event => @aims.times[event] > now))
+  released
 }
 
 fn Dispatcher.note_overruns(edit self, now: Int) {
@@ -327,9 +397,7 @@ fn Dispatcher.carry_out(edit self, index: Size, now: Int) {
   event = @stations[index].next
   window = @windows.of(event)
   neighbors = if is_start(event) { List<Neighbor>() } else { @neighbors_to_come(event, now) }
-  if window.is_closed_after(now) and @aims.put_back_by[event] is not none {
-    @anchors[event] = @anchors[@windows.origin_of(@network, event)]
-  }
+  @note_anchor(event, now)
 
   proof leave_nothing_out(@windows, @network, @aims.times)
   @windows.fix(@network, event, now)
@@ -341,6 +409,14 @@ fn Dispatcher.carry_out(edit self, index: Size, now: Int) {
   })
 
   @happenings.push(Happening { event, time: now, window, tightened })
+}
+
+fn Dispatcher.note_anchor(edit self, event: Event, now: Int) {
+  if not @windows.of(event).is_closed_after(now) or @aims.put_back_by[event] is none { return }
+
+  // A pin that isn't due yet may still be put back, so it anchors nothing.
+  origin = @windows.origin_of(@network, event)
+  if @aims.times[origin] <= now { @anchors[event] = @anchors[origin] }
 }
 
 // Returns the events that a limit ties to this one, and that aren't due until after `now`.
@@ -374,6 +450,8 @@ fn Dispatcher.give_up_duration(edit self, id: LimitId, overdue: Event, now: Int)
   // The limit leads from the future to the past, so it's a maximum.
   proof leads_back_in_time(self, id, now)
   @give_up(Breach { time: now, late_step, limit: id, origin: limit.to })
+  @overcooked.push(limit.from)
+  @aims.wait_for(limit.from, late_step)
 }
 
 fn Dispatcher.give_up_wait(edit self, overdue: Event, now: Int) {
@@ -394,20 +472,22 @@ fn Dispatcher.give_up_wait(edit self, overdue: Event, now: Int) {
   late_step = step_of(@network.limits[chain[first]].from)
 
   // The limit nearest the past spares those that haven't begun to run. But it's better that food
-  // waits than that it's overcooked, so the chain is cut before any event that a duration holds.
+  // waits than that it's overcooked, so the chain is cut before any event that a duration or a pin
+  // holds.
   last = chain[chain.size - 1]
   limit = chain[first..].first_where(id => {
+    to = @network.limits[id].to
     @network.limits[id].is_on_waiting()
-      and @windows.closing_duration(@network, @network.limits[id].to) is not none
-  })
+      and (@windows.closing_duration(@network, to) is not none
+        or @windows.closing_pin(@network, to) is not none)
+  }) else last
 
-  proof leads_back_in_time(self, last, now)
-  @give_up(Breach {
-    time: now,
-    late_step,
-    limit: limit else last,
-    origin: @network.limits[last].to,
-  })
+  // `pin_overcooked` leaves no chain that a minimum alone ties to a pin, but that isn't proved.
+  origin = @network.limits[last].to
+  if not @network.limits[limit].is_maximum { return @unpin_for(origin, late_step) }
+
+  pinned_at: Int? = if @windows.pinned.has(origin) { @aims.times[origin] } else { none }
+  @give_up(Breach { time: now, late_step, limit, origin, pinned_at })
 }
 
 fn Dispatcher.give_up(edit self, breach: Breach) {

@@ -92,26 +92,67 @@ test "a delay of years passes at once" {
   expect summary(two_plates, [1_000_000_000, 10]).times == [0, 0, 1_000_000_000, 90, 110]
 }
 
+test "an overcooked step ends once it's ready, even if it was to land with a late one" {
+  text = two_plates.replace("together 30s", "together 0s")
+  expect summary(text, [200, 21])
+    == Summary { times: [0, 0, 200, 90, 111], broken: [(110, 1, 4), (111, 0, 5)] }
+  expect summary(text, [1_000_000_000, 500_000_000]).times == [0, 0, 1_000_000_000, 90, 500_000_090]
+}
+
+test "a sauce isn't held for a late steak, if an overcooked sole is waiting for the sauce" {
+  text = """
+    cook grill
+      step steak 100s..
+    cook sauces
+      step sauce 100s..
+    cook fish
+      step sole 100s..110s
+    gap sauce.end -> sole.end
+    together 30s steak sauce
+    """
+  expect summary(text, [200, 100, 111])
+    == Summary { times: [0, 0, 200, 0, 111, 0, 111], broken: [(110, 2, 6), (141, 0, 8)] }
+}
+
+test "an overcooked step doesn't leap to where a neighbor had been wishing it" {
+  text = """
+    cook grill
+      step sear 100s..
+      step plate 15s
+    cook sauces
+      step sauce 20s..25s
+      step wipe 1s
+    together 30s plate sauce
+    """
+  expect summary(text, [122, 15, 26, 1])
+    == Summary { times: [0, 0, 122, 122, 137, 95, 121, 121, 122], broken: [(120, 2, 5)] }
+}
+
+test "a limit on an overcooked step is reported as soon as it's lost, before that step ends" {
+  text = """
+    cook grill
+      step steak 2s..
+    cook fish
+      step sole 10s
+    cook veg
+      step beans 6s..
+      step plate 4s
+    gap service -> sole 0
+    gap steak.end -> sole.end 8s..
+    together 0s sole plate
+    """
+  expect summary(text, [6, 10, 10, 4])
+    == Summary { times: [0, 0, 6, 0, 14, 0, 10, 10, 14], broken: [(2, 0, 4)] }
+  expect summary(text, [6, 10, 11, 4])
+    == Summary { times: [0, 0, 6, 0, 14, 0, 11, 11, 15], broken: [(2, 0, 4), (10, 2, 10)] }
+}
+
 expect summary("cook idle", []) == Summary { times: [0] }
 
 // Returns whether these bounds could still be kept at `now`, by what was known then.
-fn Trial.can_keep(self, take bounds: List<Bound>, now: Int) -> Bool {
-  for event, time in @outcome.times {
-    if time < now {
-      bounds.append(model.happened_at(event, time))
-    } else {
-      bounds.push(Bound { a: event, b: 0, most: -now, line: 0 })
-    }
-  }
-
-  for step, work in @work {
-    start = @outcome.times[2 * step + 1]
-    if start < now < start + work {
-      bounds.push(Bound { a: 2 * step + 2, b: 0, most: -(now + 1), line: 0 })
-    }
-  }
-
-  model.latest_times(@outcome.times.size, bounds) is not none
+fn Trial.can_keep(self, bounds: [Bound], now: Int) -> Bool {
+  all_bounds = bounds + @known_at(now) + @overcooked_ends(bounds, now)
+  model.latest_times(@outcome.times.size, all_bounds) is not none
 }
 
 test "every step is done once, and in full" (seed: u32) {
@@ -247,15 +288,24 @@ test "an event is put back only by a step that was late, and had started by then
   }
 }
 
-test "a limit that's given up was closing the late step's window, from a past event" (seed: u32) {
+test "a limit that's given up was closing the late step's window, from its origin" (seed: u32) {
   for trial in random_trials(seed, 0.5) {
     times = trial.outcome.times
     for index, breach in trial.outcome.breaches {
       (bounds, lost) = (trial.bounds_left(index), trial.given_up[index])
       expect bounds.has(lost)
       onward = lost.most + model.longest_after(lost.b, times.size, bounds)[2 * breach.late_step + 2]
-      since = times[breach.origin]
-      expect since < breach.time
+
+      // That's a past event, or else the end of an overcooked step.
+      var since = times[breach.origin]
+      if since < breach.time {
+        expect breach.pinned_at is none
+      } else {
+        due = trial.overcooked_ends(bounds, breach.time).first_where(end => end.b == breach.origin)
+        since = due?.most else panic("the origin is still to come, and isn't overcooked")
+        expect breach.pinned_at == since
+      }
+
       expect since + model.longest_after(breach.origin, times.size, bounds)[lost.a] + onward
         == breach.time
     }

@@ -104,6 +104,18 @@ pub fn table_plan(edit rng: random.Rng) -> Plan {
   made
 }
 
+// Makes a plan for one table, with long minimums that may keep a step in its pan.
+pub fn waiting_plan(edit rng: random.Rng) -> Plan {
+  var made = table_plan(edit rng)
+  for index in 0..rng.between(1, 3) {
+    (earlier, later) = (rng.below(made.event_count()), 2 * rng.between(1, made.steps.size))
+    range = Range { least: rng.below(12), most: none }
+    made.gaps.push(Gap { earlier, later, range, line: made.togethers[0].line + 1 + index })
+  }
+
+  made
+}
+
 fn range_around(edit rng: random.Rng, length: Int, lowest: Int) -> Range {
   least = max(length - random_room(edit rng), lowest)
   most: Seconds? = if rng.chance(0.2) { none } else { max(length + random_room(edit rng), 0) }

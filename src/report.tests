@@ -38,6 +38,24 @@ test "a limit that was given up may hold after all" {
 test "with only one delay, no other is credited for a limit that held after all" {
   text = """
     cook grill
+      step sear 1s..
+      step steak 3s..
+    cook fish
+      step sole 10s..13s
+    cook sauces
+      step sauce 9s..10s
+    gap sear -> steak.end 8s..
+    gap steak.start -> sauce.end 1s..
+    together 0s steak sole sauce
+    """
+  expect report_of(text, [13, 3, 10, 9]).contains(
+    "sole.end is at most 0s after sauce.end. Giving up another limit made it hold after all."
+  )
+}
+
+test "an overcooked step isn't held so that a limit that was given up holds after all" {
+  text = """
+    cook grill
       step steak 1s..3s
     cook sauces
       step sauce 1s..
@@ -47,9 +65,26 @@ test "with only one delay, no other is credited for a limit that held after all"
     together 0s steak pour
     together 1m steak pour
     """
-  expect report_of(text, [1, 9, 1]).contains(
-    "pour.end is at most 0s after steak.end. Giving up another limit made it hold after all."
-  )
+  expect report_of(text, [1, 9, 1])
+    .contains("pour.end is at most 0s after steak.end. It came to 1s.")
+}
+
+test "a limit that was given up for an overcooked step holds after all if that step is later still" {
+  text = """
+    cook grill
+      step steak 2s..
+    cook fish
+      step sole 10s
+    cook veg
+      step beans 6s..
+      step plate 4s..
+    gap service -> sole 0
+    gap steak.end -> sole.end 8s..
+    together 0s sole plate
+    """
+  trial = trial_of(parser.parse(text), [6, 20, 11, 4]) else panic("the plan is possible")
+  expect report_on(trial).ends_with("after sole.end. Another delay made it hold after all.\n")
+  expect_true_endings(trial)
 }
 
 test "two delays that run out of time in the same second are both named" {
@@ -117,6 +152,35 @@ test "a delay is named if it used up the room, even though it was over before th
   // Here the steak is to blame for most of the time that the sole was held.
   expect report_of(text, [10, 113, 100]).ends_with("and kept every limit.\n")
   expect report_of(text, [18, 113, 100]).ends_with("had put it back: 8s in season.\n")
+}
+
+test "a step that runs out of time for an overcooked one has its earlier delays named" {
+  text = """
+    cook veg
+      step beans 100s..
+    cook grill
+      step season 10s..
+      step steak 90s..
+    cook fish
+      step sole 100s..110s
+    """
+    + each("\ntogether 20s steak sole", "\ntogether 0s steak sole")
+    + each("", "\ntogether 0s beans sole")
+  expect report_of(text, [100, 18, 200, each(110, 111, 150)])
+    .ends_with("had put it back: 8s in season.\n")
+}
+
+test "what follows an overcooked step was put back by that step, and not by its late neighbor" {
+  text = """
+    cook grill
+      step steak 100s..
+    cook fish
+      step sole 100s..110s
+      step wipe 10s..
+    together 1m steak sole
+    gap service -> wipe.end ..130s
+    """
+  expect report_of(text, [150, 115, 16]).ends_with("had put it back: 15s in sole.\n")
 }
 
 test "a delay is named if it only widened the window that let another one through" {
@@ -203,6 +267,7 @@ test "a step is blamed in just the seconds when its cook runs out of time" (seed
     text = report_on(trial)
     for now in Set.of(breaches.map(breach => breach.time)) {
       var bounds = trial.bounds_left(breaches.count(breach => breach.time < now))
+      bounds.append(trial.overcooked_ends(bounds, now))
       for event, time in times {
         if time < now { bounds.append(model.happened_at(event, time)) }
       }
@@ -240,7 +305,9 @@ fn expect_true_endings(trial: Trial) {
       continue
     }
 
+    // It takes a later breach, or an overcooked step that went even further past its longest time.
     expect trial.given_up[index + 1..].any(later => not later.holds(times))
+      or (breach.pinned_at is some(due) and times[breach.origin] > due)
     if lines[1].ends_with(". Giving up another limit made it hold after all.") { continue }
     expect lines[1].ends_with(". Another delay made it hold after all.")
     expect List.filled_by(ready_at.size, step => step).any(step => {

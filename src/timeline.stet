@@ -11,12 +11,18 @@ pub data Happening { event: Event, time: Int, window: Window, tightened: List<Ne
 // An event that's tied to a step's end by a limit, with its window just after that step ended.
 pub data Neighbor { event: Event, window: Window }
 
-// A step that wasn't ready as its window closed, at `time`. `origin` is the past event that the
-// window was counted from.
+// A step that wasn't ready as its window closed, at `time`. `origin` is the event that the window
+// was counted from, which is a past one or the end of an overcooked step.
 pub data Overrun { time: Int, late_step: Size, origin: Event }
 
 // A maximum that was given up for an overrun. That can take several, or one can do for several.
-pub data Breach { time: Int, late_step: Size, origin: Event, limit: LimitId }
+pub data Breach {
+  time: Int,
+  late_step: Size,
+  origin: Event,
+  limit: LimitId,
+  pinned_at: Int? = none,  // when the origin had to come, if it's an overcooked step's end
+}
 
 pub fn Breach.overrun(self) -> Overrun {
   Overrun { time: @time, late_step: @late_step, origin: @origin }
@@ -33,7 +39,8 @@ pub data Timeline {
   times: List<Int>,          // by event
   ready_at: List<Int>,       // by step: when its cook was done, though it may have been held longer
   put_back_by: List<Size?>,  // by event: the late step that last moved it
-  // By event: the past event that kept it from sliding any later, or itself if it still had room.
+  // By event: the past event that kept it from sliding any later, or itself if it still
+  // had room.
   anchors: List<Event>,
   happenings: List<Happening>,
   overruns: List<Overrun>,

@@ -20,8 +20,13 @@ pub data Trial {
 
 pub fn random_trials(seed: u32, chance_of_delay: F64) -> List<Trial> {
   var rng = random.new(seed), trials = List<Trial>()
-  while trials.size < 12 {
-    written = if trials.size < 8 { model.random_plan(edit rng) } else { model.table_plan(edit rng) }
+  while trials.size < 16 {
+    written = match trials.size {
+      0..=7 => model.random_plan(edit rng)
+      8..=11 => model.table_plan(edit rng)
+      else => model.waiting_plan(edit rng)
+    }
+
     work = written.steps.map(step => {
       step.duration.least + if rng.chance(chance_of_delay) { rng.below(25) } else { 0 }
     })
@@ -70,6 +75,42 @@ pub fn trial_of(written: Plan, work: [Int]) -> Trial? {
 // Returns the bounds that are left after the first `breach_count` breaches.
 pub fn Trial.bounds_left(self, breach_count: Size) -> List<Bound> {
   @bounds.filter(bound => not @given_up[..breach_count].has(bound))
+}
+
+// Returns what was known at `now`: the past, that the rest is still to come, and which steps
+// couldn't end in that second.
+pub fn Trial.known_at(self, now: Int) -> List<Bound> {
+  var bounds = List<Bound>()
+  for event, time in @outcome.times {
+    if time < now {
+      bounds.append(model.happened_at(event, time))
+    } else {
+      bounds.push(Bound { a: event, b: 0, most: -now, line: 0 })
+    }
+  }
+
+  for step, work in @work {
+    start = @outcome.times[2 * step + 1]
+    if start < now < start + work {
+      bounds.push(Bound { a: 2 * step + 2, b: 0, most: -(now + 1), line: 0 })
+    }
+  }
+
+  bounds
+}
+
+// Says that each step whose duration isn't among `left` ends as soon as it has had its longest
+// time, and its cook and the minimums let it, by what was known at `now`.
+pub fn Trial.overcooked_ends(self, left: [Bound], now: Int) -> List<Bound> {
+  times = @outcome.times
+  kept = @bounds_left(@outcome.breaches.count(breach => breach.time <= now))
+  soonest = model.earliest_times(times.size, model.without_waits(@written, kept) + @known_at(now))
+    else panic("a duration was kept for too long")
+  lost = model.without_waits(@written, @bounds).filter(bound => not left.has(bound))
+  lost.map(duration => {
+    due = max(times[duration.a] + duration.most, soonest[duration.b])
+    Bound { a: 0, b: duration.b, most: due, line: 0 }
+  })
 }
 
 // Returns the model's window for each event, just before and just after each happening.
