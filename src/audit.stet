@@ -8,6 +8,7 @@ import ./verify
 pub spec fn is_honest(timeline: Timeline, plan: Plan, limits: [Limit]) -> Bool {
   meaning.is_timing_for(plan, timeline.times, excused: given_up(timeline, limits))
     and lists_every_event(timeline)
+    and (every step in 0..plan.steps.size { came_off_in_time(step, timeline, plan, limits) })
     and (every breach in timeline.breaches {
       was_late(breach.late_step, breach.time, timeline, plan)
     })
@@ -38,6 +39,23 @@ pub spec fn was_late(late_step: Size, time: Int, timeline: Timeline, plan: Plan)
     and started + step.duration.least <= time < ready
 }
 
+// The step wasn't held past its longest time, or else it ended in the second that a minimum was
+// met.
+pub spec fn came_off_in_time(step: Int, timeline: Timeline, plan: Plan, limits: [Limit]) -> Bool {
+  plan.steps.get(step) is some(written)
+    and timeline.times.get(start(step)) is some(started)
+    and timeline.times.get(end(step)) is some(ended)
+    and timeline.ready_at.get(step) is some(ready)
+    and if written.duration.most is some(most) {
+      ended <= max(started + most, ready) or any limit in limits {
+        not limit.is_maximum
+          and limit.to == end(step)
+          and timeline.times.get(limit.from) is some(since)
+          and ended == since + limit.offset
+      }
+    }
+}
+
 // Each cook got all the time that they needed.
 pub spec fn waited_for_cooks(timeline: Timeline, work: [Int]) -> Bool {
   timeline.ready_at.size == work.size
@@ -63,6 +81,7 @@ pub fn passes(timeline: Timeline, plan: Plan, network: Network, work: [Int]) -> 
     and timeline.times[service_begins] == 0
     and has_full_steps(timeline, work)
     and has_every_event(timeline)
+    and holds_nothing_too_long(timeline, plan, network)
     and keeps_or_reports(timeline, network.limits)
     and timeline.breaches.all(breach => is_late(breach.late_step, breach.time, timeline, plan))
     and timeline.overruns.all(overrun => is_late(overrun.late_step, overrun.time, timeline, plan))
@@ -98,6 +117,30 @@ fn has_every_event(timeline: Timeline) -> Bool {
   }
 
   counts[1..].all(count => count == 1)
+}
+
+fn holds_nothing_too_long(timeline: Timeline, plan: Plan, network: Network) -> Bool {
+  proved require timeline.times.size == 2 * plan.steps.size + 1
+    and timeline.ready_at.size == plan.steps.size
+  claim if result {
+    every step in 0..plan.steps.size { came_off_in_time(step, timeline, plan, network.limits) }
+  }
+
+  for index, step in plan.steps {
+    invariant every done in 0..index { came_off_in_time(done, timeline, plan, network.limits) }
+
+    most = step.duration.most else continue
+    ended = timeline.times[end_of(index)]
+    if ended <= max(timeline.times[start_of(index)] + most, timeline.ready_at[index]) { continue }
+    had_to_wait = network.limits_to(end_of(index)).any(id => {
+      limit = network.limits[id]
+      not limit.is_maximum and ended == timeline.times[limit.from] + limit.offset
+    })
+
+    if not had_to_wait { return false }
+  }
+
+  true
 }
 
 // Returns whether every minimum was kept, and every maximum was kept or reported. Only a maximum

@@ -50,6 +50,17 @@ test "the audit refuses a step that ended before its cook was ready" {
   expect not accepts(ending_at(6, ready: 6), work: 7)
 }
 
+test "the audit refuses food that's held past its longest time, except until a minimum is met" {
+  expect not accepts(ending_at(10, ready: 9, [breach(maximum, at: 8)]), work: 9)
+
+  written = parser.parse("cook a\nstep sear 5s..8s\ngap service -> sear.end 11s..")
+  compiled = compile(written)
+  duration = compiled.limits.find_where(limit => limit.is_maximum) else panic("it has a range")
+  time = each(11, 12)
+  expect passes(ending_at(time, ready: 9, [breach(duration, at: 8)]), written, compiled, [9])
+    == (time == 11)
+}
+
 test "the audit refuses a limit that's given up twice, or while nobody is late" {
   expect not accepts(ending_at(9, ready: 9, [breach(maximum, at: 8), breach(maximum, at: 8)]), 9)
   expect not accepts(ending_at(9, ready: 5, [breach(maximum, at: each(0..10))]), work: 5)
