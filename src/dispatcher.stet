@@ -11,7 +11,7 @@ import ./plan { Event, Plan, end_of, is_start, start_of, step_of }
 import ./seconds { minus, plus }
 import ./solver { Timetable }
 import ./timeline { Breach, Happening, Neighbor, Overrun, Timeline, are_forced }
-import ./windows { Windows, is_no_earlier, leave_nothing_out }
+import ./windows { Windows, is_no_earlier, leave_nothing_out, stay_within }
 
 part proofs/dispatcher
 
@@ -39,6 +39,7 @@ pub type Dispatcher {
   claim @has_shape()
   claim @has_stations_in_order()
   claim @has_reported_breaches()
+  claim @pins_only_overcooked()
   claim are_forced(@breaches, @network.limits, @aims.times)
 
 // `wake_at` is when the dispatcher next has to act, unless a cook becomes ready before then.
@@ -241,9 +242,20 @@ fn Dispatcher.note_ready(edit self, now: Int, ready: [Size]) {
 
 // Pins the end of each overcooked step, unless a step that's late now makes it wait.
 fn Dispatcher.pin_overcooked(edit self, now: Int) {
+  proved require @knows_who_works() and @is_at(now) and @has_overcooked_to_come()
+  claim @windows.past == old @windows.past and @aims.times == old @aims.times
+  claim @pins_no_late_step(now)
+  claim terminates
+  claim never panics except [minus]
+
   if @overcooked.is_empty() { return }
   var pins = List<Event>()
   for event in @overcooked {
+    invariant @aims.fit(@network, @windows)
+    invariant every pin in pins {
+      @overcooked.has(pin) and (@ready_at[step_of(pin)] != not_ready or @aims.times[pin] != now)
+    }
+
     if @ready_at[step_of(event)] == not_ready and @aims.times[event] == now {
       @aims.wait_for(event, step_of(event))
     } else if @aims.waits_for[event] is some(step) and @ready_at[step] != not_ready {
@@ -255,6 +267,8 @@ fn Dispatcher.pin_overcooked(edit self, now: Int) {
   for step in copy @working {
     while @is_overdue(end_of(step), now)
         and @windows.closing_pin(@network, end_of(step)) is some(pin) {
+      decreases @windows.pinned.size
+
       @unpin_for(pin, step)
     }
   }
@@ -263,6 +277,12 @@ fn Dispatcher.pin_overcooked(edit self, now: Int) {
 // Moving a pin can change which of two equally tight limits closes a window. So a second in which
 // nothing happens has to leave them alone, or it would matter whether the clock jumped over it.
 fn Dispatcher.set_pins(edit self, pins: [Event]) {
+  proved require every event in pins { @overcooked.has(event) and not @has_happened(event) }
+  claim @windows.pinned == pins
+  claim @windows.past == old @windows.past and @windows.is_given_up == old @windows.is_given_up
+  claim terminates
+  claim never panics except [minus]
+
   if pins == @windows.pinned { return }
   @windows.unpin(@network, copy @windows.pinned)
   @windows.pin(@network, pins, @aims.times)
@@ -270,18 +290,37 @@ fn Dispatcher.set_pins(edit self, pins: [Event]) {
 
 // Lets an overcooked step wait for a late one, which its minimums lead back to.
 fn Dispatcher.unpin_for(edit self, pin: Event, late_step: Size) {
+  proved require @windows.pinned.has(pin) and late_step < @ready_at.size
+  claim @has_only_reopened(old self) and @windows.is_given_up == old @windows.is_given_up
+  claim @windows.pinned.size < old @windows.pinned.size
+  claim never panics except [minus]
+
   @windows.unpin(@network, [pin])
   @aims.wait_for(pin, late_step)
 }
 
 // Keeps the overcooked steps that aren't pinned from being put back further than they have to be.
 fn Dispatcher.cut_loose(edit self) {
+  claim @aims.times == old @aims.times
+  claim never panics except [minus]
+
   moving = @overcooked.filter(event => not @windows.pinned.has(event))
   if not moving.is_empty() { @aims.cut_loose(@network, @windows, moving) }
 }
 
 // Carries out all that's aimed at `now`, with the pins out, and returns the steps that it starts.
 fn Dispatcher.let_all_happen(edit self, now: Int) -> List<Size> {
+  proved require @is_at(now) and @knows_who_works() and @keeps_working_past(now)
+  proved require @has_no_idle_station() and @has_overcooked_to_come()
+  claim @is_at(now) and @knows_who_works() and @has_no_idle_station() and @has_overcooked_to_come()
+  claim every station in @stations { @aims.times[station.next] > now }
+  claim @working == old @working + result
+  claim @windows.are_within(old @windows)
+  claim @events_left() + result.size <= (old self).events_left()
+  claim @events_left() < (old self).events_left() or @stations == old @stations
+  claim terminates
+  claim never panics except [plus, minus]
+
   if @stations.all(station => @aims.times[station.next] > now) { return [] }
 
   // An event may be due only because of a pin, which won't be there as it's carried out.
@@ -296,9 +335,11 @@ fn Dispatcher.let_all_happen(edit self, now: Int) -> List<Size> {
   @set_pins([])
   _ = @let_happen(now, starts: false)
   released = @let_happen(now, starts: true)
+  proof all_are_after(self, now + 1)
 
   @overcooked.retain(event => @aims.times[event] > now)
   @set_pins(pins.filter(event => @aims.times[event] > now))
+  proof stay_within(old @windows, @windows, @network)
   released
 }
 
@@ -316,15 +357,19 @@ fn Dispatcher.note_overruns(edit self, now: Int) {
 // Gives up limits until each step that isn't ready may end after `now`.
 fn Dispatcher.make_room(edit self, now: Int) {
   proved require @knows_who_works() and @is_at(now) and @has_only_happened_before(now)
-  claim @windows.past == old @windows.past
+  proved require @pins_no_late_step(now) and @has_overcooked_to_come()
+  claim @has_only_reopened(old self) and @has_overcooked_to_come()
   claim every step in @working { @windows.capped(end(step), now + 1) == now + 1 }
   claim never panics except [minus]
 
   // These have to go whatever else does, and they may make room for the other steps.
   for step in copy @working {
+    invariant @has_only_reopened(old self) and @has_overcooked_to_come()
+
     while @is_overdue(end_of(step), now)
         and @windows.closing_duration(@network, end_of(step)) is some(id) {
       decreases @limits_left()
+      invariant @has_only_reopened(old self) and @has_overcooked_to_come()
 
       @give_up_duration(id, end_of(step), now)
     }
@@ -332,9 +377,11 @@ fn Dispatcher.make_room(edit self, now: Int) {
 
   for at, step in copy @working {
     invariant every done in @working[..at] { @windows.capped(end(done), now + 1) == now + 1 }
+    invariant @has_only_reopened(old self)
 
     while @is_overdue(end_of(step), now) {
-      decreases @limits_left()
+      decreases @limits_left() + @windows.pinned.size
+      invariant @has_only_reopened(old self)
       invariant every done in @working[..at] { @windows.capped(end(done), now + 1) == now + 1 }
 
       @give_up_wait(end_of(step), now)
@@ -348,6 +395,7 @@ fn Dispatcher.let_happen(edit self, now: Int, starts: Bool) -> List<Size> {
     and @knows_who_works()
     and @keeps_working_past(now)
     and @has_no_idle_station()
+    and @windows.pinned.is_empty()
   proved require every station in @stations { not starts or @is_clear(station, now, starts: false) }
   claim @is_at(now) and @knows_who_works() and @keeps_working_past(now) and @has_no_idle_station()
   claim every station in @stations {
@@ -355,7 +403,11 @@ fn Dispatcher.let_happen(edit self, now: Int, starts: Bool) -> List<Size> {
   }
 
   claim @working == if starts { old @working + result } else { old @working }
-  claim @windows.are_within(old @windows)
+  claim @windows.are_within(old @windows) and @windows.pinned.is_empty()
+  claim every event in 0..@network.event_count {
+    @has_happened(event) or not (old self).has_happened(event)
+  }
+
   claim @events_left() == (old self).events_left() - result.size
   claim if result.is_empty() { @stations == old @stations }
   claim never panics except [plus, minus]
@@ -381,13 +433,13 @@ fn Dispatcher.let_happen(edit self, now: Int, starts: Bool) -> List<Size> {
 // Starts or ends a station's step.
 fn Dispatcher.carry_out(edit self, index: Size, now: Int) {
   spec station = old @stations[index]
-  proved require index < @stations.size
+  proved require index < @stations.size and @windows.pinned.is_empty()
   proved require station.next <= station.last and @aims.times[station.next] == now
   proved require @is_at(now) and @knows_who_works() and @keeps_working_past(now)
   claim @is_at(now) and @knows_who_works() and @keeps_working_past(now)
   claim @stations
     == (old @stations).with_item_at(index, Station { ..station, next: station.next + 1 })
-  claim @windows.are_within(old @windows)
+  claim @windows.are_within(old @windows) and @windows.pinned.is_empty()
   claim @windows.past == (old @windows).past.with_item_at(station.next, now)
   claim @events_left() == (old self).events_left() - 1
   claim @working
@@ -412,6 +464,9 @@ fn Dispatcher.carry_out(edit self, index: Size, now: Int) {
 }
 
 fn Dispatcher.note_anchor(edit self, event: Event, now: Int) {
+  proved require event < @network.event_count
+  claim never panics
+
   if not @windows.of(event).is_closed_after(now) or @aims.put_back_by[event] is none { return }
 
   // A pin that isn't due yet may still be put back, so it anchors nothing.
@@ -439,7 +494,10 @@ fn Dispatcher.give_up_duration(edit self, id: LimitId, overdue: Event, now: Int)
   proved require @is_at(now) and @has_only_happened_before(now) and now > 0
   proved require 0 < overdue < @network.event_count and @is_overdue(overdue, now)
   proved require @windows.is_closing(@network, id) and @has_happened(@network.limits[id].to)
-  claim @windows.past == old @windows.past and is_no_earlier(@windows.latest, old @windows.latest)
+  proved require not @network.limits[id].is_on_waiting()
+  proved require @windows.is_counted_from(@network, overdue, @network.limits[id].to)
+  claim @has_only_reopened(old self)
+  claim if (old self).has_overcooked_to_come() { @has_overcooked_to_come() }
   claim @limits_left() < (old self).limits_left()
   claim never panics except [minus]
 
@@ -459,8 +517,9 @@ fn Dispatcher.give_up_wait(edit self, overdue: Event, now: Int) {
   proved require 0 < overdue < @network.event_count
     and @is_overdue(overdue, now)
     and not @has_happened(overdue)
-  claim @windows.past == old @windows.past and is_no_earlier(@windows.latest, old @windows.latest)
-  claim @limits_left() < (old self).limits_left()
+    and not @windows.pinned.has(overdue)
+  claim @has_only_reopened(old self)
+  claim @limits_left() + @windows.pinned.size < (old self).limits_left() + old @windows.pinned.size
   claim never panics except [minus]
 
   chain = @windows.closing_chain(@network, overdue)
@@ -484,6 +543,10 @@ fn Dispatcher.give_up_wait(edit self, overdue: Event, now: Int) {
 
   // `pin_overcooked` leaves no chain that a minimum alone ties to a pin, but that isn't proved.
   origin = @network.limits[last].to
+  prove if @has_happened(origin) { @network.limits[last].is_maximum } by {
+    leads_back_in_time(self, last, now)
+  }
+
   if not @network.limits[limit].is_maximum { return @unpin_for(origin, late_step) }
 
   pinned_at: Int? = if @windows.pinned.has(origin) { @aims.times[origin] } else { none }
@@ -492,11 +555,11 @@ fn Dispatcher.give_up_wait(edit self, overdue: Event, now: Int) {
 
 fn Dispatcher.give_up(edit self, breach: Breach) {
   proved require @is_at(breach.time) and @has_only_happened_before(breach.time) and breach.time > 0
-  proved require end(breach.late_step) < @network.event_count
-    and @windows.latest[end(breach.late_step)] <= breach.time
+  proved require @is_out_of_time(breach)
   proved require @windows.is_closing(@network, breach.limit)
     and @network.limits[breach.limit].is_maximum
-  claim @windows.past == old @windows.past and is_no_earlier(@windows.latest, old @windows.latest)
+  claim @has_only_reopened(old self) and @windows.pinned == old @windows.pinned
+  claim @breaches == old @breaches + [breach]
   claim @limits_left() < (old self).limits_left()
   claim never panics except [minus]
 

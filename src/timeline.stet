@@ -85,14 +85,30 @@ pub spec fn are_forced(breaches: [Breach], limits: [Limit], times: [Int]) -> Boo
 }
 
 // Says that by what had already happened, and the limits that were left, the late step had to end
-// by the time of its breach.
+// by the time of its breach. That may count on an overcooked step to end when it was due, though
+// never on the late step itself.
 pub spec fn is_forced(breach: Breach, earlier: [Breach], limits: [Limit], times: [Int]) -> Bool {
   opaque
-  every other: List<Int> {
-    if agrees_before(breach.time, other, times) and keeps_all_but(earlier, limits, other) {
-      end(breach.late_step) < other.size and other[end(breach.late_step)] <= breach.time
+  (breach.pinned_at is none
+      or (is_overcooked(breach.origin, earlier, limits) and breach.origin != end(breach.late_step)))
+    and every other: List<Int> {
+      if agrees_before(breach.time, other, times)
+          and keeps_all_but(earlier, limits, other)
+          and keeps_pin(breach, other) {
+        end(breach.late_step) < other.size and other[end(breach.late_step)] <= breach.time
+      }
     }
+}
+
+// Says that this is the end of a step whose duration has been given up.
+pub spec fn is_overcooked(event: Int, breaches: [Breach], limits: [Limit]) -> Bool {
+  any breach in breaches {
+    limits.get(breach.limit) is some(limit) and limit.source is :duration and limit.from == event
   }
+}
+
+pub spec fn keeps_pin(breach: Breach, times: [Int]) -> Bool {
+  if breach.pinned_at is some(due) { breach.origin < times.size and times[breach.origin] <= due }
 }
 
 pub spec fn agrees_before(time: Int, other: [Int], times: [Int]) -> Bool {

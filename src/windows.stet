@@ -69,7 +69,7 @@ pub spec fn Windows.allows(self, network: Network, times: [Int]) -> Bool {
 
 pub spec fn Windows.keeps_pins(self, times: [Int]) -> Bool {
   every event in @pinned {
-    event < times.size and event < @latest.size and times[event] <= @latest[event]
+    event < times.size and event < @latest.size and times[event] == @latest[event]
   }
 }
 
@@ -94,6 +94,18 @@ pub spec fn Windows.is_closing(self, network: Network, id: Int) -> Bool {
     and @latest[limit.from] == @latest[limit.to] - limit.offset
 }
 
+// Says that by the limits alone, an event can only outstay its window if `origin` outstays its own.
+pub spec fn Windows.is_counted_from(self, network: Network, event: Int, origin: Int) -> Bool {
+  @have_shape(network)
+    and 0 <= event < network.event_count
+    and 0 <= origin < network.event_count
+    and every times: List<Int> {
+      if @keeps_limits(network, times) {
+        times[event] - @latest[event] <= times[origin] - @latest[origin]
+      }
+    }
+}
+
 pub spec fn is_no_earlier(times: [Int], than: [Int]) -> Bool {
   times.size == than.size and every event in 0..times.size { times[event] >= than[event] }
 }
@@ -111,6 +123,19 @@ pub proof fn leave_nothing_out(windows: Windows, network: Network, times: List<I
     prove every event in 0..times.size { times[event] <= windows.latest[event] } by {
       closes_no_sooner(windows, network, times, event)
     }
+  }
+}
+
+// Taking the pins out reopens nothing, if each one's event then happens on time or is pinned again.
+pub proof fn stay_within(before: Windows, after: Windows, network: Network) {
+  require before.are_settled(network), after.are_settled(network)
+  require after.is_given_up == before.is_given_up
+  require every event, time in before.past { time is none or after.past[event] == time }
+  require every event in before.pinned { after.latest[event] <= before.latest[event] }
+  claim after.are_within(before)
+
+  prove every event in 0..network.event_count { after.latest[event] <= before.latest[event] } by {
+    closes_no_sooner(before, network, after.latest, event)
   }
 }
 
@@ -202,6 +227,7 @@ pub fn Windows.pin(edit self, network: Network, events: [Event], times: [Int]) {
   claim terminates
   claim never panics except [minus]
 
+  proof leave_nothing_out(self, network, copy times)
   @pinned = copy events
   for at, event in events {
     invariant @are_closing(network) and @are_above(times)
@@ -211,7 +237,14 @@ pub fn Windows.pin(edit self, network: Network, events: [Event], times: [Int]) {
   }
 
   @spread_latest(network)
-  for event in events { @closed_by[event] = none }
+  spec spread = self
+  for at, event in events {
+    invariant @have_causes(network) and every other, link in @closed_by {
+      link == if events[..at].has(other) { none } else { spread.closed_by[other] }
+    }
+
+    @closed_by[event] = none
+  }
 }
 
 // Reopens the windows that these pins were closing.
@@ -238,7 +271,11 @@ pub fn Windows.closing_chain(self, network: Network, event: Event) -> List<Limit
   }
 
   claim if result.last() is some(last) {
-    @past[network.limits[last].to] is not none or @pinned.has(network.limits[last].to)
+    (@past[network.limits[last].to] is not none or @pinned.has(network.limits[last].to))
+      and every id in result {
+        not @pinned.has(network.limits[id].from)
+          and @is_counted_from(network, network.limits[id].from, network.limits[last].to)
+      }
   }
 
   claim terminates
@@ -254,6 +291,7 @@ pub fn Windows.closing_chain(self, network: Network, event: Event) -> List<Limit
     }
 
     invariant if chain.last() is some(last) { network.limits[last].to == at }
+    invariant every done in chain { @is_counted_from(network, network.limits[done].from, at) }
 
     chain.push(id)
     at = network.limits[id].to
@@ -280,6 +318,8 @@ fn Windows.closing_without_waits(self, network: Network, event: Event, to_pin: B
   proved require @are_settled(network) and event < network.event_count
   claim if result is some(id) {
     @is_closing(network, id)
+      and not network.limits[id].is_on_waiting()
+      and @is_counted_from(network, event, network.limits[id].to)
       and if to_pin {
         @pinned.has(network.limits[id].to)
       } else {
@@ -295,6 +335,7 @@ fn Windows.closing_without_waits(self, network: Network, event: Event, to_pin: B
   while to_visit.pop() is some(from) {
     decreases (is_visited.count(visited => not visited), to_visit.size)
     invariant every other in to_visit { other < network.event_count and @past[other] is none }
+    invariant every other in to_visit { @is_counted_from(network, event, other) }
 
     if is_visited[from] { continue }
     is_visited[from] = true

@@ -5,6 +5,9 @@ spec fn Aims.have_shape(self, network: Network) -> Bool {
   @times.size == network.event_count
     and @put_back_by.size == network.event_count
     and @waits_for.size == network.event_count
+    and (every step in @waits_for {
+      if step is some(late) { end(late) < network.event_count }
+    })
     and @timetable.times.size == network.event_count
     and @timetable.wishes.size == network.limits.size
     and every id, limit in network.limits { @timetable.wishes[id] >= limit.offset }

@@ -54,10 +54,36 @@ spec fn Dispatcher.has_reported_breaches(self) -> Bool {
     }
 }
 
+spec fn Dispatcher.pins_only_overcooked(self) -> Bool {
+  (every event in @windows.pinned { @overcooked.has(event) }) and every event in @overcooked {
+    0 < event < @network.event_count and timeline.is_overcooked(event, @breaches, @network.limits)
+  }
+}
+
+spec fn Dispatcher.has_overcooked_to_come(self) -> Bool {
+  every event in @overcooked { not @has_happened(event) }
+}
+
+// A step that's late now isn't pinned, so it's a limit that closes its window.
+spec fn Dispatcher.pins_no_late_step(self, now: Int) -> Bool {
+  every step in @working {
+    end(step) < @aims.times.size
+      and (@aims.times[end(step)] > now or not @windows.pinned.has(end(step)))
+  }
+}
+
 pub spec fn Dispatcher.events_left(self) -> Int { @windows.past.count(time => time is none) }
 
 spec fn Dispatcher.limits_left(self) -> Int {
   @windows.is_given_up.count(is_given_up => not is_given_up)
+}
+
+// Says that nothing has happened or moved, no window closes sooner, and no pin was added.
+spec fn Dispatcher.has_only_reopened(self, before: Dispatcher) -> Bool {
+  @windows.past == before.windows.past
+    and @aims.times == before.aims.times
+    and is_no_earlier(@windows.latest, before.windows.latest)
+    and every event in @windows.pinned { before.windows.pinned.has(event) }
 }
 
 // Says that no cook is working, and the dispatcher asked to be woken at `now`.
@@ -106,6 +132,7 @@ pub spec fn Dispatcher.is_between_calls(self) -> Bool {
   @last_call >= -1
     and @knows_who_works()
     and @has_no_idle_station()
+    and @has_overcooked_to_come()
     and @lets_clock_jump()
     and (@last_call < 0
       or not @working.is_empty()
@@ -148,21 +175,34 @@ proof fn leads_back_in_time(dispatcher: Dispatcher, id: LimitId, now: Int) {
   claim dispatcher.network.limits[id].is_maximum
 }
 
+// Says that the late step's window closes by the time of the breach, counted from its origin.
+spec fn Dispatcher.is_out_of_time(self, breach: Breach) -> Bool {
+  @windows.is_counted_from(@network, end(breach.late_step), breach.origin)
+    and @windows.latest[end(breach.late_step)] <= breach.time
+    and if breach.pinned_at is some(due) {
+      @windows.pinned.has(breach.origin)
+        and breach.origin != end(breach.late_step)
+        and due == @aims.times[breach.origin]
+    } else {
+      @has_happened(breach.origin)
+    }
+}
+
 proof fn closed_window_forces(dispatcher: Dispatcher, breach: Breach) {
   require dispatcher.has_only_happened_before(breach.time), breach.time > 0
-  require end(breach.late_step) < dispatcher.windows.latest.size
-  require dispatcher.windows.latest[end(breach.late_step)] <= breach.time
+  require dispatcher.is_out_of_time(breach)
   claim timeline.is_forced(
     breach, dispatcher.breaches, dispatcher.network.limits, dispatcher.aims.times,
   )
 
   prove every other: List<Int> {
     if timeline.agrees_before(breach.time, other, dispatcher.aims.times)
-        and timeline.keeps_all_but(dispatcher.breaches, dispatcher.network.limits, other) {
+        and timeline.keeps_all_but(dispatcher.breaches, dispatcher.network.limits, other)
+        and timeline.keeps_pin(breach, other) {
       other[end(breach.late_step)] <= breach.time
     }
   } by {
-    leave_nothing_out(dispatcher.windows, dispatcher.network, other)
+    prove dispatcher.windows.keeps_limits(dispatcher.network, other)
   }
 }
 

@@ -83,8 +83,11 @@ spec fn Windows.could_close(self, network: Network, id: LimitId, event: Int, tim
 // Follows the links from an event to the past, or to a pin.
 proof fn closes_no_sooner(windows: Windows, network: Network, times: List<Int>, event: Int) {
   require windows.have_causes(network), windows.keeps_limits_if_closed(network, windows.latest)
-  require windows.is_way_on(network, times), windows.keeps_pins(times), 0 <= event < times.size
-  require every time in times { time <= never_closes }
+  require windows.keeps_limits_if_closed(network, times), 0 <= event < times.size
+  require every root, link in windows.closed_by {
+    link is not none or times[root] <= windows.latest[root]
+  }
+
   decreases windows.stamps.of[event]
   claim times[event] <= windows.latest[event]
 
