@@ -45,9 +45,17 @@ pub fn rehearse(
   claim if succeeds { audit.is_honest(result, plan, network.limits) }
   claim if succeeds { audit.waited_for_cooks(result, work) }
 
+  outcome = run_threads(plan, Dispatcher.new(plan, network, timetable), work, max_threads)
+  if not audit.passes(outcome, plan, network, work) { panic("the timeline failed its audit") }
+  outcome
+}
+
+// This is apart from `rehearse`, whose claims take many minutes to prove with the threads in view.
+fn run_threads(plan: Plan, take dispatcher: Dispatcher, work: [Int], max_threads: Int) -> Timeline {
+  proved require dispatcher.is_between_calls()
+
   cook_count = plan.cooks.size
-  dispatcher = Dispatcher.new(plan, network, timetable)
-  outcome = with Pass = Kitchen { board: Board.new(cook_count) },
+  with Pass = Kitchen { board: Board.new(cook_count) },
       Threads = cores.Crew<Size>.new(max_threads) {
     cores.with_threads(
       Threads,
@@ -67,9 +75,6 @@ pub fn rehearse(
       cook => cook_until_closing(cook, work),
     )
   }
-
-  if not audit.passes(outcome, plan, network, work) { panic("the timeline failed its audit") }
-  outcome
 }
 
 fn dispatch(plan: Plan, take dispatcher: Dispatcher) -> Timeline {

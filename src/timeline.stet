@@ -39,8 +39,7 @@ pub data Timeline {
   times: List<Int>,          // by event
   ready_at: List<Int>,       // by step: when its cook was done, though it may have been held longer
   put_back_by: List<Size?>,  // by event: the late step that last moved it
-  // By event: the past event that kept it from sliding any later, or itself if it still
-  // had room.
+  // By event: the past event that kept it from sliding any later, or itself if it still had room.
   anchors: List<Event>,
   happenings: List<Happening>,
   overruns: List<Overrun>,
