@@ -49,7 +49,9 @@ The plan becomes a simple temporal network (src/network.stet). The solver finds 
 
 When a step runs late, the steps tied to it slide too, and one that's ready is held, as far as their windows allow. If the late step's own window closes, the dispatcher reports it, gives up the maximums that closed it, and carries on (src/dispatcher.stet). It never gives up a minimum, and it can't see a delay coming.
 
-A service of 280 steps takes about 10 ms. A delay touches everything that it puts back, so 10,000 steps that are nearly all late take about 7 s, or up to twice that if a limit breaks. A `together` line makes a limit for each pair of its plates: 200 take a fraction of a second, and 1,000 can take a minute. With `together 0s`, one long delay breaks nearly every pair, which takes 1 s for 100 plates and 15 s for 200.
+A step whose duration was given up is overcooked. It ends as soon as it's ready and has had its longest time, unless a minimum that leads to its end makes it wait. A late step that it would have waited for then runs out of time, and is named.
+
+A service of 280 steps takes about 10 ms. A delay touches everything that it puts back, so 10,000 steps that are nearly all late take about 7 s, up to twice that if a limit breaks, and up to four times if thousands are overcooked. A `together` line makes a limit for each pair of its plates: 200 take a fraction of a second, and 1,000 can take a minute. With `together 0s`, one long delay breaks nearly every pair, which takes 1 s for 100 plates and 15 s for 200. So do plates that are overcooked and come off one by one.
 
 ## What's proved, checked and tested
 
@@ -58,7 +60,7 @@ A service of 280 steps takes about 10 ms. A delay touches everything that it put
 - Each window is what the limits allow, given the events so far. It leaves out no time that they allow, and any time in it leaves a way to keep them all. But giving up a limit opens no window earlier. And the clock isn't counted, so a window may open at a time that a step which is still to come can no longer make.
 - Every start and end is inside its current window, and no step ends before its cook has reported it ready. A jump of the clock skips no event.
 - Every minimum is kept, so no step starts before its prerequisites. Every maximum is kept, or is among those given up.
-- A limit is given up only when the past and the remaining limits leave the named step no way to end after that second. That its cook really needed longer is checked on every run. That the right limit is given up is only tested.
+- A limit is given up only when the past and the remaining limits leave the named step no way to end after that second, or none without keeping another step, which is overcooked, past the time that it's due. That its cook really needed longer is checked on every run. That the right limit is given up, and when an overcooked step is due, are only tested.
 - The dispatcher leaves no cook waiting forever. However long the steps take, service comes to an end with every step done. On the way, only a time too large for 64 bits could make it panic.
 - The simulated clock only moves forward, and never passes the time when a cook or the dispatcher asked to be woken. It always moves if one of them has asked.
 
@@ -69,14 +71,16 @@ The proofs stop at the threads. That service ends is proved of the real dispatch
 - An accepted plan has a timetable that keeps every limit.
 - The threads report only steps that were being worked on, and the dispatcher is woken no later than it asked.
 - A finished rehearsal is audited (src/audit.stet). It keeps the plan, but for the maximums that it reports. It lists every start and end once, and gave each cook all the time they needed. Each step that's blamed was late and still cooking, so with no delay no limit breaks.
+- The audit also finds that food that's ready was never held past its longest time, unless it ended in the very second that a minimum was met.
 
 **Only tested,** on random plans and delays, against a slow model where one applies. The plans have up to 6 cooks, 12 gaps and 4 `together` lines, which may share steps.
 - On threads, every cook goes home, and the timeline is the plain loop's in any order. This is tried in simulation and on real threads.
 - Reading a plan, and printing its windows, its circle or its timeline.
 - Which neighbors a completion lists.
 - A limit is given up in the very second that the plan becomes impossible, and it's one of those that closed the late step's window. It couldn't have been kept by giving up only the others of that second.
+- A minimum that holds an overcooked step leads back to a cook who was still working, and not just to other food that was being held.
 - Every step that runs out of time is named, even if several do in one second.
 - A step that overruns its own longest time is blamed for that alone.
 - Which earlier delays any other breach names, and why a limit held after all. Those behind the first breach are enough to break a limit, which `run` makes sure of by rehearsing again with only them. For a later breach they're only traced back, which can miss one.
 
-Which of several closing limits is given up, and how much room the timetable leaves, are tested only on examples.
+Which of several closing limits is given up, how much room the timetable leaves, and that what follows an overcooked step isn't held back, are tested only on examples.
