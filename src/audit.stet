@@ -127,8 +127,6 @@ fn holds_nothing_too_long(timeline: Timeline, plan: Plan, network: Network) -> B
   }
 
   for index, step in plan.steps {
-    invariant every done in 0..index { came_off_in_time(done, timeline, plan, network.limits) }
-
     most = step.duration.most else continue
     ended = timeline.times[end_of(index)]
     if ended <= max(timeline.times[start_of(index)] + most, timeline.ready_at[index]) { continue }

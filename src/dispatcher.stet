@@ -251,11 +251,6 @@ fn Dispatcher.pin_overcooked(edit self, now: Int) {
   if @overcooked.is_empty() { return }
   var pins = List<Event>()
   for event in @overcooked {
-    invariant @aims.fit(@network, @windows)
-    invariant every pin in pins {
-      @overcooked.has(pin) and (@ready_at[step_of(pin)] != not_ready or @aims.times[pin] != now)
-    }
-
     if @ready_at[step_of(event)] == not_ready and @aims.times[event] == now {
       @aims.wait_for(event, step_of(event))
     } else if @aims.waits_for[event] is some(step) and @ready_at[step] != not_ready {
@@ -364,21 +359,15 @@ fn Dispatcher.make_room(edit self, now: Int) {
 
   // These have to go whatever else does, and they may make room for the other steps.
   for step in copy @working {
-    invariant @has_only_reopened(old self) and @has_overcooked_to_come()
-
     while @is_overdue(end_of(step), now)
         and @windows.closing_duration(@network, end_of(step)) is some(id) {
       decreases @limits_left()
-      invariant @has_only_reopened(old self) and @has_overcooked_to_come()
 
       @give_up_duration(id, end_of(step), now)
     }
   }
 
   for at, step in copy @working {
-    invariant every done in @working[..at] { @windows.capped(end(done), now + 1) == now + 1 }
-    invariant @has_only_reopened(old self)
-
     while @is_overdue(end_of(step), now) {
       decreases @limits_left() + @windows.pinned.size
       invariant @has_only_reopened(old self)

@@ -291,7 +291,6 @@ pub fn Windows.closing_chain(self, network: Network, event: Event) -> List<Limit
     }
 
     invariant if chain.last() is some(last) { network.limits[last].to == at }
-    invariant every done in chain { @is_counted_from(network, network.limits[done].from, at) }
 
     chain.push(id)
     at = network.limits[id].to
@@ -401,17 +400,11 @@ fn Windows.forget(edit self, network: Network, events: [Event]) -> List<Event> {
   claim never panics
 
   var reopened = List<Event>(), next = 0
-  for at, event in events {
-    invariant reopened == events[..at] and @have_forgotten(old self, reopened)
-
-    @forget_one(event, edit reopened)
-  }
+  for event in events { @forget_one(event, edit reopened) }
 
   while reopened.get(next) is some(event) {
     decreases @closed_by.count(link => link is not none) + reopened.size - next
     invariant 0 <= next <= reopened.size and @have_forgotten(old self, reopened)
-    invariant events.is_prefix_of(reopened)
-    invariant every other in reopened { events.has(other) or (old @closed_by)[other] is not none }
     invariant every link in @closed_by {
       if link is some(by) { not reopened[..next].has(network.limits[by].to) }
     }
@@ -421,7 +414,6 @@ fn Windows.forget(edit self, network: Network, events: [Event]) -> List<Event> {
     inward = network.limits_to(event)
     for at, id in inward {
       invariant @have_forgotten(old self, reopened) and reopened_before.is_prefix_of(reopened)
-      invariant every other in reopened { events.has(other) or (old @closed_by)[other] is not none }
       invariant @closed_by.count(link => link is not none) + reopened.size
         == before.closed_by.count(link => link is not none) + reopened_before.size
       invariant every other, link in @closed_by {
@@ -465,15 +457,8 @@ fn Windows.close_again(edit self, network: Network, reopened: [Event]) {
   claim never panics except [minus]
 
   for at, event in reopened {
-    invariant @are_closing(network)
     invariant every id, limit in network.limits {
       @is_followed_back(network, id) or reopened[at..].has(limit.from)
-    }
-
-    invariant every times: List<Int> {
-      if @keeps_limits_if_closed(network, times) and (old self).are_above(times) {
-        @are_above(times)
-      }
     }
 
     @follow_all_back(network, network.limits_from(event))

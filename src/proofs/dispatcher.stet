@@ -194,16 +194,6 @@ proof fn closed_window_forces(dispatcher: Dispatcher, breach: Breach) {
   claim timeline.is_forced(
     breach, dispatcher.breaches, dispatcher.network.limits, dispatcher.aims.times,
   )
-
-  prove every other: List<Int> {
-    if timeline.agrees_before(breach.time, other, dispatcher.aims.times)
-        and timeline.keeps_all_but(dispatcher.breaches, dispatcher.network.limits, other)
-        and timeline.keeps_pin(breach, other) {
-      other[end(breach.late_step)] <= breach.time
-    }
-  } by {
-    prove dispatcher.windows.keeps_limits(dispatcher.network, other)
-  }
 }
 
 proof fn stays_forced(
