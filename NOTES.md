@@ -19,7 +19,7 @@
 - A step that's ready early is held, within its range, so only lateness can break a limit.
 - Service goes on after a limit breaks. The dispatcher gives up the maximums that closed the late step's window, reports them, and widens the windows that they had closed.
 - A step whose duration was given up is overcooked. It ends once it's ready and has had its longest time, even under `together 0s`. Only a minimum that leads to its end holds it longer, and only until that's met. Its duration is reported once, and its row's window is what the remaining limits allow.
-- An overcooked step waits only for cooks who are still working. So a sauce that has to end before it is no longer held for a late steak. What follows it isn't held back for the wait that it was spared.
+- An overcooked step waits only for cooks who are still working. So if it waits for a sauce, that sauce isn't held for a late steak. What follows it isn't held back for the wait that it was spared.
 - A step that an overcooked one would have waited for may run out of time. It's named and loses limits like any other, in the second that they have to go.
 - A delay that only worsens a limit that's already given up is shown in the timeline, but isn't blamed. So "It came to 1h" may stand under a delay of 31s.
 - A window follows from the limits and the events so far, and not from the clock. So a sole that needs 5m, and hasn't been started, may be shown as free to end now. The dispatcher never uses such a time.

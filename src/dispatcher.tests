@@ -147,6 +147,23 @@ test "a limit on an overcooked step is reported as soon as it's lost, before tha
     == Summary { times: [0, 0, 6, 0, 14, 0, 11, 11, 15], broken: [(2, 0, 4), (10, 2, 10)] }
 }
 
+test "an overcooked step that outlasts its minimum isn't held for a neighbor either" {
+  text = """
+    cook grill
+      step steak 2s..
+    cook fish
+      step sole 10s
+    cook veg
+      step beans 6s..
+      step plate 4s
+    gap service -> sole 0
+    gap steak.end -> sole.end 8s..
+    together 30s sole plate
+    """
+  expect summary(text, [6, 16, 20, 4])
+    == Summary { times: [0, 0, 6, 0, 16, 0, 20, 20, 24], broken: [(2, 0, 4)] }
+}
+
 expect summary("cook idle", []) == Summary { times: [0] }
 
 // Returns whether these bounds could still be kept at `now`, by what was known then.

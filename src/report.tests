@@ -164,7 +164,11 @@ test "a step that runs out of time for an overcooked one has its earlier delays 
     cook fish
       step sole 100s..110s
     """
-    + each("\ntogether 20s steak sole", "\ntogether 0s steak sole")
+    + each(
+      "\ntogether 20s steak sole",
+      "\ntogether 0s steak sole",
+      "\ntogether 20s steak beans\ngap beans.end -> sole.end",
+    )
     + each("", "\ntogether 0s beans sole")
   expect report_of(text, [100, 18, 200, each(110, 111, 150)])
     .ends_with("had put it back: 8s in season.\n")
