@@ -1,7 +1,7 @@
 # Notes
 
 ## Open questions about the spec
-- **Should a limit be given up for an overcooked step that isn't ready yet?** A minimum may settle that step's end well ahead, and leave a late step no time. Here the limit goes in that second, since no delay can be seen coming. If the overcooked step then turns out later still, the limit may hold after all. Waiting to find out could leave it in its pan.
+None.
 
 ## Rules that always hold
 1. No step starts before its prerequisites, however late the kitchen runs.
@@ -13,6 +13,9 @@
 7. The same rehearsal gives the same timeline, however the threads take turns.
 8. A step that overruns its own longest time takes the blame for that alone.
 9. Food that's ready is never held past its longest time, unless a minimum makes it wait.
+10. `check` accepts every plan that `plan` prints, which has every ordered step once, and every limit of its dishes and tables.
+11. A later table never puts back the time when an earlier one can land.
+12. A table is refused only if no sequence could serve it, even in an empty kitchen.
 
 ## Other rules
 - A plan is possible if one timing keeps every limit, even if other durations in its ranges would break it.
@@ -21,6 +24,7 @@
 - A step whose duration was given up is overcooked. It ends once it's ready and has had its longest time, even under `together 0s`. Only a minimum that leads to its end holds it longer, and only until that's met. Its duration is reported once, and its row's window is what the remaining limits allow.
 - An overcooked step waits only for cooks who are still working. So if it waits for a sauce, that sauce isn't held for a late steak. What follows it isn't held back for the wait that it was spared.
 - A step that an overcooked one would have waited for may run out of time. It's named and loses limits like any other, in the second that they have to go.
+- A limit may be given up for an overcooked step that isn't ready yet, if a minimum settles that step's end and leaves a late step no time. It goes in that second, since no delay can be seen coming, and waiting to find out could leave the food in its pan. If the overcooked step turns out later still, the limit may hold after all.
 - A delay that only worsens a limit that's already given up is shown in the timeline, but isn't blamed. So "It came to 1h" may stand under a delay of 31s.
 - A window follows from the limits and the events so far, and not from the clock. So a sole that needs 5m, and hasn't been started, may be shown as free to end now. The dispatcher never uses such a time.
 - A step's delay is all the time that its cook needed beyond its shortest, even within its range.
@@ -38,3 +42,12 @@
 - A time in a plan or a delay is at most 1,000,000,000 s, so that sums can't overflow.
 - A name can't contain a space, `#`, `.`, `=` or a control character, and no step may be named `service`.
 - Up to 255 cooks get a thread each. Any more, or any that the system refuses one, run as tasks on the dispatcher's thread, with the same timeline.
+
+## Other rules for orders
+- Only an earlier table's landing is protected. A later table may use up its slack, move its plates up to that landing, or put off a step that follows its plate.
+- A landing is the soonest that the limits allow. `check` may plan the table later, since its timetable leaves room for delays.
+- In a tie, "those already placed" include the table's own steps that are written before this one.
+- A cook's first mention counts even in a dish that nobody orders, or where that cook has no steps.
+- A table's line needs its `together` time even if it has one dish.
+- Of several mistakes, the one reported is in the first dish or table that has any. A dish with no `plate` is a mistake on its `dish` line.
+- A dish can't mention `service` as a step or in a gap, but a cook, a dish or a table may have that name. A dish and a table may share a name.
