@@ -5,7 +5,7 @@ import ./seconds { Seconds }
 pub data Mistake { line: Size, message: Text }
 
 // The words of a line that isn't blank, without its comment.
-data Line { number: Size, words: List<Str> }
+pub data Line { number: Size, words: List<Str> }
 
 type Parser { plan: Plan = Plan {}, cook_names: Set<Text> = Set(), steps: Map<Text, Size> = Map() }
   claim @plan.is_well_formed()
@@ -14,11 +14,21 @@ type Parser { plan: Plan = Plan {}, cook_names: Set<Text> = Set(), steps: Map<Te
 pub fn parse(text: Str) -> Plan {
   claim if succeeds { result.is_well_formed() }
 
+  parse_lines(lines_of(text))
+}
+
+pub fn lines_of(text: Str) -> List<Line> {
   var lines = List<Line>()
   for index, line in text.trim_prefix("\u{feff}").lines() {
     words = line.cut('#').0.words().list()
     if not words.is_empty() { lines.push(Line { number: index + 1, words }) }
   }
+
+  lines
+}
+
+pub fn parse_lines(lines: [Line]) -> Plan {
+  claim if succeeds { result.is_well_formed() }
 
   // Cooks and steps are read first, so that a gap can name a step that's listed below it.
   var parser = Parser {}
@@ -111,7 +121,7 @@ fn Parser.step(self, line: Line, name: Str) -> Size {
 }
 
 // Names are printed as they are, and are split from ".end" and from a delay's "=".
-fn Line.check_name(self, name: Str) {
+pub fn Line.check_name(self, name: Str) {
   if name.chars.any(c => c == '.' or c == '=' or c.is_unsafe_to_print()) {
     fail @mistake("a name can't contain '.', '=' or a control character")
   }
@@ -129,8 +139,8 @@ fn Line.range(self, word: Str) -> Range {
   }
 }
 
-fn Line.time(self, word: Str) -> Seconds {
+pub fn Line.time(self, word: Str) -> Seconds {
   seconds.parse(word) else fail @mistake("'{word}' isn't {seconds.expected_form}")
 }
 
-fn Line.mistake(self, message: Str) -> Mistake { Mistake { line: @number, message } }
+pub fn Line.mistake(self, message: Str) -> Mistake { Mistake { line: @number, message } }
