@@ -1,0 +1,39 @@
+// Makes a roster for one cook, whose steps each have a length, a soonest start and a deadline.
+fn roster_of(steps: [(Int, Int, Int)]) -> Roster {
+  var made = Roster.new(1)
+  for step, (length, soonest, deadline) in steps {
+    made.add_step(0)
+    expect made.limits.add(start_of(step), end_of(step), length)
+    expect made.limits.add(0, start_of(step), soonest)
+    expect made.limits.add_deadline(end_of(step), deadline)
+  }
+
+  made
+}
+
+test "finds the one sequence that keeps every limit, and leaves the roster as it was" {
+  var made = roster_of([(5, 0, 13), (3, 1, 4), (4, 2, 8)])
+  limits = copy made.limits
+  expect made.solve() == Solution { lists: [[1, 2, 0]], earliest: [0, 8, 13, 1, 4, 4, 8] }
+  expect made.limits == limits and made.lists == [[]] and made.unplaced == [0, 1, 2]
+}
+
+test "finds nothing if every sequence is a second too long" {
+  var made = roster_of([(5, 0, 12), (3, 1, 4), (4, 2, 8)])
+  expect made.solve() is none
+}
+
+fn placed_late(steps: [(Int, Int, Int)]) -> Lists {
+  var made = roster_of(steps)
+  made.place_late(made.solve() else panic("expected a solution"))
+  made.lists
+}
+
+test "each step goes as late as leaves room for the rest" {
+  expect placed_late([(2, 0, 9), (2, 0, 9), (2, 0, 9)]) == [[0, 1, 2]]
+  expect placed_late([(2, 0, 9), (2, 0, 9), (2, 0, 4)]) == [[0, 2, 1]]
+
+  // The second step could follow the first, but then the third would have no time.
+  expect placed_late([(2, 1, 5), (1, 0, 4), (2, 1, 3)]) == [[1, 2, 0]]
+  expect placed_late([(2, 1, 3), (1, 0, 4), (2, 3, 5)]) == [[1, 0, 2]]
+}
