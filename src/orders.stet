@@ -4,15 +4,21 @@ import ./plan { Plan }
 import ./seconds { Seconds }
 
 // `recipe` is the dish as a plan of its own, and `lines` are the lines that it was read from.
-pub data Dish { name: Str, recipe: Plan, plate: Size, lines: List<Line> }
+pub type Dish {
+  pub readonly name: Str,
+  pub readonly recipe: Plan,
+  pub readonly plate: Size,
+  pub readonly lines: List<Line>,
+}
+  claim @recipe.is_well_formed() and @plate < @recipe.steps.size
 
 pub data Time { seconds: Seconds, as_written: Str }
 
 // `dishes` are positions in the orders' list, with none repeated.
 pub data Table { name: Str, at: Time, together: Time, dishes: List<Size>, line: Size }
 
-// The tables are in the order that they're fitted in.
-pub data Orders { dishes: List<Dish> = [], tables: List<Table> = [] }
+// The cooks are in order of first mention, and the tables in the order that they're fitted in.
+pub data Orders { cooks: List<Text> = [], dishes: List<Dish> = [], tables: List<Table> = [] }
 
 pub fn parse(text: Str) -> Orders {
   lines = parser.lines_of(text)
@@ -36,6 +42,10 @@ pub fn parse(text: Str) -> Orders {
       "table" => orders.tables.push(read_table(line, menu, edit table_names))
       else => fail line.mistake("expected dish or table, but found '{line.words[0]}'")
     }
+  }
+
+  for dish in orders.dishes {
+    for cook in dish.recipe.cooks { orders.cooks.push_unique(cook.name) }
   }
 
   orders.tables.sort_by_int(party => party.at.seconds)

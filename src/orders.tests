@@ -21,6 +21,11 @@ test "a dish is a plan of its own, which cites the file's lines" {
   expect salad.lines.map(line => line.number) == [8, 9]
 }
 
+test "dishes that name the same cook share that cook" {
+  expect parse("dish tea\ncook idle\ncook bar\nstep plate 1s\n" + sample).cooks
+    == ["idle", "bar", "grill"]
+}
+
 test "tables are sorted by their time, and then by their line" {
   expect parse(sample).tables.map(party => party.line) == [11, 1, 10]
 }

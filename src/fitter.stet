@@ -1,0 +1,120 @@
+// Fits a night's tables into the cooks' lists, one table at a time.
+import ./network
+import ./orders { Dish, Orders, Table }
+import ./plan { Event, end_of, service_begins }
+import ./roster { Lists, Roster, Solution }
+
+// The night's steps are numbered table by table, dish by dish along a table's line, and then as
+// they're written in the dish. `landings` says when each table can land.
+pub data Night { lists: Lists, landings: List<Int> }
+
+// No sequence of steps can serve this table.
+pub data Unserved { name: Text, line: Size }
+
+// Each dish that's ordered has to be possible by itself.
+pub fn fit(orders: Orders) -> Night {
+  var kitchen = Roster.new(orders.cooks.size), landings = List<Int>()
+  for party in orders.tables {
+    if not can_serve(orders, party) { fail Unserved { name: party.name, line: party.line } }
+    ticket = add_table(edit kitchen, orders, party)
+    best = ticket.land_soonest(edit kitchen)
+    landing = ticket.landing(best)
+
+    // These deadlines stay for the rest of the night, so no later table can put this one back.
+    if not ticket.add_deadlines(edit kitchen, landing) { panic("it has just landed by then") }
+    kitchen.place_late(best)
+    landings.push(landing)
+  }
+
+  Night { lists: kitchen.lists, landings }
+}
+
+// A dish can't mention service, so it has no deadline. What an empty kitchen can serve, a full one
+// can serve after all its other work.
+fn can_serve(orders: Orders, party: Table) -> Bool {
+  var empty = Roster.new(orders.cooks.size)
+  ticket = add_table(edit empty, orders, party)
+  ticket.land_by(edit empty, ticket.horizon) is not none
+}
+
+// The table that's being fitted. If it can be served, it can land by `horizon`.
+data Ticket { plates: List<Event>, horizon: Int }
+
+// Adds a table's steps and limits to the roster, but gives the steps no places.
+fn add_table(edit kitchen: Roster, orders: Orders, party: Table) -> Ticket {
+  var plates = List<Event>(), sum_of_minimums = 0
+  for index in party.dishes {
+    dish = orders.dishes[index]
+    plates.push(end_of(kitchen.step_count() + dish.plate))
+    add_dish(edit kitchen, orders, dish, party.at.seconds)
+    sum_of_minimums += dish.recipe.steps.sum(step => Int(step.duration.least))
+    sum_of_minimums += dish.recipe.gaps.sum(gap => Int(gap.range.least))
+  }
+
+  for plate in plates {
+    for other in plates {
+      if not kitchen.limits.add(plate, other, -party.together.seconds) {
+        panic("nothing else ties one dish to another")
+      }
+    }
+  }
+
+  all_done = kitchen.limits.earliest.max() else panic("service itself has a time")
+  Ticket { plates, horizon: all_done + sum_of_minimums }
+}
+
+fn add_dish(edit kitchen: Roster, orders: Orders, dish: Dish, at: Int) {
+  shift = 2 * kitchen.step_count()
+  for step in dish.recipe.steps {
+    cook = orders.cooks.find(dish.recipe.cooks[step.cook].name) else panic("every cook is listed")
+    kitchen.add_step(cook)
+  }
+
+  // The limits that count from service are those on each cook's first step.
+  for limit in network.compile(dish.recipe).limits {
+    (from, offset) = if limit.from == service_begins {
+      (service_begins, at)
+    } else {
+      (limit.from + shift, limit.offset)
+    }
+
+    if not kitchen.limits.add(from, limit.to + shift, offset) { panic("the dish is possible") }
+  }
+}
+
+// Bisects the time between the soonest landing that isn't ruled out and the best one so far.
+fn Ticket.land_soonest(self, edit kitchen: Roster) -> Solution {
+  var soonest = @last_plate(kitchen.limits.earliest)
+  var best = @land_by(edit kitchen, @horizon) else panic("it can follow all the other work")
+  while soonest < @landing(best) {
+    deadline = (soonest + @landing(best) - 1) / 2
+    if @land_by(edit kitchen, deadline) is some(found) {
+      best = found
+    } else {
+      soonest = deadline + 1
+    }
+  }
+
+  best
+}
+
+fn Ticket.land_by(self, edit kitchen: Roster, deadline: Int) -> Solution? {
+  mark = kitchen.limits.mark()
+  found = if @add_deadlines(edit kitchen, deadline) { kitchen.solve() } else { none }
+  kitchen.limits.take_back(mark)
+  found
+}
+
+fn Ticket.add_deadlines(self, edit kitchen: Roster, deadline: Int) -> Bool {
+  for plate in @plates {
+    if not kitchen.limits.add_deadline(plate, deadline) { return false }
+  }
+
+  true
+}
+
+fn Ticket.landing(self, solution: Solution) -> Int { @last_plate(solution.earliest) }
+
+fn Ticket.last_plate(self, times: [Int]) -> Int {
+  @plates.map(plate => times[plate]).max() else panic("a table has a dish")
+}

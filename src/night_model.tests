@@ -1,0 +1,155 @@
+// Random orders, and a slow model that fits them by trying every sequence. It's written from the
+// rules in README.md, and shares no code with the program.
+import random
+import ./model { Bound }
+import ./plan { Cook, Gap, Plan, Range, Step, Together }
+
+// Its times are in seconds, and its dishes are positions in the menu.
+pub data Party { name: Text, at: Int, together: Int, dishes: List<Size> }
+
+// The dishes are named d0, d1 and so on.
+pub data Evening { menu: List<Plan>, parties: List<Party> }
+
+// Every dish is possible. Times are short and cooks are few, so that many sequences tie.
+pub fn random_evening(edit rng: random.Rng, party_count: Size, most_steps: Size) -> Evening {
+  var menu = List<Plan>(), parties = List<Party>()
+  while menu.size < 4 {
+    dish = random_dish(edit rng)
+    if model.latest_times(dish.event_count(), model.bounds_of(dish)) is not none { menu.push(dish) }
+  }
+
+  while parties.size < party_count {
+    dishes = rng.sample(List<Size>.filled_by(4, dish => dish), rng.between(1, 3))
+    if dishes.sum(dish => menu[dish].steps.size) > most_steps { continue }
+    (at, together) = (rng.below(3 * party_count), [0, 2, 3, 4, 8, 30][rng.below(6)])
+    parties.push(Party { name: "t{parties.size}", at, together, dishes })
+  }
+
+  Evening { menu, parties }
+}
+
+fn random_dish(edit rng: random.Rng) -> Plan {
+  var dish = Plan {}
+  while dish.steps.is_empty() or dish.steps.size > 3 {
+    dish = Plan {}
+    for cook, number in rng.sample([0, 1, 2], rng.between(1, 2)) {
+      step_count = rng.below(4)
+      dish.cooks.push(Cook { name: "c{number}", first_step: dish.steps.size, step_count })
+      for _ in 0..step_count {
+        duration = random_range(edit rng, 1, 4)
+        dish.steps.push(Step { name: "s{dish.steps.size}", cook, duration, line: 0 })
+      }
+    }
+  }
+
+  count = dish.steps.size
+  dish.steps[if rng.chance(0.6) { count - 1 } else { rng.below(count) }].name = "plate"
+  for _ in 0..rng.below(3) {
+    (earlier, later) = (rng.between(1, 2 * count), rng.between(1, 2 * count))
+    dish.gaps.push(Gap { earlier, later, range: random_range(edit rng, 0, 9), line: 0 })
+  }
+
+  if count > 1 and rng.chance(0.2) {
+    dish.togethers.push(Together { steps: [count - 1, 0], spread: rng.below(9), line: 0 })
+  }
+
+  dish
+}
+
+fn random_range(edit rng: random.Rng, lowest: Int, highest: Int) -> Range {
+  least = rng.between(lowest, highest)
+  if rng.chance(0.3) { return Range { least, most: none } }
+  Range { least, most: least + [0, 1, 3, 8][rng.below(4)] }
+}
+
+// The tables come first, so a table's line is one more than its position.
+pub fn Evening.text(self) -> Text {
+  var lines = @parties.map(party => {
+    dishes = party.dishes.map(dish => "d{dish}").join(" ")
+    "table {party.name} at {party.at}s together {party.together}s {dishes}"
+  })
+
+  for index, dish in @menu { lines.push("dish d{index}\n{model.written_out(dish).0}") }
+  lines.join("\n")
+}
+
+// `lists` has the steps of cooks c0, c1 and c2, and `plates` has the events that end each table's
+// plates. A table that's `refused` ends the night.
+pub data Fitted {
+  cook_of: List<Size> = [],
+  bounds: List<Bound> = [],
+  plates: List<List<Size>> = [],
+  lists: List<List<Size>> = [[], [], []],
+  landings: List<Int> = [],
+  refused: Text? = none,
+}
+
+pub fn Evening.fitted(self) -> Fitted {
+  var night = Fitted {}
+  for party in @parties.sorted_by(party => party.at) {
+    first_step = night.cook_of.size
+    night.add(party, @menu)
+    var best: Fitted? = none
+    night.try_every_place(first_step, edit best)
+    night = best else return Fitted { ..night, refused: party.name }
+  }
+
+  night
+}
+
+fn Fitted.add(edit self, party: Party, menu: [Plan]) {
+  var plates = List<Size>()
+  for index in party.dishes {
+    shift = 2 * @cook_of.size
+    for bound in model.bounds_of(menu[index]) {
+      if bound.b != 0 {
+        @bounds.push(Bound { ..bound, a: bound.a + shift, b: bound.b + shift })
+      }
+    }
+
+    for step in menu[index].steps {
+      start = 2 * @cook_of.size + 1
+      @bounds.push(Bound { a: start, b: 0, most: -party.at, line: 0 })
+      if step.name == "plate" { plates.push(start + 1) }
+      @cook_of.push(menu[index].cooks[step.cook].name[1..].to_int() else panic("c and a number"))
+    }
+  }
+
+  for a in plates {
+    for b in plates { @bounds.push(Bound { a, b, most: party.together, line: 0 }) }
+  }
+
+  @plates.push(plates)
+}
+
+// Later places are tried first, so of the sequences that tie, the first one found wins.
+fn Fitted.try_every_place(self, step: Size, edit best: Fitted?) {
+  // Placing more steps only adds limits, so it can't mend either of these.
+  landings = @can_land() else return
+  if landings[..@landings.size] != @landings { return }
+
+  if step == @cook_of.size {
+    if best is some(other) and other.landings <= landings { return }
+    best = Fitted { ..self, landings }
+    return
+  }
+
+  for place in reverse 0..@lists[@cook_of[step]].size + 1 {
+    var next = copy self
+    next.lists[@cook_of[step]].insert(place, step)
+    next.try_every_place(step + 1, edit best)
+  }
+}
+
+// Returns when each table can land, or none if the limits can't all hold.
+fn Fitted.can_land(self) -> List<Int>? {
+  var bounds = copy @bounds
+  for list in @lists {
+    for at in 1..list.size {
+      bounds.push(Bound { a: 2 * list[at] + 1, b: 2 * list[at - 1] + 2, most: 0, line: 0 })
+    }
+  }
+
+  times = try model.earliest_times(2 * @cook_of.size + 1, bounds)
+  @plates.map(plates => plates.map(plate => times[plate]).max() else panic("it has a plate"))
+}
