@@ -111,7 +111,7 @@ fn Fitted.add(edit self, party: Party, menu: [Plan]) {
       start = 2 * @cook_of.size + 1
       @bounds.push(Bound { a: start, b: 0, most: -party.at, line: 0 })
       if step.name == "plate" { plates.push(start + 1) }
-      @cook_of.push(menu[index].cooks[step.cook].name[1..].to_int() else panic("c and a number"))
+      @cook_of.push(number_of(menu[index].cooks[step.cook]))
     }
   }
 
@@ -153,3 +153,40 @@ fn Fitted.can_land(self) -> List<Int>? {
   times = try model.earliest_times(2 * @cook_of.size + 1, bounds)
   @plates.map(plates => plates.map(plate => times[plate]).max() else panic("it has a plate"))
 }
+
+// Returns the plan that should be printed. It takes each landing to be within the first hour.
+pub fn Evening.printed(self, night: Fitted) -> Text {
+  var steps = List<Text>(), limits = List<Text>()
+  for index, party in @parties.sorted_by(party => party.at) {
+    landing = night.landings[index]
+    limits.push("\n# {party.name} can land at {landing / 60}:{(landing % 60).zero_pad(2)}")
+    for number in party.dishes {
+      var dish = copy @menu[number]
+      for edit step in dish.steps { step.name = "{party.name}/d{number}/{step.name}" }
+      for cook in dish.cooks.filter(cook => cook.step_count > 0) {
+        limits.push("gap service -> {dish.steps[cook.first_step].name} {party.at}s..")
+      }
+
+      text = model.written_out(dish).0
+      for line in text.lines() {
+        if line.starts_with("step") { steps.push("  {line}") }
+        if line.starts_with("gap") or line.starts_with("together") { limits.push(line) }
+      }
+    }
+
+    plates = party.dishes.map(number => "{party.name}/d{number}/plate")
+    if plates.size > 1 { limits.push("together {party.together}s {plates.join(" ")}") }
+  }
+
+  var lines = List<Text>()
+  for cook in @menu.flat_map(dish => dish.cooks) {
+    list = night.lists[number_of(cook)]
+    if list.is_empty() or lines.has("cook {cook.name}") { continue }
+    lines.push("cook {cook.name}")
+    lines.append(list.map(step => steps[step]))
+  }
+
+  (lines + limits).join("\n") + "\n"
+}
+
+fn number_of(cook: Cook) -> Size { cook.name[1..].to_int() else panic("it's c and a number") }

@@ -1,0 +1,70 @@
+// Writes a fitted night as an ordinary plan, with its times as the orders have them.
+import ./fitter { Night }
+import ./orders { Dish, Orders, Table }
+import ./seconds { as_clock }
+
+pub fn plan_text(orders: Orders, night: Night) -> Text {
+  steps = step_lines(orders)
+  var text = ""
+  for cook, list in night.lists {
+    if not list.is_empty() { text.add("cook {orders.cooks[cook]}\n") }
+    for step in list { text.add(steps[step]) }
+  }
+
+  for index, party in orders.tables {
+    text.add("\n# {party.name} can land at {as_clock(night.landings[index])}\n")
+    for dish in party.dishes { text.add(dish_lines(party, orders.dishes[dish])) }
+    if party.dishes.size > 1 {
+      plates = party.dishes.map(dish => full_name(party, orders.dishes[dish], "plate"))
+      text.add("together {party.together.as_written} {plates.join(" ")}\n")
+    }
+  }
+
+  text
+}
+
+// Returns a line for each of the night's steps, by its number.
+fn step_lines(orders: Orders) -> List<Text> {
+  var lines = List<Text>()
+  for party in orders.tables {
+    for index in party.dishes {
+      dish = orders.dishes[index]
+      for line in dish.lines {
+        ["step", name, range] = line.words else continue
+        lines.push("  step {full_name(party, dish, name)} {range}\n")
+      }
+    }
+  }
+
+  lines
+}
+
+fn dish_lines(party: Table, dish: Dish) -> Text {
+  var text = ""
+  for cook in dish.recipe.cooks {
+    if cook.step_count == 0 { continue }
+    first = full_name(party, dish, dish.recipe.steps[cook.first_step].name)
+    text.add("gap service -> {first} {party.at.as_written}..\n")
+  }
+
+  for line in dish.lines {
+    match line.words {
+      ["gap", earlier, _, later, ..] => {
+        range = if line.words.get(4) is some(word) { " {word}" } else { "" }
+        text.add(
+          "gap {full_name(party, dish, earlier)} -> {full_name(party, dish, later)}{range}\n"
+        )
+      }
+      ["together", spread, ..] => {
+        steps = line.words[2..].map(step => full_name(party, dish, step))
+        text.add("together {spread} {steps.join(" ")}\n")
+      }
+      else => {}
+    }
+  }
+
+  text
+}
+
+// A gap's `step` may end in ".start" or ".end", which is kept.
+fn full_name(party: Table, dish: Dish, step: Str) -> Text { "{party.name}/{dish.name}/{step}" }
