@@ -3,11 +3,14 @@ import cli
 import io
 import system
 import ./blame
+import ./fitter
 import ./kitchen
 import ./network { Network }
+import ./orders { Dish }
 import ./pace
 import ./parser
 import ./plan { Plan }
+import ./printer
 import ./report
 import ./solver { Timetable }
 import ./windows { Windows }
@@ -16,6 +19,7 @@ import ./windows { Windows }
 type Command =
   | check(plan: cli.FileOrDash)  // print each step's windows, or why the plan is impossible
   | run(plan: cli.FileOrDash, RunOptions)  // rehearse the service, and print its timeline
+  | plan(orders: cli.FileOrDash)  // write the night's plan from its dishes and tables
 
 data RunOptions {
   delays: List<Text>,  // make a step take longer, as in sear=90s
@@ -35,10 +39,21 @@ const closed_pipe: u8 = 141  // as for a program that SIGPIPE ends
 data Answer { text: Text, exit_code: u8 }
 data BadInput { message: Text }
 
+// `plan` prints its refusals to standard error, so that they can't be taken for a plan.
+data ImpossibleDish { circle: Text }
+data ImpossibleTable { message: Text }
+
 fn main() -> u8 {
   command = cli.read<Command>("plates") catch e { return cli.report(e) }
   answer = carry_out(command) catch e {
-    return io.report(bad_input, "plates: {system.unquoted_line(e.message)}")
+    return match e {
+      BadInput(input) => complain(bad_input, input.message)
+      ImpossibleTable(party) => complain(impossible_plan, party.message)
+      ImpossibleDish(dish) => {
+        io.print_error(dish.circle.trim_end())
+        impossible_plan
+      }
+    }
   }
 
   io.write_stdout(answer.text) catch e {
@@ -49,30 +64,40 @@ fn main() -> u8 {
   answer.exit_code
 }
 
+fn complain(exit_code: u8, message: Str) -> u8 {
+  io.report(exit_code, "plates: {system.unquoted_line(message)}")
+}
+
 fn carry_out(command: Command) -> Answer {
   match command {
     :check(file) => check(read_plan(file))
     :run(file, options) => run(read_plan(file), options)
+    :plan(file) => write_plan(file)
   }
 }
 
 fn read_plan(file: cli.FileOrDash) -> Plan {
   claim if succeeds { result.is_well_formed() and not result.steps.is_empty() }
 
-  bytes = io.reader_or_stdin(file.path()).read_all() catch e {
-    fail BadInput { message: e.unquoted() }
-  }
-
-  text = bytes.utf8() else fail BadInput { message: "{file.text()}: the plan isn't UTF-8" }
-  plan = parser.parse(text) catch mistake {
-    fail BadInput { message: "{file.text()}: line {mistake.line}: {mistake.message}" }
-  }
-
+  text = read_text(file, called: "the plan")
+  plan = parser.parse(text) catch mistake { fail bad_line(file, mistake) }
   if plan.steps.is_empty() {
     fail BadInput { message: "{file.text()}: the plan has no steps" }
   }
 
   plan
+}
+
+fn read_text(file: cli.FileOrDash, called: Str) -> Text {
+  bytes = io.reader_or_stdin(file.path()).read_all() catch e {
+    fail BadInput { message: e.unquoted() }
+  }
+
+  bytes.into_text() else fail BadInput { message: "{file.text()}: {called} isn't UTF-8" }
+}
+
+fn bad_line(file: cli.FileOrDash, mistake: parser.Mistake) -> BadInput {
+  BadInput { message: "{file.text()}: line {mistake.line}: {mistake.message}" }
 }
 
 fn check(plan: Plan) -> Answer {
@@ -99,6 +124,30 @@ fn run(plan: Plan, options: RunOptions) -> Answer {
       exit_code: if timeline.breaches.is_empty() { all_is_well } else { broken_limit },
     }
   })
+}
+
+fn write_plan(file: cli.FileOrDash) -> Answer {
+  text = read_text(file, called: "the file")
+  tonight = orders.parse(text) catch mistake { fail bad_line(file, mistake) }
+  if tonight.tables.is_empty() {
+    fail BadInput { message: "{file.text()}: there are no tables" }
+  }
+
+  for dish in tonight.dishes { refuse_if_impossible(dish) }
+  night = fitter.fit(tonight) catch party {
+    fail ImpossibleTable {
+      message: "{file.text()}: line {party.line}: no sequence of steps can serve {party.name}",
+    }
+  }
+
+  Answer { text: printer.plan_text(tonight, night), exit_code: all_is_well }
+}
+
+fn refuse_if_impossible(dish: Dish) {
+  compiled = network.compile(dish.recipe)
+  if solver.solve(compiled) is :impossible(circle) {
+    fail ImpossibleDish { circle: report.refusal(dish.recipe, compiled, circle) }
+  }
 }
 
 inline fn if_possible(plan: Plan, answer: fn(Network, Timetable) -> Answer) -> Answer {
