@@ -67,7 +67,7 @@ fn add_dish(edit kitchen: Roster, orders: Orders, dish: Dish, at: Int) {
   shift = 2 * kitchen.step_count()
   for step in dish.recipe.steps {
     cook = orders.cooks.find(dish.recipe.cooks[step.cook].name) else panic("every cook is listed")
-    kitchen.add_step(cook)
+    kitchen.add_step(cook, step.duration.least)
   }
 
   // The limits that count from service are those on each cook's first step.

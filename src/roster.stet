@@ -1,4 +1,7 @@
 // Each cook's list of steps, and a search for places in those lists for the steps that have none.
+//
+// The search tries every place that the limits leave open, so it misses no solution. The rest only
+// saves time: it rules places out early, and begins with the steps that are hardest to place.
 import ./draft { Draft, Mark }
 import ./plan { end_of, start_of }
 
@@ -8,7 +11,8 @@ pub type Lists = List<List<Size>>
 // A place for every step, and the earliest time of each event that follows from it.
 pub data Solution { lists: Lists, earliest: List<Int> }
 
-data Job { cook: Size }
+// `setbacks` counts the times that the search has found no place for this step.
+data Job { cook: Size, shortest: Int, setbacks: Int = 0 }
 
 // `limits` has the limits that make each listed step wait for the one before it. The caller adds
 // the rest. Steps and their events are numbered as in a plan.
@@ -25,10 +29,10 @@ pub fn Roster.new(cook_count: Size) -> Roster {
 
 pub fn Roster.step_count(self) -> Size { @jobs.size }
 
-// Adds a step that has no place yet.
-pub fn Roster.add_step(edit self, cook: Size) {
+// Adds a step that has no place yet. Its limits have to make it take `shortest` or longer.
+pub fn Roster.add_step(edit self, cook: Size, shortest: Int) {
   @unplaced.push(@jobs.size)
-  @jobs.push(Job { cook })
+  @jobs.push(Job { cook, shortest })
   @limits.add_event()
   @limits.add_event()
 }
@@ -36,7 +40,16 @@ pub fn Roster.add_step(edit self, cook: Size) {
 // Finds places for the unplaced steps that keep every limit, or returns none if there are none.
 // Either way, it leaves the lists and the limits as they were.
 pub fn Roster.solve(edit self) -> Solution? {
-  step = @unplaced.first() else return Solution { lists: @lists, earliest: @limits.earliest }
+  mark = @limits.mark()
+  found = if @narrow() { @place_hardest() } else { none }
+  @limits.take_back(mark)
+  found
+}
+
+fn Roster.place_hardest(edit self) -> Solution? {
+  at = @unplaced.find_min_by(step => @ease(step))
+    else return Solution { lists: @lists, earliest: @limits.earliest }
+  step = @unplaced[at]
   for place in @open_places(step) {
     mark = @put(step, place) else continue
     found = @solve()
@@ -44,7 +57,48 @@ pub fn Roster.solve(edit self) -> Solution? {
     if found is not none { return found }
   }
 
+  @jobs[step].setbacks += 1
   none
+}
+
+// A step is hard to place if it has few places, is long, or has often had none. One that has no
+// choice goes first.
+fn Roster.ease(self, step: Size) -> F64 {
+  (job, place_count) = (@jobs[step], @open_places(step).size)
+  if place_count == 1 { return 0.0 }
+  F64(place_count) / (F64(job.shortest) * F64(job.setbacks + 1))
+}
+
+// Holds each unplaced step between its first and last open places. That can close other places, so
+// it repeats until nothing changes. Returns false if a step is left with none.
+fn Roster.narrow(edit self) -> Bool {
+  loop {
+    before = @limits.mark()
+    for at in 0..@unplaced.size {
+      step = @unplaced[at]
+      if not @confine(step) {
+        @jobs[step].setbacks += 1
+        return false
+      }
+    }
+
+    if @limits.mark() == before { return true }
+  }
+}
+
+fn Roster.confine(edit self, step: Size) -> Bool {
+  (cook, places) = (@jobs[step].cook, @open_places(step))
+  (some(first), some(last)) = (places.first(), places.last()) else return false
+  (before, after) = (@lists[cook].get(first - 1), @lists[cook].get(last))
+  if @would_narrow(before, step) and not @make_wait(before, step) { return false }
+  not @would_narrow(step, after) or @make_wait(step, after)
+}
+
+// Returns whether a window would change if one step had to wait for another.
+fn Roster.would_narrow(self, earlier: Size?, later: Size?) -> Bool {
+  (some(first), some(second)) = (earlier, later) else return false
+  (end, start) = (end_of(first), start_of(second))
+  @limits.earliest[end] > @limits.earliest[start] or @limits.latest[end] > @limits.latest[start]
 }
 
 // Takes the unplaced steps in the order that they were added, and puts each as late in its list as
@@ -74,9 +128,22 @@ fn Roster.place_in(self, solution: Solution, step: Size) -> Size {
   list[..at].count(other => not @unplaced.has(other))
 }
 
-// Returns the places that a step might take. A place is the number of steps that go before it.
+// Returns the places that the windows leave open to a step, though the limits may still rule some
+// out. A place is the number of steps that go before it.
 fn Roster.open_places(self, step: Size) -> List<Size> {
-  List<Size>.filled_by(@lists[@jobs[step].cook].size + 1, place => place)
+  (job, earliest, latest) = (@jobs[step], @limits.earliest[..], @limits.latest[..])
+  list = @lists[job.cook]
+  first = list.partition_point(other => latest[start_of(other)] < earliest[end_of(step)])
+  last = list.partition_point(other => earliest[end_of(other)] <= latest[start_of(step)])
+  var places = List<Size>()
+  for place in first..=last {
+    var start = earliest[start_of(step)], end = latest[end_of(step)]
+    if list.get(place - 1) is some(before) { start = max(start, earliest[end_of(before)]) }
+    if list.get(place) is some(after) { end = min(end, latest[start_of(after)]) }
+    if start + job.shortest <= end { places.push(place) }
+  }
+
+  places
 }
 
 // Returns the mark that `take_out` needs, or none if the limits rule this place out.

@@ -2,7 +2,7 @@
 fn roster_of(steps: [(Int, Int, Int)]) -> Roster {
   var made = Roster.new(1)
   for step, (length, soonest, deadline) in steps {
-    made.add_step(0)
+    made.add_step(0, length)
     expect made.limits.add(start_of(step), end_of(step), length)
     expect made.limits.add(0, start_of(step), soonest)
     expect made.limits.add_deadline(end_of(step), deadline)
@@ -36,4 +36,11 @@ test "each step goes as late as leaves room for the rest" {
   // The second step could follow the first, but then the third would have no time.
   expect placed_late([(2, 1, 5), (1, 0, 4), (2, 1, 3)]) == [[1, 2, 0]]
   expect placed_late([(2, 1, 3), (1, 0, 4), (2, 3, 5)]) == [[1, 0, 2]]
+}
+
+test "a step is held to the places that are long enough for it" {
+  var made = roster_of([(2, 2, 4), (2, 7, 9), (2, 11, 13), (3, 0, 14)])
+  for step in 0..3 { expect made.put(step, step) is not none }
+  expect made.open_places(3) == [1] and made.narrow()
+  expect made.limits.earliest[start_of(3)] == 4 and made.limits.latest[end_of(3)] == 7
 }
