@@ -4,6 +4,7 @@
 // saves time: it rules places out early, and begins with the steps that are hardest to place.
 import ./draft { Draft, Mark }
 import ./plan { end_of, start_of }
+import ./workload { Work }
 
 // By cook: that cook's steps, in the sequence that they're done.
 pub type Lists = List<List<Size>>
@@ -41,7 +42,7 @@ pub fn Roster.add_step(edit self, cook: Size, shortest: Int) {
 // Either way, it leaves the lists and the limits as they were.
 pub fn Roster.solve(edit self) -> Solution? {
   mark = @limits.mark()
-  found = if @narrow() { @place_hardest() } else { none }
+  found = if @narrow() and @has_time_enough() { @place_hardest() } else { none }
   @limits.take_back(mark)
   found
 }
@@ -126,6 +127,38 @@ fn Roster.place_in(self, solution: Solution, step: Size) -> Size {
   list = solution.lists[@jobs[step].cook]
   at = list.find(step) else panic("a solution lists every step")
   list[..at].count(other => not @unplaced.has(other))
+}
+
+// Without this, it would take every sequence of a busy cook's steps to show that none is in time.
+fn Roster.has_time_enough(edit self) -> Bool {
+  for cook in 0..@lists.size {
+    steps = @unplaced.filter(step => @jobs[step].cook == cook)
+    if steps.size > 1 and workload.is_too_much(@work_around(steps, @lists[cook])) {
+      for step in steps { @jobs[step].setbacks += 1 }
+      return false
+    }
+  }
+
+  true
+}
+
+// Returns the work of these steps, and of the listed ones that may be done among them.
+fn Roster.work_around(self, steps: [Size], list: [Size]) -> List<Work> {
+  var works = steps.map(step => @work_of(step))
+  opens = works.map(work => work.opens).min() else return []
+  closes = works.map(work => work.closes).max() else return []
+  first = list.partition_point(other => @limits.latest[end_of(other)] <= opens)
+  for other in list[first..] {
+    if @limits.earliest[start_of(other)] >= closes { break }
+    works.push(@work_of(other))
+  }
+
+  works
+}
+
+fn Roster.work_of(self, step: Size) -> Work {
+  (opens, closes) = (@limits.earliest[start_of(step)], @limits.latest[end_of(step)])
+  Work { opens, closes, length: @jobs[step].shortest }
 }
 
 // Returns the places that the windows leave open to a step, though the limits may still rule some

@@ -44,3 +44,8 @@ test "a step is held to the places that are long enough for it" {
   expect made.open_places(3) == [1] and made.narrow()
   expect made.limits.earliest[start_of(3)] == 4 and made.limits.latest[end_of(3)] == 7
 }
+
+test "a cook with a second too much to do is seen without trying every sequence" {
+  var made = roster_of(List.filled(20, (5, 0, 99)))
+  expect made.solve() is none
+}
