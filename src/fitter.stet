@@ -21,7 +21,7 @@ pub fn fit(orders: Orders) -> Night {
     landing = ticket.landing(best)
 
     // These deadlines stay for the rest of the night, so no later table can put this one back.
-    if not ticket.add_deadlines(edit kitchen, landing) { panic("it has just landed by then") }
+    if not ticket.hold_between(edit kitchen, landing, landing) { panic("it has just landed then") }
     kitchen.place_late(best)
     landings.push(landing)
   }
@@ -30,15 +30,16 @@ pub fn fit(orders: Orders) -> Night {
 }
 
 // A dish can't mention service, so it has no deadline. What an empty kitchen can serve, a full one
-// can serve after all its other work.
+// can serve after all its other work. And it can land at any later time, so only one has to be
+// tried.
 fn can_serve(orders: Orders, party: Table) -> Bool {
   var empty = Roster.new(orders.cooks.size)
   ticket = add_table(edit empty, orders, party)
-  ticket.land_by(edit empty, ticket.horizon) is not none
+  ticket.land_between(edit empty, ticket.horizon, ticket.horizon) is not none
 }
 
 // The table that's being fitted. If it can be served, it can land by `horizon`.
-data Ticket { plates: List<Event>, horizon: Int }
+data Ticket { plates: List<Event>, spread: Int, horizon: Int }
 
 // Adds a table's steps and limits to the roster, but gives the steps no places.
 fn add_table(edit kitchen: Roster, orders: Orders, party: Table) -> Ticket {
@@ -60,7 +61,7 @@ fn add_table(edit kitchen: Roster, orders: Orders, party: Table) -> Ticket {
   }
 
   all_done = kitchen.limits.earliest.max() else panic("service itself has a time")
-  Ticket { plates, horizon: all_done + sum_of_minimums }
+  Ticket { plates, spread: party.together.seconds, horizon: all_done + sum_of_minimums }
 }
 
 fn add_dish(edit kitchen: Roster, orders: Orders, dish: Dish, at: Int) {
@@ -85,10 +86,11 @@ fn add_dish(edit kitchen: Roster, orders: Orders, dish: Dish, at: Int) {
 // Bisects the time between the soonest landing that isn't ruled out and the best one so far.
 fn Ticket.land_soonest(self, edit kitchen: Roster) -> Solution {
   var soonest = @last_plate(kitchen.limits.earliest)
-  var best = @land_by(edit kitchen, @horizon) else panic("it can follow all the other work")
+  var best =
+    @land_between(edit kitchen, soonest, @horizon) else panic("it can follow all the other work")
   while soonest < @landing(best) {
     deadline = (soonest + @landing(best) - 1) / 2
-    if @land_by(edit kitchen, deadline) is some(found) {
+    if @land_between(edit kitchen, soonest, deadline) is some(found) {
       best = found
     } else {
       soonest = deadline + 1
@@ -98,16 +100,19 @@ fn Ticket.land_soonest(self, edit kitchen: Roster) -> Solution {
   best
 }
 
-fn Ticket.land_by(self, edit kitchen: Roster, deadline: Int) -> Solution? {
+fn Ticket.land_between(self, edit kitchen: Roster, soonest: Int, deadline: Int) -> Solution? {
   mark = kitchen.limits.mark()
-  found = if @add_deadlines(edit kitchen, deadline) { kitchen.solve() } else { none }
+  found = if @hold_between(edit kitchen, soonest, deadline) { kitchen.solve() } else { none }
   kitchen.limits.take_back(mark)
   found
 }
 
-fn Ticket.add_deadlines(self, edit kitchen: Roster, deadline: Int) -> Bool {
+// If the table lands no sooner than `soonest`, no plate can end long before that. Saying so loses
+// no sequence, and it narrows the windows that the search goes by.
+fn Ticket.hold_between(self, edit kitchen: Roster, soonest: Int, deadline: Int) -> Bool {
   for plate in @plates {
     if not kitchen.limits.add_deadline(plate, deadline) { return false }
+    if not kitchen.limits.add(service_begins, plate, soonest - @spread) { return false }
   }
 
   true
