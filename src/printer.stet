@@ -1,9 +1,26 @@
 // Writes a fitted night as an ordinary plan, with its times as the orders have them.
 import ./fitter { Night }
 import ./orders { Dish, Orders, Table }
+import ./parser
+import ./proofread { Promise }
 import ./seconds { as_clock }
 
 pub fn plan_text(orders: Orders, night: Night) -> Text {
+  // This holds because the text is checked before it's returned.
+  claim proofread.can_keep(parser.parse(result), promises(orders, night))
+
+  text = write_out(orders, night)
+  if not proofread.passes(text, promises(orders, night)) { panic("the plan failed its check") }
+  text
+}
+
+fn promises(orders: Orders, night: Night) -> List<Promise> {
+  List.filled_by(orders.tables.size, index => {
+    Promise { plates: plates_of(orders, orders.tables[index]), landing: night.landings[index] }
+  })
+}
+
+fn write_out(orders: Orders, night: Night) -> Text {
   steps = step_lines(orders)
   var text = ""
   for cook, list in night.lists {
@@ -15,8 +32,7 @@ pub fn plan_text(orders: Orders, night: Night) -> Text {
     text.add("\n# {party.name} can land at {as_clock(night.landings[index])}\n")
     for dish in party.dishes { text.add(dish_lines(party, orders.dishes[dish])) }
     if party.dishes.size > 1 {
-      plates = party.dishes.map(dish => full_name(party, orders.dishes[dish], "plate"))
-      text.add("together {party.together.as_written} {plates.join(" ")}\n")
+      text.add("together {party.together.as_written} {plates_of(orders, party).join(" ")}\n")
     }
   }
 
@@ -64,6 +80,10 @@ fn dish_lines(party: Table, dish: Dish) -> Text {
   }
 
   text
+}
+
+fn plates_of(orders: Orders, party: Table) -> List<Text> {
+  party.dishes.map(dish => full_name(party, orders.dishes[dish], "plate"))
 }
 
 // A gap's `step` may end in ".start" or ".end", which is kept.
