@@ -83,13 +83,18 @@ fn add_dish(edit kitchen: Roster, orders: Orders, dish: Dish, at: Int) {
   }
 }
 
-// Bisects the time between the soonest landing that isn't ruled out and the best one so far.
+// Closes in from the soonest landing that isn't ruled out and the best one so far. Showing that a
+// near miss is impossible is the slow part, and halving alone would do that many times over. So
+// every other turn only asks whether the best can be beaten at all.
 fn Ticket.land_soonest(self, edit kitchen: Roster) -> Solution {
   var soonest = @last_plate(kitchen.limits.earliest)
   var best =
     @land_between(edit kitchen, soonest, @horizon) else panic("it can follow all the other work")
+  var is_halving = true
   while soonest < @landing(best) {
-    deadline = (soonest + @landing(best) - 1) / 2
+    sooner = @landing(best) - 1
+    deadline = if is_halving { (soonest + sooner) / 2 } else { sooner }
+    is_halving = not is_halving
     if @land_between(edit kitchen, soonest, deadline) is some(found) {
       best = found
     } else {

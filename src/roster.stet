@@ -51,7 +51,11 @@ fn Roster.place_hardest(edit self) -> Solution? {
   at = @unplaced.find_min_by(step => @ease(step))
     else return Solution { lists: @lists, earliest: @limits.earliest }
   step = @unplaced[at]
-  for place in @open_places(step) {
+  var places = @open_places(step)
+
+  // A step with no deadline, such as wiping down, is in nobody's way at the end of its list.
+  if not @has_deadline(step) { places.reverse() }
+  for place in places {
     mark = @put(step, place) else continue
     found = @solve()
     @take_out(step, place, mark)
@@ -63,11 +67,17 @@ fn Roster.place_hardest(edit self) -> Solution? {
 }
 
 // A step is hard to place if it has few places, is long, or has often had none. One that has no
-// choice goes first.
+// choice goes first, and one with no deadline goes last. The weights were found by timing random
+// nights.
 fn Roster.ease(self, step: Size) -> F64 {
+  if not @has_deadline(step) { return F64.infinity() }
   (job, place_count) = (@jobs[step], @open_places(step).size)
   if place_count == 1 { return 0.0 }
-  F64(place_count) / (F64(job.shortest) * F64(job.setbacks + 1))
+  F64(place_count) / (F64(job.shortest) * F64(job.setbacks + 1).powi(2))
+}
+
+fn Roster.has_deadline(self, step: Size) -> Bool {
+  @limits.latest[end_of(step)] != draft.no_deadline
 }
 
 // Holds each unplaced step between its first and last open places. That can close other places, so
