@@ -40,14 +40,30 @@ pub fn Roster.add_step(edit self, cook: Size, shortest: Int) {
 
 // Finds places for the unplaced steps that keep every limit, or returns none if there are none.
 // Either way, it leaves the lists and the limits as they were.
-pub fn Roster.solve(edit self) -> Solution? {
+pub fn Roster.solve(edit self, first_allowance: Size = 200) -> Solution? {
+  require first_allowance > 0
+
+  // A poor first choice can take very long to undo. So a search that drags on begins again, with
+  // more tries, and with the steps that it has found to be hard.
+  var allowance = first_allowance
+  loop {
+    var tries_left = allowance
+    found = @search(edit tries_left)
+    if found is not none or tries_left > 0 { return found }
+    allowance *= 4
+  }
+}
+
+// If this uses up its tries, it may have missed a solution.
+fn Roster.search(edit self, edit tries_left: Size) -> Solution? {
+  tries_left -= 1
   mark = @limits.mark()
-  found = if @narrow() and @has_time_enough() { @place_hardest() } else { none }
+  found = if @narrow() and @has_time_enough() { @place_hardest(edit tries_left) } else { none }
   @limits.take_back(mark)
   found
 }
 
-fn Roster.place_hardest(edit self) -> Solution? {
+fn Roster.place_hardest(edit self, edit tries_left: Size) -> Solution? {
   at = @unplaced.find_min_by(step => @ease(step))
     else return Solution { lists: @lists, earliest: @limits.earliest }
   step = @unplaced[at]
@@ -56,8 +72,9 @@ fn Roster.place_hardest(edit self) -> Solution? {
   // A step with no deadline, such as wiping down, is in nobody's way at the end of its list.
   if not @has_deadline(step) { places.reverse() }
   for place in places {
+    if tries_left == 0 { return none }
     mark = @put(step, place) else continue
-    found = @solve()
+    found = @search(edit tries_left)
     @take_out(step, place, mark)
     if found is not none { return found }
   }

@@ -1,3 +1,5 @@
+import random
+
 // Makes a roster for one cook, whose steps each have a length, a soonest start and a deadline.
 fn roster_of(steps: [(Int, Int, Int)]) -> Roster {
   var made = Roster.new(1)
@@ -48,4 +50,15 @@ test "a step is held to the places that are long enough for it" {
 test "a cook with a second too much to do is seen without trying every sequence" {
   var made = roster_of(List.filled(20, (5, 0, 99)))
   expect made.solve() is none
+}
+
+test "a search that has to begin again misses no solution" (seed: u32) {
+  var rng = random.new(seed)
+  steps = List.filled_by(6, _ => {
+    (length, soonest) = (rng.between(1, 4), rng.below(12))
+    (length, soonest, soonest + length + rng.below(10))
+  })
+
+  var hasty = roster_of(steps), patient = roster_of(steps)
+  expect (hasty.solve(first_allowance: 1) is none) == (patient.solve(first_allowance: 9999) is none)
 }
