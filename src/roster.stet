@@ -84,17 +84,18 @@ fn Roster.place_hardest(edit self, edit tries_left: Size) -> Solution? {
 }
 
 // A step is hard to place if it has few places, is long, or has often had none. One that has no
-// choice goes first, and one with no deadline goes last. The weights were found by timing random
-// nights.
+// choice goes first, and one with no deadline goes last until it has had a setback. The weights
+// were found by timing random nights.
 fn Roster.ease(self, step: Size) -> F64 {
-  if not @has_deadline(step) { return F64.infinity() }
+  if not @has_deadline(step) and @jobs[step].setbacks == 0 { return F64.infinity() }
   (job, place_count) = (@jobs[step], @open_places(step).size)
   if place_count == 1 { return 0.0 }
   F64(place_count) / (F64(job.shortest) * F64(job.setbacks + 1).powi(2))
 }
 
+// A step with no longest time may have to start by some time, though nothing limits its end.
 fn Roster.has_deadline(self, step: Size) -> Bool {
-  @limits.latest[end_of(step)] != draft.no_deadline
+  @limits.latest[start_of(step)] != draft.no_deadline
 }
 
 // Holds each unplaced step between its first and last open places. That can close other places, so

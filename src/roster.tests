@@ -62,3 +62,13 @@ test "a search that has to begin again misses no solution" (seed: u32) {
   var hasty = roster_of(steps), patient = roster_of(steps)
   expect (hasty.solve(first_allowance: 1) is none) == (patient.solve(first_allowance: 9999) is none)
 }
+
+test "a step that has to start in time isn't left for last, even if it may end at any time" {
+  var made = Roster.new(1)
+  for step in 0..2 {
+    made.add_step(0, 5)
+    expect made.limits.add(start_of(step), end_of(step), 5)
+  }
+
+  expect made.limits.add_deadline(start_of(1), 3) and made.ease(1) < made.ease(0)
+}
