@@ -2,17 +2,23 @@
 import ./network
 import ./orders { Dish, Orders, Table }
 import ./plan { Event, end_of, service_begins }
+import ./report
 import ./roster { Lists, Roster, Solution }
+import ./solver
 
 // The night's steps are numbered table by table, dish by dish along a table's line, and then as
 // they're written in the dish. `landings` says when each table can land.
 pub data Night { lists: Lists, landings: List<Int> }
 
+// A dish's own limits can't all hold. `circle` is what `check` would print for it.
+pub data ImpossibleDish { circle: Text }
+
 // No sequence of steps can serve this table.
 pub data Unserved { name: Text, line: Size }
 
-// Each dish that's ordered has to be possible by itself.
 pub fn fit(orders: Orders) -> Night {
+  for dish in orders.dishes { refuse_if_impossible(dish) }
+
   var kitchen = Roster.new(orders.cooks.size), landings = List<Int>()
   for party in orders.tables {
     if not can_serve(orders, party) { fail Unserved { name: party.name, line: party.line } }
@@ -27,6 +33,13 @@ pub fn fit(orders: Orders) -> Night {
   }
 
   Night { lists: kitchen.lists, landings }
+}
+
+fn refuse_if_impossible(dish: Dish) {
+  compiled = network.compile(dish.recipe)
+  if solver.solve(compiled) is :impossible(circle) {
+    fail ImpossibleDish { circle: report.refusal(dish.recipe, compiled, circle) }
+  }
 }
 
 // A dish can't mention service, so it has no deadline. What an empty kitchen can serve, a full one

@@ -6,7 +6,7 @@ test "it chooses the sequence that trying every one does" (seed: u32) {
   evening = night_model.random_evening(edit rng, party_count: 5, most_steps: 6)
   (text, expected) = (evening.text(), evening.fitted())
   read_orders = orders.parse(text)
-  night = fit(read_orders) catch unserved {
+  night = fit(read_orders) catch Unserved(unserved) {
     expect expected.refused == unserved.name
     return
   }
@@ -27,4 +27,9 @@ test "the random evenings include refusals, and tables that land before earlier 
   served = nights.filter(night => night.refused is none)
   expect nights.size - served.size >= 5
   expect served.count(night => not night.landings.is_sorted()) >= 10
+}
+
+test "an impossible dish is refused before any table is fitted" {
+  text = "dish soup\ngap plate -> plate\ncook pass\nstep plate 1s\ntable t1 at 0 together 1m soup"
+  expect fit(orders.parse(text)) fails ImpossibleDish { .. }
 }

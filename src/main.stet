@@ -3,10 +3,10 @@ import cli
 import io
 import system
 import ./blame
-import ./fitter
+import ./fitter { ImpossibleDish, Unserved }
 import ./kitchen
 import ./network { Network }
-import ./orders { Dish }
+import ./orders
 import ./pace
 import ./parser
 import ./plan { Plan }
@@ -38,9 +38,6 @@ const closed_pipe: u8 = 141  // as for a program that SIGPIPE ends
 
 data Answer { text: Text, exit_code: u8 }
 data BadInput { message: Text }
-
-// `plan` prints its refusals to standard error, so that they can't be taken for a plan.
-data ImpossibleDish { circle: Text }
 data ImpossibleTable { message: Text }
 
 fn main() -> u8 {
@@ -126,6 +123,7 @@ fn run(plan: Plan, options: RunOptions) -> Answer {
   })
 }
 
+// Its refusals are failures, which go to standard error and so can't be taken for a plan.
 fn write_plan(file: cli.FileOrDash) -> Answer {
   text = read_text(file, called: "the file")
   tonight = orders.parse(text) catch mistake { fail bad_line(file, mistake) }
@@ -133,21 +131,13 @@ fn write_plan(file: cli.FileOrDash) -> Answer {
     fail BadInput { message: "{file.text()}: there are no tables" }
   }
 
-  for dish in tonight.dishes { refuse_if_impossible(dish) }
-  night = fitter.fit(tonight) catch party {
+  night = fitter.fit(tonight) catch Unserved(party) {
     fail ImpossibleTable {
       message: "{file.text()}: line {party.line}: no sequence of steps can serve {party.name}",
     }
   }
 
   Answer { text: printer.plan_text(tonight, night), exit_code: all_is_well }
-}
-
-fn refuse_if_impossible(dish: Dish) {
-  compiled = network.compile(dish.recipe)
-  if solver.solve(compiled) is :impossible(circle) {
-    fail ImpossibleDish { circle: report.refusal(dish.recipe, compiled, circle) }
-  }
 }
 
 inline fn if_possible(plan: Plan, answer: fn(Network, Timetable) -> Answer) -> Answer {
