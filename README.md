@@ -1,6 +1,6 @@
 # Plates Ready Together
 
-`plates` rehearses a kitchen's service. You list each cook's steps, how long they take and the gaps allowed between them. It releases the steps to cook threads on a simulated clock, tightens the remaining windows as each step finishes, and prints the timeline. It names any delay that made the plan impossible.
+`plates` rehearses a kitchen's service. You list each cook's steps, how long they take and the gaps allowed between them. It releases the steps to cook threads on a simulated clock, tightens the remaining windows as each step finishes, and prints the timeline. It names any delay that made the plan impossible. It can also write the night's plan for you, from your dishes and tables.
 
 Build it with `stet build -o tmp/plates`, and then:
 
@@ -8,8 +8,9 @@ Build it with `stet build -o tmp/plates`, and then:
     tmp/plates run examples/table4.plan
     tmp/plates run examples/table4.plan --delay sear=30s --delay plate-steak=55s
     tmp/plates run examples/table4.plan --seed 7
+    tmp/plates plan examples/bistro.orders | tmp/plates run -
 
-`check` prints each step's planned time and windows. In `run`, a step takes its shortest time, or with `--seed` a random time in its range, and `--delay` adds to that. Give `-` to read the plan from standard input. The third command prints, in part:
+`check` prints each step's planned time and windows. In `run`, a step takes its shortest time, or with `--seed` a random time in its range, and `--delay` adds to that. Give `-` to read the plan or the orders from standard input. The third command prints, in part:
 
      time  cook    what                  window        notes
      4:30  grill   ends sear             4:00..6:00    delayed 30s; carve.start now 9:30..12:30
@@ -18,14 +19,14 @@ Build it with `stet build -o tmp/plates`, and then:
     At 11:35, a delay of 55s in plate-steak made the plan impossible.
       Gave up line 22: plate-steak.end is at most 20s after plate-sole.end. It came to 25s.
 
-Both commands refuse an impossible plan, and print a circle of its limits that can't all hold.
+`check` and `run` refuse an impossible plan, and print a circle of its limits that can't all hold.
 
 | Exit code | Meaning |
 |-|-|
 | 0 | The plan is possible, and a rehearsal kept every limit |
 | 1 | A delay broke a limit |
-| 2 | The command line or the plan can't be read, or the plan has no steps |
-| 3 | The plan is impossible |
+| 2 | The command line, the plan or the orders can't be read, or there are no steps or no tables |
+| 3 | The plan or a dish is impossible, or no sequence of steps can serve a table |
 | 4 | The output couldn't be written (141 for a closed pipe) |
 
 ## Writing a plan
@@ -42,6 +43,38 @@ Both commands refuse an impossible plan, and print a circle of its limits that c
     together 20s carve bearnaise     # these end within 20s of each other
 
 A time is written as `45s`, `4m`, `1h2m3s` or `0`. A range is `4m..6m`, `4m..`, `..6m` or exactly `4m`, and includes both ends. Every step has a name of its own, and takes at least a second.
+
+## Writing the orders
+
+`plates plan ORDERS` prints an ordinary plan, to edit or to pipe into `check` or `run`. You write each dish once, and each table on one line:
+
+    dish steak
+      cook grill
+        step sear 4m..6m
+        step plate 30s..1m
+      gap sear -> plate 5m..8m
+    table t4 at 12m together 20s steak
+
+A dish runs to the next `dish` or `table` line. It's written like a plan, with its own step names. It must have a step named `plate`, and can't mention `service`. Dishes that name the same cook share that cook.
+
+A table has one or more dishes, defined anywhere in the file, and one that it names twice counts once. None of its steps starts before its `at` time, and its plates end within its `together` time of each other. No name can contain `/`, and no two dishes, or two tables, share one.
+
+A table *can land* at the soonest time that the plan's limits let all its plates end. Tables are fitted one at a time, by `at` and then by line:
+- A table's steps may go anywhere in their cooks' lists. Steps already placed keep their sequence, as do a cook's steps within a dish.
+- Of the sequences that let every earlier table land as soon as before, it gets the one in which it can land soonest.
+- On a tie, its steps are taken as written, dish by dish along its line, and each goes as late among those already placed as still allows that landing.
+
+The printed plan names steps `TABLE/DISH/STEP`, keeps your times as you wrote them, and says when each table can land. A refusal goes to standard error, and nothing is printed. It's for a mistake or a lack of tables, or else for the first dish whose limits can't all hold, ordered or not, or else for the first table that no sequence can serve.
+
+### What makes it slow
+
+The soonest landing is found exactly, by a search (src/fitter.stet and src/roster.stet) whose time can grow exponentially with **the number of steps that one table gives one cook.** It's worst when those steps come from several dishes, and loose gaps or a long `together` let them mix in many ways that nearly tie.
+- 40 tables of up to four dishes usually take a few hundredths of a second. Of 4,000 random nights like that, with three to six cooks, all but three took under a second.
+- In those three, a table gave one cook 15 steps or more under `together 1h`. One took 7 s, and two were stopped at 10 s. With 20 or more for one cook, it's no longer rare for a night to take that long.
+- Many plates for one cook, under a `together` that's just too short, are slow to refuse. Ten take about 5 s, and twelve over a minute.
+- A backlog costs time too, since each table may try every lull back to its `at`. 1,000 tables that the kitchen keeps up with take a fraction of a second. If they all come at once, 400 take about 4 s, and 1,000 can take over a minute.
+
+To speed it up, merge steps that a cook always does in a row, or give the gaps maximums.
 
 ## How it works
 
@@ -72,6 +105,7 @@ The proofs stop at the threads. That service ends is proved of the real dispatch
 - The threads report only steps that were being worked on, and the dispatcher is woken no later than it asked.
 - A finished rehearsal is audited (src/audit.stet). It keeps the plan, but for the maximums that it reports. It lists every start and end once, and gave each cook all the time they needed. Each step that's blamed was late and still cooking, so with no delay no limit breaks.
 - The audit also finds that food that's ready was never held past its longest time, unless it ended in the very second that a minimum was met.
+- A plan that `plan` prints is read back first (src/proofread.stet). It's possible, and one timing that keeps its limits lands every table by the time that was found when that table was fitted. So no later table has put it back.
 
 **Only tested,** on random plans and delays, against a slow model where one applies. The plans have up to 6 cooks, 12 gaps and 4 `together` lines, which may share steps.
 - On threads, every cook goes home, and the timeline is the plain loop's in any order. This is tried in simulation and on real threads.
@@ -84,3 +118,9 @@ The proofs stop at the threads. That service ends is proved of the real dispatch
 - Which earlier delays any other breach names, and why a limit held after all. Those behind the first breach are enough to break a limit, which `run` makes sure of by rehearsing again with only them. For a later breach they're only traced back, which can miss one.
 
 Which of several closing limits is given up, how much room the timetable leaves, and that what follows an overcooked step isn't held back, are tested only on examples.
+
+**For `plan`, all the rest is only tested.** A slow model tries every sequence, on random orders of up to five tables, with up to six steps each for three cooks. A script also tries nights of 40 tables, though not for the best sequence.
+- Each table lands as soon as it could, and ties go by the rule.
+- A table is refused only if no sequence could serve it.
+- The printed plan has every ordered step once, every limit of its dishes and tables, and the right time in each comment.
+- Reading the orders, and which refusal comes first, are tested only on examples.

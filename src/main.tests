@@ -641,3 +641,13 @@ test "of several reasons to refuse the orders, the first kind is given" with sce
       == "plates: -: line 8: no sequence of steps can serve early\n"
   })
 }
+
+const bistro: [u8] = embed "../examples/bistro.orders"
+
+test "the README's orders give a plan that can be rehearsed" with scenarios {
+  with_tool(() => {
+    written = run_command("plan -", input: bistro).stdout
+    expect run_command("run -", input: written).stdout
+      .ends_with("Service took 19m35s, and kept every limit.\n")
+  })
+}
