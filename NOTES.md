@@ -1,7 +1,7 @@
 # Notes
 
 ## Open questions about the spec
-None.
+- **Should `plan` settle for a later landing when the soonest is very slow to find?** If one table gives one cook 15 or more loosely tied steps, a night of 40 tables can take far longer than seconds. Here it keeps searching, since the rules ask for the soonest landing and give no limit.
 
 ## Rules that always hold
 1. No step starts before its prerequisites, however late the kitchen runs.

@@ -71,8 +71,8 @@ The printed plan names steps `TABLE/DISH/STEP`, keeps your times as you wrote th
 The soonest landing is found exactly, by a search (src/fitter.stet and src/roster.stet) whose time can grow exponentially with **the number of steps that one table gives one cook.** It's worst when those steps come from several dishes, and loose gaps or a long `together` let them mix in many ways that nearly tie.
 - 40 tables of up to four dishes usually take a few hundredths of a second. Of 4,000 random nights like that, with three to six cooks, all but three took under a second.
 - In those three, a table gave one cook 15 steps or more under `together 1h`. One took 7 s, and two were stopped at 10 s. With 20 or more for one cook, it's no longer rare for a night to take that long.
-- Many plates for one cook, under a `together` that's just too short, are slow to refuse. Ten take about 5 s, and twelve over a minute.
-- A backlog costs time too, since each table may try every lull back to its `at`. 1,000 tables that the kitchen keeps up with take a fraction of a second. If they all come at once, 400 take about 4 s, and 1,000 can take over a minute.
+- Many plates for one cook, under a `together` that's just too short, are slow to refuse. Ten take under a second, and twelve about 40 s.
+- A backlog costs time too, since each table may try every lull back to its `at`. 1,000 tables take from 0.2 to 3 s if they come every 15 minutes, and from 7 to 16 s if they all come at once.
 
 To speed it up, merge steps that a cook always does in a row, or give the gaps maximums.
 
