@@ -105,7 +105,7 @@ The proofs stop at the threads. That service ends is proved of the real dispatch
 - The threads report only steps that were being worked on, and the dispatcher is woken no later than it asked.
 - A finished rehearsal is audited (src/audit.stet). It keeps the plan, but for the maximums that it reports. It lists every start and end once, and gave each cook all the time they needed. Each step that's blamed was late and still cooking, so with no delay no limit breaks.
 - The audit also finds that food that's ready was never held past its longest time, unless it ended in the very second that a minimum was met.
-- A plan that `plan` prints is read back first (src/proofread.stet). It's possible, and one timing that keeps its limits lands every table by the time that was found when that table was fitted. So no later table has put it back.
+- A plan that `plan` prints is read back first (src/proofread.stet). It's possible, and one timing that keeps its limits lands every table by the time that was found when that table was fitted. So no later table has put it back past that time. That it was the soonest is only tested.
 
 **Only tested,** on random plans and delays, against a slow model where one applies. The plans have up to 6 cooks, 12 gaps and 4 `together` lines, which may share steps.
 - On threads, every cook goes home, and the timeline is the plain loop's in any order. This is tried in simulation and on real threads.
