@@ -1,7 +1,7 @@
 # Notes
 
 ## Open questions about the spec
-- **Should `plan` settle for a later landing when the soonest is very slow to find?** If one table gives one cook 15 or more loosely tied steps, a night of 40 tables can take far longer than seconds. Here it keeps searching, since the rules ask for the soonest landing and give no limit.
+- **What should `--promise` do for a table that can't land by the time that it's due?** Its deadlines would make `check` refuse the whole plan, against rule 10. Refusing the table would break rule 12, and moving it up would break rule 14. Here it gets no deadlines, and `plan` says so on standard error and exits with 0. So a rehearsal doesn't say that this table was late.
 
 ## Rules that always hold
 1. No step starts before its prerequisites, however late the kitchen runs.
@@ -16,6 +16,8 @@
 10. `check` accepts every plan that `plan` prints, which has every ordered step once, and every limit of its dishes and tables.
 11. A later table never puts back the time when an earlier one can land.
 12. A table is refused only if no sequence could serve it, even in an empty kitchen.
+13. `plan` never settles for a later landing. It keeps searching for the soonest, however long that takes.
+14. The promise never changes a cook's sequence, or the time when a table can land.
 
 ## Other rules
 - A plan is possible if one timing keeps every limit, even if other durations in its ranges would break it.
@@ -51,3 +53,6 @@
 - A table's line needs its `together` time even if it has one dish.
 - Of several mistakes, the one reported is in the first dish or table that has any. A dish with no `plate` is a mistake on its `dish` line.
 - A dish can't mention `service` as a step or in a gap, but a cook, a dish or a table may have that name. A dish and a table may share a name.
+- With `--promise`, a table is due at its `at` time plus the promise. Its comment says when, and each of its plates gets a deadline then.
+- Rule 10 comes before the promise. A table gets no deadlines if it can't land by the time that it's due, even for a plate that could be ready, or if it's due after 1,000,000,000 s, which no plan can state.
+- A promise that can't be read is refused before the orders are read.
