@@ -2,21 +2,21 @@
 import ./fitter { Night }
 import ./orders { Dish, Orders, Table }
 import ./parser
-import ./proofread { Promise }
+import ./proofread { Landing }
 import ./seconds { as_clock }
 
 pub fn plan_text(orders: Orders, night: Night) -> Text {
   // This holds because the text is checked before it's returned.
-  claim proofread.can_keep(parser.parse(result), promises(orders, night))
+  claim proofread.can_keep(parser.parse(result), landings(orders, night))
 
   text = write_out(orders, night)
-  if not proofread.passes(text, promises(orders, night)) { panic("the plan failed its check") }
+  if not proofread.passes(text, landings(orders, night)) { panic("the plan failed its check") }
   text
 }
 
-fn promises(orders: Orders, night: Night) -> List<Promise> {
+fn landings(orders: Orders, night: Night) -> List<Landing> {
   List.filled_by(orders.tables.size, index => {
-    Promise { plates: plates_of(orders, orders.tables[index]), landing: night.landings[index] }
+    Landing { plates: plates_of(orders, orders.tables[index]), time: night.landings[index] }
   })
 }
 

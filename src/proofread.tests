@@ -7,17 +7,14 @@ const two_tables = """
   together 10s salad steak
   """
 
-fn promises(first: Int, second: Int) -> List<Promise> {
-  [
-    Promise { plates: ["soup"], landing: first },
-    Promise { plates: ["salad", "steak"], landing: second },
-  ]
+fn landings(first: Int, second: Int) -> List<Landing> {
+  [Landing { plates: ["soup"], time: first }, Landing { plates: ["salad", "steak"], time: second }]
 }
 
-test "a plan passes only if every table can land as promised" {
-  expect passes(two_tables, promises(60, 120))
-  expect not passes(two_tables, promises(59, 120)) and not passes(two_tables, promises(60, 119))
-  expect not passes(two_tables, [Promise { plates: ["sole"], landing: 120 }])
+test "a plan passes only if every table can land by its time" {
+  expect passes(two_tables, landings(60, 120))
+  expect not passes(two_tables, landings(59, 120)) and not passes(two_tables, landings(60, 119))
+  expect not passes(two_tables, [Landing { plates: ["sole"], time: 120 }])
 }
 
 test "a plan that `check` refuses doesn't pass" {
