@@ -12,6 +12,7 @@ import ./parser
 import ./plan { Plan }
 import ./printer
 import ./report
+import ./seconds { Seconds }
 import ./solver { Timetable }
 import ./windows { Windows }
 
@@ -19,15 +20,20 @@ import ./windows { Windows }
 type Command =
   | check(plan: cli.FileOrDash)  // print each step's windows, or why the plan is impossible
   | run(plan: cli.FileOrDash, RunOptions)  // rehearse the service, and print its timeline
-  | plan(orders: cli.FileOrDash)  // write the night's plan from its dishes and tables
+  | plan(orders: cli.FileOrDash, PlanOptions)  // write the night's plan from its dishes and tables
 
 data RunOptions {
   delays: List<Text>,  // make a step take longer, as in sear=90s
   seed: u64?,          // draw each step's time from its range, where it would be the shortest
 }
 
+data PlanOptions {
+  promise: Text?,  // give each table's plates a deadline, this long after its order
+}
+
 Command is cli.Cli
 RunOptions is cli.Cli { delays as "-d --delay STEP=TIME", seed as "--seed N" }
+PlanOptions is cli.Cli { promise as "--promise TIME" }
 
 const all_is_well: u8 = 0
 const broken_limit: u8 = 1
@@ -69,7 +75,7 @@ fn carry_out(command: Command) -> Answer {
   match command {
     :check(file) => check(read_plan(file))
     :run(file, options) => run(read_plan(file), options)
-    :plan(file) => write_plan(file)
+    :plan(file, options) => write_plan(file, read_promise(options))
   }
 }
 
@@ -123,8 +129,14 @@ fn run(plan: Plan, options: RunOptions) -> Answer {
   })
 }
 
+fn read_promise(options: PlanOptions) -> Seconds? {
+  word = try options.promise
+  seconds.parse(word)
+    else fail BadInput { message: "--promise: '{word}' isn't {seconds.expected_form}" }
+}
+
 // Its refusals are failures, which go to standard error and so can't be taken for a plan.
-fn write_plan(file: cli.FileOrDash) -> Answer {
+fn write_plan(file: cli.FileOrDash, promise: Seconds?) -> Answer {
   text = read_text(file, called: "the file")
   tonight = orders.parse(text) catch mistake { fail bad_line(file, mistake) }
   if tonight.tables.is_empty() {
@@ -137,7 +149,7 @@ fn write_plan(file: cli.FileOrDash) -> Answer {
     }
   }
 
-  Answer { text: printer.plan_text(tonight, night), exit_code: all_is_well }
+  Answer { text: printer.plan_text(tonight, night, promise), exit_code: all_is_well }
 }
 
 inline fn if_possible(plan: Plan, answer: fn(Network, Timetable) -> Answer) -> Answer {

@@ -651,3 +651,220 @@ test "the README's orders give a plan that can be rehearsed" with scenarios {
       .ends_with("Service took 19m35s, and kept every limit.\n")
   })
 }
+
+const one_steak = """
+  dish steak
+    cook grill
+      step sear 4m..6m
+      step plate 30s..1m
+    gap sear -> plate 5m..8m
+  table t4 at 12m together 20s steak
+  """
+
+// Expects what `expect_plan` does, with the option on either side of the orders.
+fn expect_promised(text: Str, promise: Str, expected: Str) {
+  with_tool(() => {
+    scenarios.write_file("tonight", text)
+    answer = CommandResult { stdout: expected }
+    expect run_command("plan tonight --promise {promise}") == answer
+    expect run_command("plan --promise {promise} -", input: text) == answer
+    expect run_command("check -", input: expected).exit_code == 0
+    expect run_command("run -", input: expected).exit_code == 0
+  })
+}
+
+test "a promise gives a table's plate a deadline" with scenarios {
+  expected = """
+    cook grill
+      step t4/steak/sear 4m..6m
+      step t4/steak/plate 30s..1m
+
+    # t4 can land at 21:30, and is due at 32:00
+    gap service -> t4/steak/sear 12m..
+    gap t4/steak/sear -> t4/steak/plate 5m..8m
+    gap service -> t4/steak/plate.end ..32m
+
+    """
+  expect_promised(one_steak, "20m", expected)
+}
+
+test "each of a table's dishes gets one deadline, after the table's other lines" with scenarios {
+  text = """
+    dish steak
+      cook grill
+        step sear 4m..6m
+        step plate 30s..1m
+      gap sear -> plate 5m..8m
+    dish salad
+      cook garnish
+        step toss 1m..2m
+        step plate 15s..30s
+      gap toss -> plate ..1m
+    table bar at 55m together 30s salad salad
+    table window at 50m together 30s salad steak salad
+    table door at 45m together 30s salad
+    """
+  expected = """
+    cook grill
+      step window/steak/sear 4m..6m
+      step window/steak/plate 30s..1m
+    cook garnish
+      step door/salad/toss 1m..2m
+      step door/salad/plate 15s..30s
+      step bar/salad/toss 1m..2m
+      step bar/salad/plate 15s..30s
+      step window/salad/toss 1m..2m
+      step window/salad/plate 15s..30s
+
+    # door can land at 46:15, and is due at 1:00:00
+    gap service -> door/salad/toss 45m..
+    gap door/salad/toss -> door/salad/plate ..1m
+    gap service -> door/salad/plate.end ..1h
+
+    # window can land at 59:30, and is due at 1:05:00
+    gap service -> window/salad/toss 50m..
+    gap window/salad/toss -> window/salad/plate ..1m
+    gap service -> window/steak/sear 50m..
+    gap window/steak/sear -> window/steak/plate 5m..8m
+    together 30s window/salad/plate window/steak/plate
+    gap service -> window/salad/plate.end ..1h5m
+    gap service -> window/steak/plate.end ..1h5m
+
+    # bar can land at 56:15, and is due at 1:10:00
+    gap service -> bar/salad/toss 55m..
+    gap bar/salad/toss -> bar/salad/plate ..1m
+    gap service -> bar/salad/plate.end ..1h10m
+
+    """
+  expect_promised(text, "15m", expected)
+}
+
+test "only a plate gets a deadline, whose time is written as the reports would" with scenarios {
+  text = """
+    dish duck
+      cook grill
+        step render 3m..4m
+        step slice 30s..1m
+      cook sauces
+        step reduce 1m..2m
+        step jus 30s..1m
+      cook pass
+        step plate 20s..40s
+        step wipe 20s
+      gap render -> slice 6m..10m
+      gap slice -> plate ..1m
+      gap jus -> plate ..2m
+    table t1 at 90s together 1m duck
+    """
+  expected = """
+    cook grill
+      step t1/duck/render 3m..4m
+      step t1/duck/slice 30s..1m
+    cook sauces
+      step t1/duck/reduce 1m..2m
+      step t1/duck/jus 30s..1m
+    cook pass
+      step t1/duck/plate 20s..40s
+      step t1/duck/wipe 20s
+
+    # t1 can land at 11:20, and is due at 16:30
+    gap service -> t1/duck/render 90s..
+    gap service -> t1/duck/reduce 90s..
+    gap service -> t1/duck/plate 90s..
+    gap t1/duck/render -> t1/duck/slice 6m..10m
+    gap t1/duck/slice -> t1/duck/plate ..1m
+    gap t1/duck/jus -> t1/duck/plate ..2m
+    gap service -> t1/duck/plate.end ..16m30s
+
+    """
+  expect_promised(text, "900s", expected)
+}
+
+test "each table is due by its own order" with scenarios {
+  text = """
+    dish steak
+      cook grill
+        step sear 4m..6m
+        step plate 30s..1m
+      gap sear -> plate 5m..8m
+    table t1 at 0 together 20s steak
+    table t2 at 1m together 20s steak
+    table t3 at 2m together 20s steak
+    """
+  expected = """
+    cook grill
+      step t1/steak/sear 4m..6m
+      step t2/steak/sear 4m..6m
+      step t1/steak/plate 30s..1m
+      step t2/steak/plate 30s..1m
+      step t3/steak/sear 4m..6m
+      step t3/steak/plate 30s..1m
+
+    # t1 can land at 9:30, and is due at 25:00
+    gap service -> t1/steak/sear 0..
+    gap t1/steak/sear -> t1/steak/plate 5m..8m
+    gap service -> t1/steak/plate.end ..25m
+
+    # t2 can land at 13:30, and is due at 26:00
+    gap service -> t2/steak/sear 1m..
+    gap t2/steak/sear -> t2/steak/plate 5m..8m
+    gap service -> t2/steak/plate.end ..26m
+
+    # t3 can land at 23:00, and is due at 27:00
+    gap service -> t3/steak/sear 2m..
+    gap t3/steak/sear -> t3/steak/plate 5m..8m
+    gap service -> t3/steak/plate.end ..27m
+
+    """
+  expect_promised(text, "25m", expected)
+}
+
+test "a rehearsal names the delay that breaks a promise" with scenarios {
+  plan = """
+    cook grill
+      step t4/steak/sear 4m..6m
+      step t4/steak/plate 30s..1m
+
+    # t4 can land at 21:30, and is due at 23:00
+    gap service -> t4/steak/sear 12m..
+    gap t4/steak/sear -> t4/steak/plate 5m..8m
+    gap service -> t4/steak/plate.end ..23m
+
+    """
+  expected = """
+     time  cook   what                    window        notes
+    12:00  grill  starts t4/steak/sear    12:00..13:30
+    17:30  grill  overruns t4/steak/sear                BREAKS line 8: t4/steak/plate.end is at most 23m after service
+    18:00  grill  ends t4/steak/sear      16:00..18:00  delayed 2m; t4/steak/plate.start now 23:00..26:00
+    23:00  grill  starts t4/steak/plate   23:00..26:00
+    23:30  grill  ends t4/steak/plate     23:30..24:00
+
+    Service took 23m30s, and gave up 1 limit.
+
+    At 17:30, a delay of 2m in t4/steak/sear made the plan impossible.
+      Gave up line 8: t4/steak/plate.end is at most 23m after service. It came to 23m30s.
+
+    """
+  with_tool(() => {
+    expect run_command("plan - --promise 11m", input: one_steak).stdout == plan
+    expect run_command("run - --delay t4/steak/sear=2m", input: plan)
+      == CommandResult { exit_code: 1, stdout: expected }
+  })
+}
+
+test "a promise that can't be read is refused before the orders are" with scenarios {
+  with_tool(() => {
+    scenarios.write_file("tonight", one_steak + " sole")
+    word = each("20", "-5m", "..20m", "1000000001s")
+    expect run_command("plan {each("tonight", "nope")} --promise {word}") == complaint(
+      "--promise: '{word}' isn't a time such as 45s, 4m or 1h2m3s, of at most 1000000000s"
+    )
+  })
+}
+
+test "orders with no tables are refused under a promise too" with scenarios {
+  with_tool(() => {
+    scenarios.write_file("tonight", one_steak.cut_text("table").0)
+    expect run_command("plan tonight --promise 20m") == complaint("tonight: there are no tables")
+  })
+}

@@ -1,15 +1,16 @@
 // Writes a fitted night as an ordinary plan, with its times as the orders have them.
+import ./deadlines
 import ./fitter { Night }
 import ./orders { Dish, Orders, Table }
 import ./parser
 import ./proofread { Landing }
-import ./seconds { as_clock }
+import ./seconds { Seconds, as_clock, as_length }
 
-pub fn plan_text(orders: Orders, night: Night) -> Text {
+pub fn plan_text(orders: Orders, night: Night, promise: Seconds? = none) -> Text {
   // This holds because the text is checked before it's returned.
   claim proofread.can_keep(parser.parse(result), landings(orders, night))
 
-  text = write_out(orders, night)
+  text = write_out(orders, night, promise)
   if not proofread.passes(text, landings(orders, night)) { panic("the plan failed its check") }
   text
 }
@@ -20,7 +21,7 @@ fn landings(orders: Orders, night: Night) -> List<Landing> {
   })
 }
 
-fn write_out(orders: Orders, night: Night) -> Text {
+fn write_out(orders: Orders, night: Night, promise: Seconds?) -> Text {
   steps = step_lines(orders)
   var text = ""
   for cook, list in night.lists {
@@ -29,14 +30,27 @@ fn write_out(orders: Orders, night: Night) -> Text {
   }
 
   for index, party in orders.tables {
-    text.add("\n# {party.name} can land at {as_clock(night.landings[index])}\n")
+    landing = night.landings[index]
+    text.add("\n{comment(party, landing, promise)}\n")
     for dish in party.dishes { text.add(dish_lines(party, orders.dishes[dish])) }
     if party.dishes.size > 1 {
       text.add("together {party.together.as_written} {plates_of(orders, party).join(" ")}\n")
     }
+
+    if promise is some(wait) and deadlines.for_table(party, wait, landing) is :at(due) {
+      for plate in plates_of(orders, party) {
+        text.add("gap service -> {plate}.end ..{as_length(due)}\n")
+      }
+    }
   }
 
   text
+}
+
+fn comment(party: Table, landing: Int, promise: Seconds?) -> Text {
+  text = "# {party.name} can land at {as_clock(landing)}"
+  wait = promise else return text
+  "{text}, and is due at {as_clock(deadlines.due(party, wait))}"
 }
 
 // Returns a line for each of the night's steps, by its number.
