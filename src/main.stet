@@ -3,6 +3,7 @@ import cli
 import io
 import system
 import ./blame
+import ./deadlines
 import ./fitter { ImpossibleDish, Unserved }
 import ./kitchen
 import ./network { Network }
@@ -42,7 +43,7 @@ const impossible_plan: u8 = 3
 const lost_output: u8 = 4
 const closed_pipe: u8 = 141  // as for a program that SIGPIPE ends
 
-data Answer { text: Text, exit_code: u8 }
+data Answer { text: Text, exit_code: u8, warnings: List<Text> = [] }
 data BadInput { message: Text }
 data ImpossibleTable { message: Text }
 
@@ -63,6 +64,8 @@ fn main() -> u8 {
     if e.reason is :closed { return closed_pipe }
     return io.report(lost_output, "plates: the output is incomplete: {e}")
   }
+
+  for warning in answer.warnings { Log.line("plates: {system.unquoted_line(warning)}") }
 
   answer.exit_code
 }
@@ -149,7 +152,12 @@ fn write_plan(file: cli.FileOrDash, promise: Seconds?) -> Answer {
     }
   }
 
-  Answer { text: printer.plan_text(tonight, night, promise), exit_code: all_is_well }
+  warnings = if promise is some(wait) { deadlines.warnings(tonight, night, wait) } else { [] }
+  Answer {
+    text: printer.plan_text(tonight, night, promise),
+    exit_code: all_is_well,
+    warnings: warnings.map(warning => "{file.text()}: {warning}"),
+  }
 }
 
 inline fn if_possible(plan: Plan, answer: fn(Network, Timetable) -> Answer) -> Answer {

@@ -868,3 +868,61 @@ test "orders with no tables are refused under a promise too" with scenarios {
     expect run_command("plan tonight --promise 20m") == complaint("tonight: there are no tables")
   })
 }
+
+test "a table that can't land by its due time is named, and gets no deadlines" with scenarios {
+  text = """
+    dish braise
+      cook stove
+        step plate 10m
+    dish soup
+      cook pass
+        step plate 30s
+    table t1 at 0 together 10m braise
+    table t2 at 1m together 20m soup braise
+    table t3 at 2m together 10m soup
+    """
+  stdout = """
+    cook stove
+      step t1/braise/plate 10m
+      step t2/braise/plate 10m
+    cook pass
+      step t2/soup/plate 30s
+      step t3/soup/plate 30s
+
+    # t1 can land at 10:00, and is due at 10:00
+    gap service -> t1/braise/plate 0..
+    gap service -> t1/braise/plate.end ..10m
+
+    # t2 can land at 20:00, and is due at 11:00
+    gap service -> t2/soup/plate 1m..
+    gap service -> t2/braise/plate 1m..
+    together 20m t2/soup/plate t2/braise/plate
+
+    # t3 can land at 2:30, and is due at 12:00
+    gap service -> t3/soup/plate 2m..
+    gap service -> t3/soup/plate.end ..12m
+
+    """
+  stderr = "plates: -: line 8: t2 gets no deadline: it's due at 11:00, but can't land until 20:00\n"
+  with_tool(() => {
+    expect run_command("plan - --promise 10m", input: text) == CommandResult { stdout, stderr }
+    expect run_command(each("check -", "run -"), input: stdout).exit_code == 0
+  })
+}
+
+test "a promise of no time is read, though no table can meet it" with scenarios {
+  with_tool(() => {
+    expect run_command("plan - --promise 0", input: one_steak).stderr
+      == "plates: -: line 6: t4 gets no deadline: it's due at 12:00, but can't land until 21:30\n"
+  })
+}
+
+test "a table that's due later than a plan can state is named too" with scenarios {
+  with_tool(() => {
+    answer = run_command("plan - --promise 1000000000s", input: one_steak)
+    expect answer.exit_code == 0 and answer.stdout.contains(", and is due at 277777:58:40\n")
+    expect answer.stderr
+      == "plates: -: line 6: t4 gets no deadline: it's due after 1000000000s, which a plan can't state\n"
+    expect run_command("check -", input: answer.stdout).exit_code == 0
+  })
+}
