@@ -154,12 +154,14 @@ fn Fitted.can_land(self) -> List<Int>? {
   @plates.map(plates => plates.map(plate => times[plate]).max() else panic("it has a plate"))
 }
 
-// Returns the plan that should be printed. It takes each landing to be within the first hour.
-pub fn Evening.printed(self, night: Fitted) -> Text {
+// Returns the plan that should be printed. It takes every time to be within the first hour.
+pub fn Evening.printed(self, night: Fitted, promise: Int? = none) -> Text {
   var steps = List<Text>(), limits = List<Text>()
   for index, party in @parties.sorted_by(party => party.at) {
     landing = night.landings[index]
-    limits.push("\n# {party.name} can land at {landing / 60}:{(landing % 60).zero_pad(2)}")
+    due = promise.map(wait => party.at + wait)
+    when_due = if due is some(time) { ", and is due at {clock(time)}" } else { "" }
+    limits.push("\n# {party.name} can land at {clock(landing)}{when_due}")
     for number in party.dishes {
       var dish = copy @menu[number]
       for edit step in dish.steps { step.name = "{party.name}/d{number}/{step.name}" }
@@ -176,6 +178,9 @@ pub fn Evening.printed(self, night: Fitted) -> Text {
 
     plates = party.dishes.map(number => "{party.name}/d{number}/plate")
     if plates.size > 1 { limits.push("together {party.together}s {plates.join(" ")}") }
+    if due is some(time) and landing <= time {
+      for plate in plates { limits.push("gap service -> {plate}.end ..{length(time)}") }
+    }
   }
 
   var lines = List<Text>()
@@ -187,6 +192,13 @@ pub fn Evening.printed(self, night: Fitted) -> Text {
   }
 
   (lines + limits).join("\n") + "\n"
+}
+
+fn clock(time: Int) -> Text { "{time / 60}:{(time % 60).zero_pad(2)}" }
+
+fn length(time: Int) -> Text {
+  if time < 60 { return "{time}s" }
+  if time % 60 == 0 { "{time / 60}m" } else { "{time / 60}m{time % 60}s" }
 }
 
 fn number_of(cook: Cook) -> Size { cook.name[1..].to_int() else panic("it's c and a number") }

@@ -1,9 +1,10 @@
 import random
+import ./model
 import ./night_model
 
-fn printed(text: Str) -> Text {
+fn printed(text: Str, promise: Seconds? = none) -> Text {
   read_orders = orders.parse(text)
-  plan_text(read_orders, fitter.fit(read_orders))
+  plan_text(read_orders, fitter.fit(read_orders), promise)
 }
 
 test "the plan has every ordered step once, and every limit" (seed: u32) {
@@ -11,6 +12,42 @@ test "the plan has every ordered step once, and every limit" (seed: u32) {
   evening = night_model.random_evening(edit rng, party_count: 3, most_steps: 5)
   expected = evening.fitted()
   if expected.refused is none { expect printed(evening.text()) == evening.printed(expected) }
+}
+
+// These are each table's exact wait, a second either side of it, and one that every table can meet.
+fn close_promises(evening: night_model.Evening, night: night_model.Fitted) -> List<Seconds> {
+  var promises: List<Seconds> = [180]
+  for index, party in evening.parties.sorted_by(party => party.at) {
+    wait = night.landings[index] - party.at
+    promises.extend([wait - 1, wait, wait + 1])
+  }
+
+  promises
+}
+
+test "a promise adds due times, and deadlines for the tables that can meet them" (seed: u32) {
+  var rng = random.new(seed)
+  evening = night_model.random_evening(edit rng, party_count: 3, most_steps: 5)
+  expected = evening.fitted()
+  if expected.refused is not none { return }
+  for promise in close_promises(evening, expected) {
+    expect printed(evening.text(), promise) == evening.printed(expected, promise)
+  }
+}
+
+test "no promise changes a cook's sequence, or how soon anything can happen" (seed: u32) {
+  var rng = random.new(seed)
+  evening = night_model.random_evening(edit rng, party_count: 3, most_steps: 5)
+  night = evening.fitted()
+  if night.refused is not none { return }
+  plain = parser.parse(printed(evening.text()))
+  soonest = model.earliest_times(plain.event_count(), model.bounds_of(plain))
+  expect soonest is not none
+  for promise in close_promises(evening, night) {
+    promised = parser.parse(printed(evening.text(), promise))
+    expect promised.cooks == plain.cooks and promised.steps == plain.steps
+    expect model.earliest_times(promised.event_count(), model.bounds_of(promised)) == soonest
+  }
 }
 
 test "times and events stay as they were written, and cooks go by their first mention" {
