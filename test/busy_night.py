@@ -9,10 +9,9 @@ import subprocess
 COOKS = ["grill", "sauces", "fish", "garnish"]
 
 
-def plates(command, text):
-    run = subprocess.run(
-        [os.environ["PROGRAM"], command, "-"], input=text, capture_output=True, text=True, timeout=30
-    )
+def plates(command, text, *options):
+    words = [os.environ["PROGRAM"], command, "-", *options]
+    run = subprocess.run(words, input=text, capture_output=True, text=True, timeout=30)
     assert run.returncode == 0, run.stderr
     return run.stdout
 
@@ -36,7 +35,16 @@ def seconds(clock):
 
 
 def landings(plan):
-    return {name: seconds(clock) for name, clock in re.findall(r"# (\w+) can land at (.+)", plan)}
+    return {name: seconds(clock) for name, clock in re.findall(r"# (\w+) can land at ([\d:]+)", plan)}
+
+
+def checked_landings(plan, ordered):
+    """Returns when each table can land, by the windows that `check` prints."""
+    may_end = dict(re.findall(r" (\S+)/plate .* ([\d:]+)\.\.[\d:]*$", plates("check", plan), re.M))
+    return {
+        table: max(seconds(may_end[f"{table}/{name}"]) for name in dishes)
+        for table, dishes in ordered.items()
+    }
 
 
 for seed, (chance_of_maximum, pace) in enumerate(itertools.product([0, 0.5, 1], [0, 180, 600])):
@@ -56,12 +64,21 @@ for seed, (chance_of_maximum, pace) in enumerate(itertools.product([0, 0.5, 1], 
         if line.startswith("step")
     )
 
-    # Each table can land just when the plan says, by the windows that `check` prints.
-    may_end = dict(re.findall(r" (\S+)/plate .* ([\d:]+)\.\.$", plates("check", plan), re.M))
-    assert landings(plan) == {
-        table: max(seconds(may_end[f"{table}/{name}"]) for name in dishes)
-        for table, dishes in ordered.items()
-    }
+    # Each table can land just when the plan says.
+    assert landings(plan) == checked_landings(plan, ordered)
 
     # The first 20 tables can land no sooner without the rest.
     assert landings(plates("plan", "\n".join(lines[:-20]))).items() <= landings(plan).items()
+
+    # One promise is just met by half of the tables, and the other by all of them.
+    waits = {table: landings(plan)[table] - n * pace for n, table in enumerate(ordered)}
+    for promise in sorted(waits.values())[19::20]:
+        promised = plates("plan", "\n".join(lines), "--promise", f"{promise}s")
+        assert re.sub(r", and is due .+|gap service -> \S+\.end .+\n", "", promised) == plan
+        assert checked_landings(promised, ordered) == landings(plan)
+        assert re.findall(r"gap service -> (\S+)/plate\.end", promised) == [
+            f"{table}/{name}"
+            for table, dishes in ordered.items()
+            for name in dishes
+            if waits[table] <= promise
+        ]
