@@ -9,6 +9,7 @@ Build it with `stet build -o tmp/plates`, and then:
     tmp/plates run examples/table4.plan --delay sear=30s --delay plate-steak=55s
     tmp/plates run examples/table4.plan --seed 7
     tmp/plates plan examples/bistro.orders | tmp/plates run -
+    tmp/plates plan examples/bistro.orders --promise 20m
 
 `check` prints each step's planned time and windows. In `run`, a step takes its shortest time, or with `--seed` a random time in its range, and `--delay` adds to that. Give `-` to read the plan or the orders from standard input. The third command prints, in part:
 
@@ -66,6 +67,23 @@ A table *can land* at the soonest time that the plan's limits let all its plates
 
 The printed plan names steps `TABLE/DISH/STEP`, keeps your times as you wrote them, and says when each table can land. A refusal goes to standard error, and nothing is printed. It's for a mistake or a lack of tables, or else for the first dish whose limits can't all hold, ordered or not, or else for the first table that no sequence can serve.
 
+### Promising a time
+
+With `--promise TIME`, before or after ORDERS, each table is *due* at its `at` time plus TIME. Its comment says when, and its lines end with a deadline for each of its plates. With `--promise 20m`, the steak above gets:
+
+    # t4 can land at 21:30, and is due at 32:00
+    gap service -> t4/steak/sear 12m..
+    gap t4/steak/sear -> t4/steak/plate 5m..8m
+    gap service -> t4/steak/plate.end ..32m
+
+These are ordinary limits, so `run` names a delay that breaks one. The promise never changes a cook's sequence, or when a table can land. A TIME that can't be read is refused before the orders are read.
+
+**A table that can't land by the time that it's due gets no deadlines,** since `check` and `run` would refuse the whole plan. So a rehearsal won't say that it was late. `plan` still prints the plan and exits with 0, and names each such table on standard error. With `--promise 9m`:
+
+    plates: tonight: line 6: t4 gets no deadline: it's due at 21:00, but can't land until 21:30
+
+The same goes for a table that's due after 1,000,000,000 s, the largest time that a plan can state.
+
 ### What makes it slow
 
 The soonest landing is found exactly, by a search (src/fitter.stet and src/roster.stet) whose time can grow exponentially with **the number of steps that one table gives one cook.** It's worst when those steps come from several dishes, and loose gaps or a long `together` let them mix in many ways that nearly tie.
@@ -73,8 +91,9 @@ The soonest landing is found exactly, by a search (src/fitter.stet and src/roste
 - In those three, a table gave one cook 15 steps or more under `together 1h`. One took 7 s, and two were stopped at 10 s. With 20 or more for one cook, it's no longer rare for a night to take that long.
 - Many plates for one cook, under a `together` that's just too short, are slow to refuse. Ten take under a second, and twelve about 40 s.
 - A backlog costs time too, since each table may try every lull back to its `at`. 1,000 tables take from 0.2 to 3 s if they come every 15 minutes, and from 7 to 16 s if they all come at once.
+- Deadlines make a timetable slower to find. With 40 tables you won't notice, but with 1,000 a promise can add 30 s to each of `plan`, `check` and `run`.
 
-To speed it up, merge steps that a cook always does in a row, or give the gaps maximums.
+The search has no time limit, and never settles for a later landing. To speed it up, merge steps that a cook always does in a row, or give the gaps maximums.
 
 ## How it works
 
@@ -105,7 +124,7 @@ The proofs stop at the threads. That service ends is proved of the real dispatch
 - The threads report only steps that were being worked on, and the dispatcher is woken no later than it asked.
 - A finished rehearsal is audited (src/audit.stet). It keeps the plan, but for the maximums that it reports. It lists every start and end once, and gave each cook all the time they needed. Each step that's blamed was late and still cooking, so with no delay no limit breaks.
 - The audit also finds that food that's ready was never held past its longest time, unless it ended in the very second that a minimum was met.
-- A plan that `plan` prints is read back first (src/proofread.stet). It's possible, and one timing that keeps its limits lands every table by the time that was found when that table was fitted. So no later table has put it back past that time. That it was the soonest is only tested.
+- A plan that `plan` prints is read back first (src/proofread.stet). It's possible, with any deadlines that it has, and one timing that keeps its limits lands every table by the time that was found when that table was fitted. So no later table, and no promise, has put it back past that time. That it was the soonest is only tested.
 
 **Only tested,** on random plans and delays, against a slow model where one applies. The plans have up to 6 cooks, 12 gaps and 4 `together` lines, which may share steps.
 - On threads, every cook goes home, and the timeline is the plain loop's in any order. This is tried in simulation and on real threads.
@@ -123,4 +142,5 @@ Which of several closing limits is given up, how much room the timetable leaves,
 - Each table lands as soon as it could, and ties go by the rule.
 - A table is refused only if no sequence could serve it.
 - The printed plan has every ordered step once, every limit of its dishes and tables, and the right time in each comment.
-- Reading the orders, and which refusal comes first, are tested only on examples.
+- A promise adds the right due times, and a deadline for each plate of just the tables that can meet it. It changes no cook's sequence, and no time when a table can land.
+- Reading the orders and the promise, which refusal comes first, and the warning for a table with no deadlines, are tested only on examples.
