@@ -107,12 +107,15 @@ A service of 280 steps takes about 10 ms. A delay touches everything that it put
 
 ## What's proved, checked and tested
 
+A step is *late* here if its cook needs more than its shortest time, even within its range. So a plan that's possible can still break a limit with `--seed` alone.
+
 **Proved,** for every plan and every delay:
-- A timing keeps the compiled network exactly when it keeps the plan that was read, and each limit is one that its line of the plan states. src/meaning.stet says what a plan asks.
-- Each window is what the limits allow, given the events so far. It leaves out no time that they allow, and any time in it leaves a way to keep them all. But giving up a limit opens no window earlier. And the clock isn't counted, so a window may open at a time that a step which is still to come can no longer make.
-- Every start and end is inside its current window, and no step ends before its cook has reported it ready. A jump of the clock skips no event.
+- The limits that the program works with are just those of the plan that was read, each with its right line. None is dropped, changed or made up. src/meaning.stet says what a plan asks.
+- Each window has just the times that the remaining limits allow, given the events so far, except that giving up a limit opens no window earlier. Windows don't count the time that has passed, so a sole that hasn't been started may be shown as free to end now.
+- Every start and end is inside its current window. If a step is too late for that, limits are given up first, which widens the window.
+- No step ends before its cook has reported it ready, and a jump of the clock skips no event.
 - Every minimum is kept, so no step starts before its prerequisites. Every maximum is kept, or is among those given up.
-- A limit is given up only when the past and the remaining limits leave the named step no way to end after that second, or none without keeping another step, which is overcooked, past the time that it's due. That its cook really needed longer is checked on every run. That the right limit is given up, and when an overcooked step is due, are only tested.
+- A limit is given up only when the step that's blamed has run out of time. Ending it any later would break a remaining limit, or keep another step, already overcooked, from ending when it should. That the right limit is given up, and when an overcooked step should end, are only tested.
 - The dispatcher leaves no cook waiting forever. However long the steps take, service comes to an end with every step done. On the way, only a time too large for 64 bits could make it panic.
 - The simulated clock only moves forward, and never passes the time when a cook or the dispatcher asked to be woken. It always moves if one of them has asked.
 
@@ -122,9 +125,9 @@ The proofs stop at the threads. That service ends is proved of the real dispatch
 - A plan is refused only if it's impossible, with a circle of its own limits that no timing can satisfy.
 - An accepted plan has a timetable that keeps every limit.
 - The threads report only steps that were being worked on, and the dispatcher is woken no later than it asked.
-- A finished rehearsal is audited (src/audit.stet). It keeps the plan, but for the maximums that it reports. It lists every start and end once, and gave each cook all the time they needed. Each step that's blamed was late and still cooking, so with no delay no limit breaks.
+- A finished rehearsal is audited (src/audit.stet). It keeps the plan, but for the maximums that it reports. It lists every start and end once, and gave each cook all the time they needed. Each step that's said to have made the plan impossible was late and still cooking. So if every step takes its shortest time, no limit breaks.
 - The audit also finds that food that's ready was never held past its longest time, unless it ended in the very second that a minimum was met.
-- A plan that `plan` prints is read back first (src/proofread.stet). It's possible, with any deadlines that it has, and one timing that keeps its limits lands every table by the time that was found when that table was fitted. So no later table, and no promise, has put it back past that time. That it was the soonest is only tested.
+- A plan that `plan` prints is read back first (src/proofread.stet). It's possible, with any deadlines that it has. Its limits still let every table land by the time that was found for it, whatever later tables and the promise added. That this time was the soonest is only tested. It isn't when a rehearsal serves the table, which can be much later even if nobody is late.
 
 **Only tested,** on random plans and delays, against a slow model where one applies. The plans have up to 6 cooks, 12 gaps and 4 `together` lines, which may share steps.
 - On threads, every cook goes home, and the timeline is the plain loop's in any order. This is tried in simulation and on real threads.
@@ -136,7 +139,11 @@ The proofs stop at the threads. That service ends is proved of the real dispatch
 - A step that overruns its own longest time is blamed for that alone.
 - Which earlier delays any other breach names, and why a limit held after all. Those behind the first breach are enough to break a limit, which `run` makes sure of by rehearsing again with only them. For a later breach they're only traced back, which can miss one.
 
-Which of several closing limits is given up, how much room the timetable leaves, and that what follows an overcooked step isn't held back, are tested only on examples.
+These are tested only on examples:
+- That `--delay` and `--seed` give each step the right time, and that the exit code is right.
+- Which limit is given up, if several closed the window.
+- How much room the timetable leaves for delays. Before a deadline, it may leave none.
+- What follows an overcooked step isn't held back.
 
 **For `plan`, all the rest is only tested.** A slow model tries every sequence, on random orders of up to five tables, with up to six steps each for three cooks. A script also tries nights of 40 tables, though not for the best sequence.
 - Each table lands as soon as it could, and ties go by the rule.
