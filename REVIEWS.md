@@ -56,3 +56,70 @@ README.md or NOTES.md allows each of these, but they could hurt a user. The wors
    With `-d a0=3s -d a1=2s -d a2=5s -d b0=10s -d b1=2s`, the breach at 0:20 names just a2 and b1. With only those two delays, no limit breaks. It's rare: once in 85,000 plans.
 
 6. **A window can open at a time that can't be made.** Give one cook `step steak 10m..11m` and `step plate 10m`, and another `step sole 5m`, with `gap steak -> sole.end ..20m` and `gap sole -> plate.end ..20m`. At 10:00 the timeline says "sole.end now 10:00..30:00", though the sole hasn't been started and can't end before 15:00.
+
+## 2027-01-09, a second review, at 677df03
+
+**One bug found, in speed.** I found no wrong answer.
+
+### What was tried
+All of it ran through the built program, and I looked where the first review hadn't.
+- Plans with a regular shape and up to 2,000 steps, for speed: banquets, production lines, relays, courses, and one stock that everything waits for. The banquets found the bug.
+- 23,000 random nights with up to 12 cooks and 8 dishes to a table, but at most 8 of a table's steps for one cook. `plan` took under 0.5 s for each.
+- 40,000 random plans, against a model of my own that carries on after a step is overcooked. I checked when each window closes, the delays, holds and totals in the report, and that no limit goes unforced. No delay changed anything before it could be seen, or anything in an unrelated kitchen in the same file.
+- 4,000 nights from the bistro's menu, with no delay, or one of 1 s or 10m.
+- A writer or a reader that stalls for five minutes, non-blocking pipes, a FIFO, links, and a run that's suspended or killed. Also repeated and misspelled options, UTF-16, no-break spaces, bare CRs, and gaps from an event to itself or to `service`.
+
+### Bug: a banquet takes minutes to check, if its food has a longest wait
+This prints a plan in which four grills and four cooks at the pass serve 600 plates within 20 minutes:
+
+    n = 600
+    for c in range(4):
+        print(f"cook grill{c}")
+        for i in range(c, n, 4): print(f"step sear{i} 30s..1m")
+        print(f"cook pass{c}")
+        for i in range(c, n, 4): print(f"step plate{i} 5s..20s")
+    for i in range(n): print(f"gap sear{i} -> plate{i} ..2h")
+    print("together 20m", *(f"plate{i}" for i in range(n)))
+
+**The right answer** is a timetable within seconds. README.md says of a `together` line that 200 plates "take a fraction of a second, and 1,000 can take a minute". Without the `..2h`, this plan takes 0.5 s. If the `together` is written as 16 lines, one for each cook's first plate with each cook's last, it allows just the same timings, and `check` prints the same windows in 0.2 s. This isn't the search in `plan`, whose slowness the owner has accepted.
+
+**What it did:** `check` and `run` each printed nothing for about two and a half minutes, and then found the plan possible. With `together 12m`, which is impossible, `check` took over two minutes to refuse it.
+
+| Plates | `check` took |
+|-|-|
+| 200 | 0.3 s |
+| 400 | 23 s |
+| 500 | 58 s |
+| 600 | 138 s, and 157 s on another try |
+| 1,000, with five grills and five at the pass | stopped after 15 minutes, with no answer |
+
+Many cooks make it slow too, even with no gaps. Give each of 100 cooks, numbered c from 0, two steps of `10 + c % 7` and `10 + c % 5` seconds at the shortest and 40 s at the longest, and put all 200 under `together 5m`. `check` takes 16 s.
+
+### More known gaps, for the owner to decide
+README.md or NOTES.md allows each of these, but they could hurt a user. The worst is first.
+
+7. **A dish's `plate` doesn't wait for its other cooks unless a gap says so, and nothing warns of it.** Give a steak `step sear 4m..6m` at the grill and `step plate 30s..1m` at the pass, and forget the gap. For a table at 0, `plan --promise 2m` says that it "can land at 0:30". `run` plates the steak while it's still being seared, and says "kept every limit".
+
+8. **`plan` can choose a sequence with no room for one second's delay.**
+
+       dish steak
+         cook grill
+           step sear 4m..6m
+           step plate 30s..1m
+         gap sear -> plate 5m..8m
+       dish burger
+         cook grill
+           step plate 8m..9m
+       dish roast
+         cook oven
+           step plate 20m..25m
+       table t1 at 0 together 1m steak roast
+       table t2 at 11m together 0 burger
+
+   The burger goes inside the steak's rest, which it fills exactly. So `--delay t2/burger/plate=1s` breaks t1's rest, and with no promise involved. On the bistro's menu, 13 of 414 nights of two or three tables had a step that broke a limit when it was 1 s late, though within its range. This is one cause of gap 4.
+
+9. **With nobody late, a table can be served long after it "can land".** Replace the tables in examples/bistro.orders with `table t0 at 0 together 10m salad steak duck mussels` and `table t1 at 3m together 10m tart sole salad`. The plan says that t1 can land at 16:20, and `run` serves it at 24:12. On nights of 40 tables, the difference reached 35 minutes.
+
+10. **A step that follows its plate can be put off until the end of the night.** Give a duck `step plate 5m..6m` and `step wipe 20s..1m` at the grill, and have 20 tables order it, five minutes apart from 0. The grill is first wiped at 1:40:00, and then 20 times in a row. A gap with a maximum prevents it.
+
+11. **A step can overrun its own longest time by an hour, and another cook gets all the blame.** Give one cook `step sauce 3m..14m` and another `step steak 12m..14m`, add `gap sauce.end -> steak.end 9m..`, and run with `-d sauce=3m -d steak=1h`. The report blames only the sauce for the steak's duration, and says "It came to 1h12m". It's gap 3 again, but here it's at odds with rule 8, which NOTES.md gives with no exception.
