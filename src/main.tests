@@ -336,6 +336,171 @@ test "a minimum holds an overcooked sole only until it's met" with scenarios {
   expect_broken(plan, "-d steak=4m -d beans=20m", expected)
 }
 
+const steak_after_sauce = """
+  cook sauces
+    step sauce 3m..14m
+  cook grill
+    step steak 12m..14m
+  gap sauce.end -> steak.end 9m..
+  """
+
+test "a steak is named for its own hour, though a sauce had already cost it its duration"
+    with scenarios {
+  expected = """
+       time  cook    what            window       notes
+       0:00  sauces  starts sauce    0:00..
+       0:00  grill   starts steak    0:00..
+       5:00  sauces  overruns sauce               BREAKS line 4: steak.end is at most 14m after steak.start
+       6:00  sauces  ends sauce      3:00..14:00  delayed 3m; steak.end now 15:00..
+    1:12:00  grill   ends steak      15:00..      delayed 1h
+
+    Service took 1h12m, and gave up 1 limit.
+
+    At 5:00, a delay of 3m in sauce made the plan impossible.
+      Gave up line 4: steak.end is at most 14m after steak.start. It came to 1h12m.
+      Later delays made it worse: 1h in steak.
+
+    """
+  expect_broken(steak_after_sauce, "-d sauce=3m -d steak=1h", expected)
+}
+
+test "a steak that overruns isn't named if a minimum held it longer anyway" with scenarios {
+  expected = """
+     time  cook    what            window       notes
+     0:00  sauces  starts sauce    0:00..
+     0:00  grill   starts steak    0:00..
+     5:00  sauces  overruns sauce               BREAKS line 4: steak.end is at most 14m after steak.start
+     6:00  sauces  ends sauce      3:00..14:00  delayed 3m; steak.end now 15:00..
+    15:00  grill   ends steak      15:00..      delayed 2m30s; held 30s
+
+    Service took 15m, and gave up 1 limit.
+
+    At 5:00, a delay of 3m in sauce made the plan impossible.
+      Gave up line 4: steak.end is at most 14m after steak.start. It came to 15m.
+
+    """
+  expect_broken(steak_after_sauce, "-d sauce=3m -d steak=150s", expected)
+}
+
+test "the delays that made a broken deadline worse are named after the earlier ones"
+    with scenarios {
+  plan = """
+    cook garnish
+      step wash 1m..
+      step chop 1m..
+      step toss 1m..
+      step plate 1m..
+      step wipe 1m..
+    gap service -> plate.end ..270s
+    """
+  expected = """
+       time  cook     what           window      notes
+       0:00  garnish  starts wash    0:00..0:30
+       1:10  garnish  ends wash      1:00..1:30  delayed 10s
+       1:10  garnish  starts chop    1:10..1:30
+       2:30  garnish  overruns chop              BREAKS line 7: plate.end is at most 4m30s after service
+       2:31  garnish  ends chop      2:10..      delayed 21s
+       2:31  garnish  starts toss    2:31..
+       3:51  garnish  ends toss      3:31..      delayed 20s
+       3:51  garnish  starts plate   3:51..
+    1:04:51  garnish  ends plate     4:51..      delayed 1h
+    1:04:51  garnish  starts wipe    1:04:51..
+    3:05:51  garnish  ends wipe      1:05:51..   delayed 2h
+
+    Service took 3h5m51s, and gave up 1 limit.
+
+    At 2:30, a delay of 21s in chop made the plan impossible.
+      Gave up line 7: plate.end is at most 4m30s after service. It came to 1h4m51s.
+      Earlier delays had put it back: 10s in wash.
+      Later delays made it worse: 1h in plate, 20s in toss.
+
+    """
+  expect_broken(plan, "-d wash=10s -d chop=21s -d toss=20s -d plate=1h -d wipe=2h", expected)
+}
+
+test "a later delay that a longer one hid isn't named" with scenarios {
+  plan = """
+    cook grill
+      step sear 4m..
+      step carve 1m..
+    cook sauces
+      step sauce 1m..
+    cook pass
+      step plate 30s..
+    gap carve -> plate
+    gap sauce -> plate
+    gap sear -> sauce
+    gap service -> plate.end ..6m
+    """
+  expected = """
+     time  cook    what           window      notes
+     0:00  grill   starts sear    0:00..0:30
+     4:30  grill   overruns sear              BREAKS line 11: plate.end is at most 6m after service
+     5:00  grill   ends sear      4:00..      delayed 1m
+     5:00  grill   starts carve   5:00..
+     5:00  sauces  starts sauce   5:00..
+    11:00  sauces  ends sauce     6:00..      delayed 5m
+    16:00  grill   ends carve     6:00..      delayed 10m
+    16:00  pass    starts plate   16:00..
+    16:30  pass    ends plate     16:30..
+
+    Service took 16m30s, and gave up 1 limit.
+
+    At 4:30, a delay of 1m in sear made the plan impossible.
+      Gave up line 11: plate.end is at most 6m after service. It came to 16m30s.
+      Later delays made it worse: 10m in carve.
+
+    """
+  expect_broken(plan, "-d sear=1m -d carve=10m -d sauce=5m", expected)
+}
+
+test "of many later delays, only the longest are named" with scenarios {
+  plan = """
+    cook prep
+      step a 1m..
+      step b 1m..
+      step c 1m..
+      step d 1m..
+      step e 1m..
+      step f 1m..
+      step g 1m..
+      step h 1m..
+    gap service -> h.end ..8m
+    """
+  expected = """
+     time  cook  what        window      notes
+     0:00  prep  starts a    0:00..0:00
+     1:00  prep  overruns a              BREAKS line 10: h.end is at most 8m after service
+     1:01  prep  ends a      1:00..      delayed 1s
+     1:01  prep  starts b    1:01..
+     2:21  prep  ends b      2:01..      delayed 20s
+     2:21  prep  starts c    2:21..
+     4:31  prep  ends c      3:21..      delayed 1m10s
+     4:31  prep  starts d    4:31..
+     5:41  prep  ends d      5:31..      delayed 10s
+     5:41  prep  starts e    5:41..
+     7:21  prep  ends e      6:41..      delayed 40s
+     7:21  prep  starts f    7:21..
+     9:21  prep  ends f      8:21..      delayed 1m
+     9:21  prep  starts g    9:21..
+    10:51  prep  ends g      10:21..     delayed 30s
+    10:51  prep  starts h    10:51..
+    12:41  prep  ends h      11:51..     delayed 50s
+
+    Service took 12m41s, and gave up 1 limit.
+
+    At 1:00, a delay of 1s in a made the plan impossible.
+      Gave up line 10: h.end is at most 8m after service. It came to 12m41s.
+      Later delays made it worse: 1m10s in c, 1m in f, 50s in h, 40s in e, 30s in g, and 2 more.
+
+    """
+  expect_broken(
+    plan,
+    "-d a=1s -d b=20s -d c=70s -d d=10s -d e=40s -d f=60s -d g=30s -d h=50s",
+    expected,
+  )
+}
+
 test "a reader that goes away ends the tool quietly" with scenarios {
   with_tool(() => {
     process = start_command("run table4.plan")
