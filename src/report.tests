@@ -5,7 +5,7 @@ import ./network { compile }
 import ./parser
 import ./plan { Step }
 import ./solver
-import ./trials { Trial, barely_broken_trials, random_trials, trial_of }
+import ./trials { Trial, barely_broken_trials, deadline_trials, random_trials, trial_of }
 import ./unthreaded
 
 fn missed_in(trial: Trial) -> List<Size> {
@@ -227,11 +227,42 @@ test "a report names the late step and the line of every breach" (seed: u32) {
 
 // Returns a report's table, its summary and then a paragraph for each breach, as lists of lines. It
 // leaves out the paragraphs of steps that have no breach of their own.
-fn paragraphs(trial: Trial) -> List<List<Text>> {
+fn whole_paragraphs(trial: Trial) -> List<List<Text>> {
   text = report_on(trial)
   text.split_text("\n\n")
     .filter(paragraph => not paragraph.contains("No further limit"))
     .map(paragraph => paragraph.lines().map(line => "{line.trim()}"))
+}
+
+const later_heading = "Later delays made it worse: "
+
+// Returns the paragraphs without their later delays, which leaves what's blamed for each breach.
+fn paragraphs(trial: Trial) -> List<List<Text>> {
+  whole_paragraphs(trial).map(lines => {
+    if lines[lines.size - 1].starts_with(later_heading) {
+      copy lines[..lines.size - 1]
+    } else {
+      lines
+    }
+  })
+}
+
+// Returns the steps whose delays these lines give, in the order that they're given.
+fn delays_named(trial: Trial, lines: [Text]) -> List<Size> {
+  words = lines.join(" ").replace(",", " ").replace(".", " ").words().list()
+  var steps = List<Size>()
+  for at in 2..words.size {
+    if words[at - 1] != "in" { continue }
+    step = trial.written.steps.find_where(step => step.name == words[at]) else panic("no such step")
+    expect words[at - 2] == as_length(trial.delay_of(step))
+    steps.push(step)
+  }
+
+  steps
+}
+
+fn later_delays_named(trial: Trial, lines: [Text]) -> List<Size> {
+  delays_named(trial, lines.filter(line => line.starts_with(later_heading)))
 }
 
 test "a breach prints its five longest earlier delays, and counts the rest" (seed: u32) {
@@ -261,6 +292,59 @@ test "a step that overruns its own longest time takes the blame for that alone" 
       words = lines.join(" ").replace(",", " ").replace(".", " ").words().list()
       expect trial.written.steps.filter(other => words.has(other.name))
         == [trial.written.steps[step]]
+    }
+  }
+}
+
+test "a step that overruns is named for it, unless a minimum held it as long" (seed: u32) {
+  for trial in random_trials(seed, each(0.15, 0.5, 0.8)) {
+    Timeline { times, ready_at, .. } = trial.outcome
+    for index, lines in whole_paragraphs(trial)[2..] {
+      lost = trial.given_up[index]
+      step = trial.written.steps.find_where(step => step.line == lost.line) else continue
+      is_held_as_long = trial.bounds.any(bound => {
+        not bound.is_maximum and bound.a == lost.b and times[bound.b] - bound.most >= ready_at[step]
+      })
+
+      if trial.work[step] <= lost.most or is_held_as_long { continue }
+      expect delays_named(trial, lines).has(step)
+      expect later_delays_named(trial, lines).all(later => later == step)
+    }
+  }
+}
+
+test "a broken deadline names the later delays that it waited for, and no others" (seed: u32) {
+  for trial in deadline_trials(seed) {
+    Timeline { times, ready_at, breaches, .. } = trial.outcome
+    expect times == trial.soonest_with(0, extra: 0)
+    for index, lines in whole_paragraphs(trial)[2..] {
+      late_end = trial.given_up[index].b
+      (named, later) = (delays_named(trial, lines), later_delays_named(trial, lines))
+      for step in 0..trial.work.size {
+        if trial.delay_of(step) == 0 or ready_at[step] <= breaches[index].time { continue }
+
+        // In a tie, a second less changes nothing, but a second more does.
+        with_less = trial.soonest_with(step, extra: -1)[late_end]
+        with_more = trial.soonest_with(step, extra: 1)[late_end]
+        if with_less < times[late_end] { expect named.has(step) }
+        if with_more == times[late_end] { expect not later.has(step) }
+      }
+    }
+  }
+}
+
+test "later delays are new to their paragraph, and were still going on after it" (seed: u32) {
+  for trial in random_trials(seed, each(0.5, 0.8)) {
+    Timeline { times, ready_at, breaches, .. } = trial.outcome
+    for index, lines in whole_paragraphs(trial)[2..] {
+      (named, later) = (delays_named(trial, lines), later_delays_named(trial, lines))
+      expect later.size <= 5 and later.map(step => -trial.delay_of(step)).is_sorted()
+      for step in later {
+        expect not trial.given_up[index].holds(times)
+        expect named.count(other => other == step) == 1
+        expect trial.delay_of(step) > 0 and ready_at[step] > breaches[index].time
+        expect times[2 * step + 1] < times[trial.given_up[index].b]
+      }
     }
   }
 }

@@ -2,7 +2,7 @@
 import random
 import ./model { Bound }
 import ./network { compile }
-import ./plan { Plan }
+import ./plan { Gap, Plan, Range }
 import ./solver { Timetable }
 import ./timeline { Timeline }
 import ./unthreaded { rehearse }
@@ -54,6 +54,31 @@ pub fn barely_broken_trials(seed: u32) -> List<Trial> {
       trials.push(trial_of(written, work) else panic("it was possible"))
       break
     }
+  }
+
+  trials
+}
+
+// These plans have no maximums but deadlines, so nothing is held, and each event comes as soon as
+// the cooks and the minimums let it.
+pub fn deadline_trials(seed: u32) -> List<Trial> {
+  var rng = random.new(seed), trials = List<Trial>()
+  while trials.size < 16 {
+    var written = model.random_plan(edit rng)
+    written.togethers.clear()
+    for edit step in written.steps { step.duration.most = none }
+    for edit gap in written.gaps { gap.range.most = none }
+    soonest = model.earliest_times(written.event_count(), model.bounds_of(written)) else continue
+    for line in 100..103 {
+      later = rng.between(1, soonest.size - 1)
+      range = Range { least: 0, most: soonest[later] + rng.below(9) }
+      written.gaps.push(Gap { earlier: 0, later, range, line })
+    }
+
+    // No more steps are late than a line of the report has room for.
+    var work = written.steps.map(step => Int(step.duration.least))
+    for _ in 0..5 { work[rng.below(work.size)] += rng.below(25) }
+    trials.push(trial_of(written, work) else panic("the soonest times keep every deadline"))
   }
 
   trials
@@ -147,6 +172,17 @@ fn Trial.windows_under(self, bounds: [Bound]) -> List<Window> {
 }
 
 pub fn Trial.delay_of(self, step: Size) -> Int { @work[step] - @written.steps[step].duration.least }
+
+// Returns the soonest time of each event by the minimums alone, if one step needs `extra` seconds.
+pub fn Trial.soonest_with(self, step: Size, extra: Int) -> List<Int> {
+  var bounds = @bounds.filter(bound => not bound.is_maximum)
+  for index, work in @work {
+    seconds = if index == step { work + extra } else { work }
+    bounds.push(Bound { a: 2 * index + 2, b: 2 * index + 1, most: -seconds, line: 0 })
+  }
+
+  model.earliest_times(@written.event_count(), bounds) else panic("minimums can always be met")
+}
 
 // Returns whether this step's delay, with no other, is enough to move an event from its planned
 // time to its real one, if every wish of the timetable slides along.
