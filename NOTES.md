@@ -11,7 +11,7 @@
 5. Every limit that breaks is reported with the delay that broke it, and none is given up while the plan can still be saved without breaking rule 9.
 6. No cook is left waiting forever: every step is done, once, and every cook goes home.
 7. The same rehearsal gives the same timeline, however the threads take turns.
-8. A step that overruns its own longest time takes the blame for that alone.
+8. A step that overruns its own longest time is named for that, unless a minimum would have held it as long anyway. No earlier delay shares that blame.
 9. Food that's ready is never held past its longest time, unless a minimum makes it wait.
 10. `check` accepts every plan that `plan` prints, which has every ordered step once, and every limit of its dishes and tables.
 11. A later table never puts back the time when an earlier one can land.
@@ -27,7 +27,8 @@
 - An overcooked step waits only for cooks who are still working. So if it waits for a sauce, that sauce isn't held for a late steak. What follows it isn't held back for the wait that it was spared.
 - A step that an overcooked one would have waited for may run out of time. It's named and loses limits like any other, in the second that they have to go.
 - A limit may be given up for an overcooked step that isn't ready yet, if a minimum settles that step's end and leaves a late step no time. It goes in that second, since no delay can be seen coming, and waiting to find out could leave the food in its pan. If the overcooked step turns out later still, the limit may hold after all.
-- A delay that only worsens a limit that's already given up is shown in the timeline, but isn't blamed. So "It came to 1h" may stand under a delay of 31s.
+- A later delay is given in full, even if it began before the limit was given up, or only had food held for a few seconds. One that's only counted among a paragraph's earlier delays, in "and 2 more", may be named as a later one.
+- If a late sauce costs a steak its duration, the paragraph still lists the delays that had put the sauce back. The steak's own overrun is on the last line.
 - A window follows from the limits and the events so far, and not from the clock. So a sole that needs 5m, and hasn't been started, may be shown as free to end now. The dispatcher never uses such a time.
 - A step's delay is all the time that its cook needed beyond its shortest, even within its range.
 - The timetable aims each maximum at the bottom of its range. Where some can't all be there, they share the shortfall in proportion to their room, one circle at a time, so a few may give up more than they had to. Service may be planned to take longer than it strictly has to, right up to a deadline but never past it.

@@ -20,6 +20,12 @@ Build it with `stet build -o tmp/plates`, and then:
     At 11:35, a delay of 55s in plate-steak made the plan impossible.
       Gave up line 22: plate-steak.end is at most 20s after plate-sole.end. It came to 25s.
 
+A paragraph goes on to list any earlier delays that had used up the room. If its limit ended up broken, even a step's own duration, a last line names the delays that put the limit's late end further back after it was given up:
+
+      Later delays made it worse: 1h in steak.
+
+That line leaves out a delay that the paragraph has named already, or that a longer one hid. Each list has the five longest, and counts the rest. **A later delay can be missed,** since they're only traced back from the late end. Of two that put it back equally, just one is named. And now and then a delay is left out that only changed how long other food was held. The timeline's rows show every delay.
+
 `check` and `run` refuse an impossible plan, and print a circle of its limits that can't all hold.
 
 | Exit code | Meaning |
@@ -136,8 +142,9 @@ The proofs stop at the threads. That service ends is proved of the real dispatch
 - A limit is given up in the very second that the plan becomes impossible, and it's one of those that closed the late step's window. It couldn't have been kept by giving up only the others of that second.
 - A minimum that holds an overcooked step leads back to a cook who was still working, and not just to other food that was being held.
 - Every step that runs out of time is named, even if several do in one second.
-- A step that overruns its own longest time is blamed for that alone.
+- A step that overruns its own longest time is named for that, unless a minimum would have held it as long anyway, and no earlier delay shares that blame.
 - Which earlier delays any other breach names, and why a limit held after all. Those behind the first breach are enough to break a limit, which `run` makes sure of by rehearsing again with only them. For a later breach they're only traced back, which can miss one.
+- Which later delays made a limit worse. They're compared with a slow model on plans whose only maximums are deadlines. On others, it's only tested that each was still going on after the limit was given up.
 
 These are tested only on examples:
 - That `--delay` and `--seed` give each step the right time, and that the exit code is right.

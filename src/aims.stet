@@ -16,6 +16,8 @@ part proofs/aims
 pub type Aims {
   pub readonly times: List<Int>,
   pub readonly put_back_by: List<Size?>,  // by event: the late step that last moved it
+  // By event: on the way from that step, the last event that a maximum pulled along.
+  pub readonly pulled: List<Event?>,
   // By event: for the end of an overcooked step, the late step that it's waiting for.
   pub readonly waits_for: List<Size?>,
   pub readonly timetable: Timetable,
@@ -35,6 +37,7 @@ pub fn Aims.new(timetable: Timetable) -> Aims {
   Aims {
     times: timetable.times,
     put_back_by: nobody,
+    pulled: List<Event?>.filled(timetable.times.size, none),
     waits_for: nobody,
     timetable,
     frontier: Frontier.new(),
@@ -144,6 +147,13 @@ pub fn Aims.postpone(
     @put_back_by[move.event] = @waits_for[move.event] else match move.via {
       some(id) => @put_back_by[network.limits[id].from]
       none => step_of(move.event)
+    }
+
+    @pulled[move.event] = match move.via {
+      _ if @waits_for[move.event] is not none => none  // An overcooked step is never held.
+      some(id) if network.limits[id].is_maximum => move.event
+      some(id) => @pulled[network.limits[id].from]
+      none => none
     }
 
     moved.push(move.event)

@@ -26,6 +26,8 @@ fn ending_at(time: Int, ready: Int, breaches: List<Breach> = []) -> Timeline {
     times: [0, 0, time],
     ready_at: [ready],
     put_back_by: [],
+    pulled: [],
+    moved_after: [],
     anchors: [],
     happenings,
     overruns: [],

@@ -29,6 +29,7 @@ pub type Dispatcher {
   is_sliding: List<Bool>,  // by event: scratch space for `next_decision`
   ready_at: List<Int>,
   anchors: List<Event>,
+  moved_after: List<Size>,
   overcooked: List<Event> = [],  // the ends of the overcooked steps, while they're still to come
   happenings: List<Happening> = [],
   overruns: List<Overrun> = [],
@@ -62,6 +63,7 @@ pub fn Dispatcher.new(plan: Plan, network: Network, timetable: Timetable) -> Dis
     is_sliding: List.filled(network.event_count, false),
     ready_at: List.filled(plan.steps.size, not_ready),
     anchors: List<Event>.filled_by(network.event_count, event => event),
+    moved_after: List<Size>.filled(network.event_count, 0),
   }
 }
 
@@ -173,6 +175,8 @@ pub fn Dispatcher.finish(take self) -> Timeline {
     times: @aims.times,
     ready_at: take @ready_at,
     put_back_by: @aims.put_back_by,
+    pulled: @aims.pulled,
+    moved_after: take @moved_after,
     anchors: take @anchors,
     happenings: take @happenings,
     overruns: take @overruns,
@@ -206,6 +210,7 @@ fn Dispatcher.postpone(edit self, time: Int) -> List<Event> {
   claim never panics except [plus, minus]
 
   moved = @aims.postpone(@network, @windows, @working, time)
+  for event in moved { @moved_after[event] = @breaches.size }
   prove every index, breach in @breaches {
     timeline.is_forced(breach, @breaches[..index], @network.limits, @aims.times)
   } by {

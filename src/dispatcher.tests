@@ -287,7 +287,8 @@ test "jumping the clock changes nothing" (seed: u32) {
     ticked = rehearse(trial.written, trial.work, every_second: true) else panic("it was possible")
 
     // When two late steps put an event back equally, either may be named for it.
-    expect Timeline { ..ticked, put_back_by: trial.outcome.put_back_by } == trial.outcome
+    Timeline { put_back_by, pulled, .. } = trial.outcome
+    expect Timeline { ..ticked, put_back_by, pulled } == trial.outcome
     expect ticked.put_back_by.map(step => step is none)
       == trial.outcome.put_back_by.map(step => step is none)
   }

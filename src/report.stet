@@ -86,7 +86,9 @@ pub fn rehearsal(plan: Plan, network: Network, timeline: Timeline, missed: [Size
     if index == 0 { earlier.extend(missed) }
     if breach.is_of_own_duration(network.limits) { earlier.clear() }
     outcome = breach_text(plan, network, timeline, breach)
-    paragraphs.push((breach.time, overrun_text(plan, timeline, breach.overrun(), outcome, earlier)))
+    paragraph = overrun_text(plan, timeline, breach.overrun(), outcome, earlier)
+      + later_delays_text(plan, network, timeline, index, earlier)
+    paragraphs.push((breach.time, paragraph))
   }
 
   for overrun in spared {
@@ -138,7 +140,7 @@ fn overrun_text(
   delay = as_length(delay_of(plan, timeline, overrun.late_step))
   "\nAt {as_clock(overrun.time)}, a delay of {delay} in {name} made the plan impossible.\n"
     + "  {outcome}.\n"
-    + earlier_delays_text(plan, timeline, earlier)
+    + delays_text(plan, timeline, "Earlier delays had put it back", earlier)
 }
 
 fn breach_text(plan: Plan, network: Network, timeline: Timeline, breach: Breach) -> Text {
@@ -161,16 +163,36 @@ fn why_it_held(timeline: Timeline, breach: Breach, limit: Limit) -> Str {
   if is_another_delay { "Another delay" } else { "Giving up another limit" }
 }
 
-// Late in a long service there can be hundreds, so this names the longest. The timeline has all.
-fn earlier_delays_text(plan: Plan, timeline: Timeline, earlier: [Size]) -> Text {
-  if earlier.is_empty() { return "" }
-  steps = earlier.sorted_by(step => -delay_of(plan, timeline, step))
-  var names = steps.first_items(most_delays_named).map(step => {
+// Returns the last line for the breach at `index`, whose paragraph lists these `earlier` delays.
+fn later_delays_text(
+  plan: Plan,
+  network: Network,
+  timeline: Timeline,
+  index: Size,
+  earlier: [Size],
+) -> Text {
+  breach = timeline.breaches[index]
+  limit = network.limits[breach.limit]
+  if verify.keeps(limit, timeline.times) { return "" }
+  var later = timeline.later_delays(index, late_end: limit.from)
+  named = longest_delays(plan, timeline, earlier) + [breach.late_step]
+  later.retain(step => not named.has(step))
+  delays_text(plan, timeline, "Later delays made it worse", later)
+}
+
+fn delays_text(plan: Plan, timeline: Timeline, heading: Str, steps: [Size]) -> Text {
+  if steps.is_empty() { return "" }
+  var names = longest_delays(plan, timeline, steps).map(step => {
     "{as_length(delay_of(plan, timeline, step))} in {plan.steps[step].name}"
   })
 
   if steps.size > names.size { names.push("and {steps.size - names.size} more") }
-  "  Earlier delays had put it back: {names.join(", ")}.\n"
+  "  {heading}: {names.join(", ")}.\n"
+}
+
+// Late in a long service there can be hundreds, so a line names the longest. The timeline has all.
+fn longest_delays(plan: Plan, timeline: Timeline, steps: [Size]) -> List<Size> {
+  copy steps.sorted_by(step => -delay_of(plan, timeline, step)).first_items(most_delays_named)
 }
 
 // Returns how much longer than its shortest time a step's cook needed.

@@ -106,6 +106,7 @@ test "two delays that run out of time in the same second are both named" {
   expect text.ends_with("""
     At 4:30, a delay of 31s in steak made the plan impossible.
       Gave up line 8: plate.end is at most 5m after service. It came to 1h4m30s.
+      Later delays made it worse: 1h in sauce.
 
     At 4:30, a delay of 1h in sauce made the plan impossible.
       No further limit had to be given up.
@@ -206,6 +207,81 @@ test "of many earlier delays, only the longest are named" {
   steps = List.filled_by(8, index => "step s{index} 1s..\n").join("")
   text = report_of("cook a\n{steps}gap service -> s7.end ..36s", [2, 3, 4, 5, 6, 7, 8, 2])
   expect text.ends_with("7s in s6, 6s in s5, 5s in s4, 4s in s3, 3s in s2, and 2 more.\n")
+}
+
+test "a later delay is named though what followed it was then held for another" {
+  text = """
+    cook grill
+      step steak 20s..
+    cook fish
+      step scale 5s..
+      step fillet 5s..
+      step sole 5s..10s
+      step wipe 5s..
+    together 1h steak sole
+    gap service -> wipe.end ..30s
+    """
+  expect report_of(text, [300, 20, 65, 5, 5]).ends_with("""
+    At 0:15, a delay of 15s in scale made the plan impossible.
+      Gave up line 9: wipe.end is at most 30s after service. It came to 1m40s.
+      Later delays made it worse: 4m40s in steak, 1m in fillet.
+
+    """)
+}
+
+test "a step that's still late isn't named if it put nothing back after the limit was given up" {
+  text = """
+    cook grill
+      step steak 20s..
+    cook fish
+      step sole 20s..25s
+      step wipe 5s..
+      step stack 5s..
+    cook sauces
+      step sauce 20s..
+    together 1h steak sole
+    gap sauce -> stack
+    gap service -> stack.end ..45s
+    """
+  expect report_of(text, [300, 20, 60, 5, 50]).contains("""
+    At 0:40, a delay of 30s in sauce made the plan impossible.
+      Gave up line 11: stack.end is at most 45s after service. It came to 1m30s.
+      Later delays made it worse: 55s in wipe.
+
+    """)
+}
+
+test "an overcooked step that's ready just as its window closes shares no blame" {
+  text = """
+    cook cook0
+    step step1 2s..5s
+    cook cook1
+    step step2 1s..17s
+    step step3 1s..2s
+    cook cook2
+    step step4 1s..4s
+    step step5 4s..13s
+    cook cook3
+    step step6 1s..6s
+    cook cook4
+    step step7 1s..4s
+    step step8 1s..5s
+    gap service -> step1.end 1s..21s
+    gap step3.start -> step3.start 0s..4s
+    gap step8.start -> step7.end 0s..
+    gap step6.start -> step4.start 0s..3s
+    gap step1.start -> step4.end 0s..
+    gap step7.start -> step4.end 2s..3s
+    gap step3.end -> step5.end 6s..10s
+    gap step2.start -> step8.start 1s..7s
+    gap step4.start -> step7.end 3s..6s
+    gap step7.end -> step5.start 1s..5s
+    together 8s step5 step1
+    together 9s step6 step8 step2 step1
+    together 23s step8 step6 step3 step4 step7 step5
+    """
+  expect report_of(text, [8, 24, 2, 13, 26, 1, 1, 15])
+    .contains("step8.end is at most 5s after step8.start. It came to 15s.\n\n")
 }
 
 test "a report names the late step and the line of every breach" (seed: u32) {

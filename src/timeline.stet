@@ -39,6 +39,8 @@ pub data Timeline {
   times: List<Int>,          // by event
   ready_at: List<Int>,       // by step: when its cook was done, though it may have been held longer
   put_back_by: List<Size?>,  // by event: the late step that last moved it
+  pulled: List<Event?>,      // by event: the last that a maximum pulled, on the way from that step
+  moved_after: List<Size>,   // by event: how many breaches there had been when it last moved
   // By event: the past event that kept it from sliding any later, or itself if it still had room.
   anchors: List<Event>,
   happenings: List<Happening>,
@@ -76,6 +78,24 @@ fn Timeline.delays_behind(self, event: Event) -> List<(Size, Int)> {
   }
 
   delays
+}
+
+// Returns the steps whose delays put an event further back after the breach at `index`, latest
+// first. Only the last step to move an event counts, since it hid the others.
+pub fn Timeline.later_delays(self, index: Size, late_end: Event) -> List<Size> {
+  var steps = Set<Size>(), visited = Set<Event>(), to_visit: List<Event> = [late_end]
+  while to_visit.pop() is some(event) {
+    if @moved_after[event] <= index or visited.has(event) { continue }
+    visited.add(event)
+    step = @put_back_by[event] else panic("the event has moved")
+    steps.add(step)
+
+    // What was held to the end of its window is also as late as that window's anchor made it.
+    if @pulled[event] is some(held) and @anchors[held] != held { to_visit.push(@anchors[held]) }
+    to_visit.push(start_of(step))
+  }
+
+  steps.keys()
 }
 
 // Says that no limit was given up while the plan could still be saved.
