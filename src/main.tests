@@ -1034,6 +1034,83 @@ test "orders with no tables are refused under a promise too" with scenarios {
   })
 }
 
+test "a table that's sure to be late gets its deadline when it can land" with scenarios {
+  text = """
+    dish steak
+      cook grill
+        step sear 4m..
+        step plate 30s..1m
+      gap sear -> plate 5m..8m
+    table t4 at 12m together 20s steak
+    """
+  stdout = """
+    cook grill
+      step t4/steak/sear 4m..
+      step t4/steak/plate 30s..1m
+
+    # t4 can land at 21:30, and is due at 21:00
+    gap service -> t4/steak/sear 12m..
+    gap t4/steak/sear -> t4/steak/plate 5m..8m
+    gap service -> t4/steak/plate.end ..21m30s
+
+    """
+  stderr =
+    "plates: tonight: line 6: t4 will be late: it's due at 21:00, but can't land until 21:30\n"
+  with_tool(() => {
+    scenarios.write_file("tonight", text)
+    expect run_command("plan tonight --promise 9m") == CommandResult { stdout, stderr }
+    expect run_command(each("check -", "run -"), input: stdout).exit_code == 0
+    rehearsal = run_command("run - --delay t4/steak/sear=1h", input: stdout)
+    expect rehearsal.exit_code == 1
+    expect rehearsal.stdout.contains("a delay of 1h in t4/steak/sear made the plan impossible")
+  })
+}
+
+test "all of a late table's plates get that deadline, even one that could be ready" with scenarios {
+  text = """
+    dish steak
+      cook grill
+        step sear 4m..
+        step plate 30s..1m
+      gap sear -> plate 5m..8m
+    dish salad
+      cook garnish
+        step plate 1m..2m
+    table t1 at 0 together 20s steak
+    table t2 at 1m together 20m salad steak
+    """
+  stdout = """
+    cook grill
+      step t1/steak/sear 4m..
+      step t2/steak/sear 4m..
+      step t1/steak/plate 30s..1m
+      step t2/steak/plate 30s..1m
+    cook garnish
+      step t2/salad/plate 1m..2m
+
+    # t1 can land at 9:30, and is due at 9:30
+    gap service -> t1/steak/sear 0..
+    gap t1/steak/sear -> t1/steak/plate 5m..8m
+    gap service -> t1/steak/plate.end ..9m30s
+
+    # t2 can land at 13:30, and is due at 10:30
+    gap service -> t2/salad/plate 1m..
+    gap service -> t2/steak/sear 1m..
+    gap t2/steak/sear -> t2/steak/plate 5m..8m
+    together 20m t2/salad/plate t2/steak/plate
+    gap service -> t2/salad/plate.end ..13m30s
+    gap service -> t2/steak/plate.end ..13m30s
+
+    """
+  stderr =
+    "plates: tonight: line 10: t2 will be late: it's due at 10:30, but can't land until 13:30\n"
+  with_tool(() => {
+    scenarios.write_file("tonight", text)
+    expect run_command("plan tonight --promise 570s") == CommandResult { stdout, stderr }
+    expect run_command(each("check -", "run -"), input: stdout).exit_code == 0
+  })
+}
+
 test "a table that can't land by its due time is named, and gets no deadlines" with scenarios {
   text = """
     dish braise
