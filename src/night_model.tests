@@ -178,8 +178,9 @@ pub fn Evening.printed(self, night: Fitted, promise: Int? = none) -> Text {
 
     plates = party.dishes.map(number => "{party.name}/d{number}/plate")
     if plates.size > 1 { limits.push("together {party.together}s {plates.join(" ")}") }
-    if due is some(time) and landing <= time {
-      for plate in plates { limits.push("gap service -> {plate}.end ..{length(time)}") }
+    if due is some(time) {
+      deadline = if landing <= time { time } else { landing }
+      for plate in plates { limits.push("gap service -> {plate}.end ..{length(deadline)}") }
     }
   }
 

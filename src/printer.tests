@@ -1,6 +1,8 @@
 import random
 import ./model
+import ./network
 import ./night_model
+import ./unthreaded
 
 fn printed(text: Str, promise: Seconds? = none) -> Text {
   read_orders = orders.parse(text)
@@ -25,13 +27,39 @@ fn close_promises(evening: night_model.Evening, night: night_model.Fitted) -> Li
   promises
 }
 
-test "a promise adds due times, and deadlines for the tables that can meet them" (seed: u32) {
+test "a promise adds each table's due time and deadlines" (seed: u32) {
   var rng = random.new(seed)
   evening = night_model.random_evening(edit rng, party_count: 3, most_steps: 5)
   expected = evening.fitted()
   if expected.refused is not none { return }
   for promise in close_promises(evening, expected) {
     expect printed(evening.text(), promise) == evening.printed(expected, promise)
+  }
+}
+
+test "no rehearsal serves a table later than it had to without naming a delay" (seed: u32) {
+  var rng = random.new(seed)
+  evening = night_model.random_evening(edit rng, party_count: 3, most_steps: 5)
+  night = evening.fitted()
+  if night.refused is not none { return }
+  for promise in close_promises(evening, night) {
+    written = parser.parse(printed(evening.text(), promise))
+    compiled = network.compile(written)
+    work = written.steps.map(step => step.duration.least + [0, 0, 1, 60][rng.below(4)])
+    outcome = unthreaded.rehearse(written, work) else panic("check accepts every printed plan")
+    for index, party in evening.parties.sorted_by(party => party.at) {
+      for number, step in written.steps {
+        if not step.name.starts_with("{party.name}/") or not step.name.ends_with("/plate") {
+          continue
+        }
+
+        end = 2 * number + 2
+        if outcome.times[end] <= max(party.at + promise, night.landings[index]) { continue }
+        expect outcome.breaches.any(breach => {
+          compiled.limits[breach.limit].from == end and compiled.limits[breach.limit].to == 0
+        })
+      }
+    }
   }
 }
 
