@@ -1,7 +1,7 @@
 # Notes
 
 ## Open questions about the spec
-- **What should `--promise` do for a table that can't land by the time that it's due?** Its deadlines would make `check` refuse the whole plan, against rule 10. Refusing the table would break rule 12, and moving it up would break rule 14. Here it gets no deadlines, and `plan` says so on standard error and exits with 0. So a rehearsal doesn't say that this table was late.
+None.
 
 ## Rules that always hold
 1. No step starts before its prerequisites, however late the kitchen runs.
@@ -54,6 +54,6 @@
 - A table's line needs its `together` time even if it has one dish.
 - Of several mistakes, the one reported is in the first dish or table that has any. A dish with no `plate` is a mistake on its `dish` line.
 - A dish can't mention `service` as a step or in a gap, but a cook, a dish or a table may have that name. A dish and a table may share a name.
-- With `--promise`, a table is due at its `at` time plus the promise. Its comment says when, and each of its plates gets a deadline then.
-- Rule 10 comes before the promise. A table gets no deadlines if it can't land by the time that it's due, even for a plate that could be ready, or if it's due after 1,000,000,000 s, which no plan can state.
+- With `--promise`, a table is due at its `at` time plus the promise. Its comment says when, and each of its plates gets a deadline then, or when the table can land if that's later. That goes even for a plate that could be ready sooner.
+- Rule 10 comes before the promise. A table gets no deadlines if they'd be after 1,000,000,000 s, which no plan can state. Its warning gives the two times if it can't land by the time that it's due, and otherwise says that it's due too late to state.
 - A promise that can't be read is refused before the orders are read.

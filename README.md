@@ -84,11 +84,11 @@ With `--promise TIME`, before or after ORDERS, each table is *due* at its `at` t
 
 These are ordinary limits, so `run` names a delay that breaks one. The promise never changes a cook's sequence, or when a table can land. A TIME that can't be read is refused before the orders are read.
 
-**A table that can't land by the time that it's due gets no deadlines,** since `check` and `run` would refuse the whole plan. So a rehearsal won't say that it was late. `plan` still prints the plan and exits with 0, and names each such table on standard error. With `--promise 9m`:
+**A table that can't land by the time that it's due gets its deadlines at the time when it can land,** since `check` and `run` would refuse the whole plan for earlier ones. So a rehearsal names only the delays that make such a table later still, and otherwise says that it kept every limit. Its comment has both times. `plan` exits with 0, and names each such table on standard error. With `--promise 9m`:
 
-    plates: tonight: line 6: t4 gets no deadline: it's due at 21:00, but can't land until 21:30
+    plates: tonight: line 6: t4 will be late: it's due at 21:00, but can't land until 21:30
 
-The same goes for a table that's due after 1,000,000,000 s, the largest time that a plan can state.
+If a table's deadlines would be after 1,000,000,000 s, the largest time that a plan can state, it gets none, and the warning says "gets no deadline".
 
 ### What makes it slow
 
@@ -156,5 +156,5 @@ These are tested only on examples:
 - Each table lands as soon as it could, and ties go by the rule.
 - A table is refused only if no sequence could serve it.
 - The printed plan has every ordered step once, every limit of its dishes and tables, and the right time in each comment.
-- A promise adds the right due times, and a deadline for each plate of just the tables that can meet it. It changes no cook's sequence, and no time when a table can land.
-- Reading the orders and the promise, which refusal comes first, and the warning for a table with no deadlines, are tested only on examples.
+- A promise adds the right due times, and the right deadline for each plate. It changes no cook's sequence, and no time when a table can land. A rehearsal reports each plate that ends after its table was due and could have landed.
+- Reading the orders and the promise, which refusal comes first, and the warnings for a table that's late or has no deadlines, are tested only on examples.

@@ -3,31 +3,29 @@ import ./fitter { Night }
 import ./orders { Orders, Table }
 import ./seconds { Seconds, as_clock, max_seconds }
 
-// `check` would refuse the whole plan for a deadline that can't be met, or that's too large to
-// read. So a table that's due at such a time gets none.
-pub type Deadline = at(Seconds) | too_soon | too_large
-
 pub fn due(party: Table, promise: Seconds) -> Int { party.at.seconds + promise }
 
-pub fn for_table(party: Table, promise: Seconds, landing: Int) -> Deadline {
-  time = due(party, promise)
-  if time < landing { return :too_soon }
-  :at(Seconds.of(time) else return :too_large)
+// `check` would refuse the whole plan for a deadline that can't be met, or that's too large to
+// read. So a deadline is never before the landing, and is none if a plan can't state it.
+pub fn for_table(party: Table, promise: Seconds, landing: Int) -> Seconds? {
+  Seconds.of(max(due(party, promise), landing))
 }
 
-// Names each table that gets no deadlines, since a rehearsal will never say that it was late.
+// Names each table whose deadlines don't hold it to the promise.
 pub fn warnings(orders: Orders, night: Night, promise: Seconds) -> List<Text> {
   var lines = List<Text>()
   for index, party in orders.tables {
-    landing = night.landings[index]
-    reason = match for_table(party, promise, landing) {
-      :at(_) => continue
-      :too_soon =>
-        "it's due at {as_clock(due(party, promise))}, but can't land until {as_clock(landing)}"
-      :too_large => "it's due after {max_seconds}s, which a plan can't state"
+    (time, landing) = (due(party, promise), night.landings[index])
+    deadline = for_table(party, promise, landing)
+    if deadline == time { continue }
+    problem = if deadline is none { "gets no deadline" } else { "will be late" }
+    reason = if time < landing {
+      "it's due at {as_clock(time)}, but can't land until {as_clock(landing)}"
+    } else {
+      "it's due after {max_seconds}s, which a plan can't state"
     }
 
-    lines.push("line {party.line}: {party.name} gets no deadline: {reason}")
+    lines.push("line {party.line}: {party.name} {problem}: {reason}")
   }
 
   lines

@@ -1111,7 +1111,7 @@ test "all of a late table's plates get that deadline, even one that could be rea
   })
 }
 
-test "a table that can't land by its due time is named, and gets no deadlines" with scenarios {
+test "only a table that can't land by its due time is called late" with scenarios {
   text = """
     dish braise
       cook stove
@@ -1139,13 +1139,15 @@ test "a table that can't land by its due time is named, and gets no deadlines" w
     gap service -> t2/soup/plate 1m..
     gap service -> t2/braise/plate 1m..
     together 20m t2/soup/plate t2/braise/plate
+    gap service -> t2/soup/plate.end ..20m
+    gap service -> t2/braise/plate.end ..20m
 
     # t3 can land at 2:30, and is due at 12:00
     gap service -> t3/soup/plate 2m..
     gap service -> t3/soup/plate.end ..12m
 
     """
-  stderr = "plates: -: line 8: t2 gets no deadline: it's due at 11:00, but can't land until 20:00\n"
+  stderr = "plates: -: line 8: t2 will be late: it's due at 11:00, but can't land until 20:00\n"
   with_tool(() => {
     expect run_command("plan - --promise 10m", input: text) == CommandResult { stdout, stderr }
     expect run_command(each("check -", "run -"), input: stdout).exit_code == 0
@@ -1155,7 +1157,7 @@ test "a table that can't land by its due time is named, and gets no deadlines" w
 test "a promise of no time is read, though no table can meet it" with scenarios {
   with_tool(() => {
     expect run_command("plan - --promise 0", input: one_steak).stderr
-      == "plates: -: line 6: t4 gets no deadline: it's due at 12:00, but can't land until 21:30\n"
+      == "plates: -: line 6: t4 will be late: it's due at 12:00, but can't land until 21:30\n"
   })
 }
 
@@ -1165,6 +1167,18 @@ test "a table that's due later than a plan can state is named too" with scenario
     expect answer.exit_code == 0 and answer.stdout.contains(", and is due at 277777:58:40\n")
     expect answer.stderr
       == "plates: -: line 6: t4 gets no deadline: it's due after 1000000000s, which a plan can't state\n"
+    expect run_command("check -", input: answer.stdout).exit_code == 0
+  })
+}
+
+test "a late table gets no deadline if it lands later than a plan can state" with scenarios {
+  with_tool(() => {
+    text = one_steak.replace("at 12m", "at 999999999s")
+    answer = run_command("plan - --promise 0", input: text)
+    expect answer.exit_code == 0 and not answer.stdout.contains("plate.end")
+    expect answer.stderr
+      == "plates: -: line 6: t4 gets no deadline: "
+        + "it's due at 277777:46:39, but can't land until 277777:56:09\n"
     expect run_command("check -", input: answer.stdout).exit_code == 0
   })
 }

@@ -180,7 +180,9 @@ pub fn Evening.printed(self, night: Fitted, promise: Int? = none) -> Text {
     if plates.size > 1 { limits.push("together {party.together}s {plates.join(" ")}") }
     if due is some(time) {
       deadline = if landing <= time { time } else { landing }
-      for plate in plates { limits.push("gap service -> {plate}.end ..{length(deadline)}") }
+      for plate in plates {
+        limits.push("gap service -> {plate}.end ..{length(deadline)}")
+      }
     }
   }
 

@@ -37,9 +37,9 @@ fn write_out(orders: Orders, night: Night, promise: Seconds?) -> Text {
       text.add("together {party.together.as_written} {plates_of(orders, party).join(" ")}\n")
     }
 
-    if promise is some(wait) and deadlines.for_table(party, wait, landing) is :at(due) {
+    if promise is some(wait) and deadlines.for_table(party, wait, landing) is some(deadline) {
       for plate in plates_of(orders, party) {
-        text.add("gap service -> {plate}.end ..{as_length(due)}\n")
+        text.add("gap service -> {plate}.end ..{as_length(deadline)}\n")
       }
     }
   }

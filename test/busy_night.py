@@ -34,6 +34,10 @@ def seconds(clock):
     return sum(int(part) * 60**power for power, part in enumerate(reversed(clock.split(":"))))
 
 
+def length(time):
+    return sum(int(count) * 60 ** "smh".index(unit) for count, unit in re.findall(r"(\d+)(.)", time))
+
+
 def landings(plan):
     return {name: seconds(clock) for name, clock in re.findall(r"# (\w+) can land at ([\d:]+)", plan)}
 
@@ -76,9 +80,9 @@ for seed, (chance_of_maximum, pace) in enumerate(itertools.product([0, 0.5, 1], 
         promised = plates("plan", "\n".join(lines), "--promise", f"{promise}s")
         assert re.sub(r", and is due .+|gap service -> \S+\.end .+\n", "", promised) == plan
         assert checked_landings(promised, ordered) == landings(plan)
-        assert re.findall(r"gap service -> (\S+)/plate\.end", promised) == [
-            f"{table}/{name}"
-            for table, dishes in ordered.items()
+        deadlines = re.findall(r"gap service -> (\S+)/plate\.end \.\.(.+)", promised)
+        assert [(plate, length(time)) for plate, time in deadlines] == [
+            (f"{table}/{name}", n * pace + max(promise, waits[table]))
+            for n, (table, dishes) in enumerate(ordered.items())
             for name in dishes
-            if waits[table] <= promise
         ]
