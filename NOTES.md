@@ -32,6 +32,7 @@ None.
 - A window follows from the limits and the events so far, and not from the clock. So a sole that needs 5m, and hasn't been started, may be shown as free to end now. The dispatcher never uses such a time.
 - A step's delay is all the time that its cook needed beyond its shortest, even within its range.
 - The timetable aims each maximum at the bottom of its range. Where some can't all be there, they share the shortfall in proportion to their room, one circle at a time, so a few may give up more than they had to. Service may be planned to take longer than it strictly has to, right up to a deadline but never past it.
+- For a `together` of more than 50 plates, the timetable and a refusal's circle use only the pairs from each cook's first plate to each cook's last, which imply the rest. A rehearsal still keeps, or reports, every pair.
 - No event is brought forward. After a limit is given up, windows may close later, but none opens earlier.
 - Of the limits that close a late step's window, the one given up is the gap or `together` nearest the past. A duration goes only if there's no such limit, since food should wait rather than overcook. In any one second, durations go first, and no limit goes that the others would have spared.
 - A limit that's given up stays so, and counts for exit code 1, even if it holds after all. The report credits another delay if a different step, still cooking at the time, put back the event that the limit counts from. Otherwise it credits giving up another limit.

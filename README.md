@@ -109,7 +109,12 @@ When a step runs late, the steps tied to it slide too, and one that's ready is h
 
 A step whose duration was given up is overcooked. It ends as soon as it's ready and has had its longest time, unless a minimum that leads to its end makes it wait. A late step that it would have waited for then runs out of time, and is named.
 
-A service of 280 steps takes about 10 ms. A delay touches everything that it puts back, so 10,000 steps that are nearly all late take about 7 s, up to twice that if a limit breaks, and up to four times if thousands are overcooked. A `together` line makes a limit for each pair of its plates: 200 take a fraction of a second, and 1,000 can take a minute. With `together 0s`, one long delay breaks nearly every pair, which takes 1 s for 100 plates and 15 s for 200. So do plates that are overcooked and come off one by one.
+A service of 280 steps takes about 10 ms. A delay touches everything that it puts back, so 10,000 steps that are nearly all late take about 7 s, up to twice that if a limit breaks, and up to four times if thousands are overcooked.
+
+A `together` line makes a limit for each pair of its plates.
+- From a few cooks, 600 plates take under a second to check or to run, and 1,000 take up to 3 s. 2,000 take about 10 s to check.
+- **Many cooks who each have several of its plates are slow.** With two each, 50 cooks take under a second, 100 take about 8 s, and 150 nearly a minute.
+- A rehearsal gives up its pairs one at a time. With `together 0s`, one long delay breaks nearly every pair, which takes 1 s for 100 plates and 15 s for 200. So do plates that are overcooked and come off one by one. At a banquet of 600, a long delay can take 20 s, and `--seed`, which makes nearly every step late, can take a minute.
 
 ## What's proved, checked and tested
 

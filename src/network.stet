@@ -18,6 +18,7 @@ pub data Limit {
   is_maximum: Bool,
   source: Source,
   line: Size,
+  is_spare: Bool = false,  // Other limits imply this one, and the solver is to leave it out.
 } where wish >= offset
 
 // Returns whether this limits how long food waits, and not how long it cooks.
@@ -154,8 +155,13 @@ fn limits_of(plan: Plan) -> List<Limit> {
   limits
 }
 
+// Leaving limits out changes which wishes give way, and so can move planned times. Up to this many
+// plates, the solver is quick without that.
+const most_plates_solved_in_full = 50
+
 // Each pair of plates gets a limit. But a cook's plates land in order, so it's enough to wish that
-// each cook's last is close to each cook's first. That spares the solver most of its circles.
+// each cook's last is close to each cook's first. Those outer pairs imply the rest, which at a
+// banquet would cost the solver a circle or more each.
 fn add_together(edit limits: List<Limit>, plan: Plan, together: Together) {
   claim (old limits).is_prefix_of(limits)
   claim every timing: Timing {
@@ -169,6 +175,7 @@ fn add_together(edit limits: List<Limit>, plan: Plan, together: Together) {
 
   steps = together.steps.sorted()
   cooks = steps.map(step => plan.steps[step].cook)
+  is_banquet = steps.size > most_plates_solved_in_full
   for i, earlier in steps {
     invariant every timing: Timing {
       timing.keeps_limits(limits)
@@ -191,9 +198,9 @@ fn add_together(edit limits: List<Limit>, plan: Plan, together: Together) {
       if i == j { continue }
       is_outer_pair = cooks.get(i - 1) != cooks[i] and cooks.get(j + 1) != cooks[j]
       wish = if is_outer_pair { 0 } else { together.spread }
-      limits.push(
+      limit =
         maximum(end_of(earlier), end_of(later), together.spread, wish, :together, together.line)
-      )
+      limits.push(Limit { ..limit, is_spare: is_banquet and not is_outer_pair })
     }
   }
 }

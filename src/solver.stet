@@ -55,6 +55,7 @@ pub fn solve(network: Network) -> Outcome {
 type Solver {
   times: List<Int>,  // These keep the wish of each limit that has been added.
   wishes: List<Int>,
+  added: List<List<LimitId>>,  // by event: the limits from it that have been added
   moved_by: List<LimitId>,
   old_times: List<(Event, Int)> = [],
   frontier: Frontier = Frontier.new(),
@@ -64,10 +65,12 @@ fn search(network: Network) -> Outcome {
   var solver = Solver {
     times: List.filled(network.event_count, 0),
     wishes: network.limits.map(limit => limit.wish),
+    added: List.filled(network.event_count, List<LimitId>()),
     moved_by: List<LimitId>.filled(network.event_count, 0),
   }
 
-  for id in 0..network.limits.size {
+  for id, limit in network.limits {
+    if limit.is_spare { continue }
     while solver.add(network, id) is some(circle) {
       if not solver.give_way(network, circle) { return :impossible(circle) }
     }
@@ -92,11 +95,10 @@ fn Solver.add(edit self, network: Network, newest: LimitId) -> List<LimitId>? {
 
     @old_times.push((move.event, @times[move.event]))
     @times[move.event] = move.time
-    for id in network.limits_from(move.event) {
-      if id < newest { @follow(network, id) }
-    }
+    for at in 0..@added[move.event].size { @follow(network, @added[move.event][at]) }
   }
 
+  @added[network.limits[newest].from].push(newest)
   none
 }
 
