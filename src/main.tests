@@ -731,6 +731,45 @@ test "a table goes after an earlier one that it would put back" with scenarios {
   expect_plan(text, expected)
 }
 
+const untied_steak = """
+  dish steak
+    cook grill
+      step sear 4m..6m
+      step carve 45s..1m
+    cook sauces
+      step sauce 10s..1m
+    cook pass
+      step plate 20s..1m
+    gap sear -> carve 5m..8m
+    gap sauce -> plate ..2m
+  table t1 at 0 together 20s steak
+  """
+
+test "a cook that nothing ties to the plate gets a warning" with scenarios {
+  stdout = """
+    cook grill
+      step t1/steak/sear 4m..6m
+      step t1/steak/carve 45s..1m
+    cook sauces
+      step t1/steak/sauce 10s..1m
+    cook pass
+      step t1/steak/plate 20s..1m
+
+    # t1 can land at 0:30
+    gap service -> t1/steak/sear 0..
+    gap service -> t1/steak/sauce 0..
+    gap service -> t1/steak/plate 0..
+    gap t1/steak/sear -> t1/steak/carve 5m..8m
+    gap t1/steak/sauce -> t1/steak/plate ..2m
+
+    """
+  stderr = "plates: tonight: line 3: nothing ties sear to the plate of steak\n"
+  with_tool(() => {
+    scenarios.write_file("tonight", untied_steak)
+    expect run_command("plan tonight") == CommandResult { stdout, stderr }
+  })
+}
+
 fn expect_refusal(text: Str, exit_code: u8, stderr: Str) {
   with_tool(() => {
     scenarios.write_file("tonight", text)
