@@ -1,5 +1,7 @@
 // These tests run the real main on a simulated machine.
+import random
 import server/scenarios { CommandResult, run_command, start_command }
+import ./night_model
 
 const table4: [u8] = embed "../examples/table4.plan"
 
@@ -767,6 +769,21 @@ test "a cook that nothing ties to the plate gets a warning" with scenarios {
   with_tool(() => {
     scenarios.write_file("tonight", untied_steak)
     expect run_command("plan tonight") == CommandResult { stdout, stderr }
+  })
+}
+
+test "just the cooks who aren't tied to an ordered plate get warnings" (seed: u32) with scenarios {
+  var rng = random.new(seed)
+  menu = List.filled_by(4, _ => night_model.loose_dish(edit rng))
+  parties = List.filled_by(3, index => {
+    night_model.Party { name: "t{index}", at: 0, together: 999, dishes: [rng.below(4)] }
+  })
+
+  evening = night_model.Evening { menu, parties }
+  with_tool(() => {
+    answer = run_command("plan -", input: evening.text())
+    expect answer.exit_code == 0
+    expect answer.stderr == evening.untied_warnings().map(line => "plates: -: {line}\n").join("")
   })
 }
 

@@ -197,6 +197,66 @@ pub fn Evening.printed(self, night: Fitted, promise: Int? = none) -> Text {
   (lines + limits).join("\n") + "\n"
 }
 
+// Makes a dish with up to 6 cooks, whose limits are so loose that it's always possible.
+pub fn loose_dish(edit rng: random.Rng) -> Plan {
+  var dish = Plan {}
+  for cook in 0..rng.between(1, 6) {
+    step_count = rng.between(if cook == 0 { 1 } else { 0 }, 2)
+    dish.cooks.push(Cook { name: "c{cook}", first_step: dish.steps.size, step_count })
+    for _ in 0..step_count {
+      duration = Range { least: 1, most: none }
+      dish.steps.push(Step { name: "s{dish.steps.size}", cook, duration, line: 0 })
+    }
+  }
+
+  steps = List<Size>.filled_by(dish.steps.size, step => step)
+  dish.steps[rng.below(steps.size)].name = "plate"
+  for _ in 0..rng.below(4) {
+    events = List.filled_by(2, _ => rng.between(1, 2 * steps.size)).sorted()
+    range = Range { least: 0, most: none }
+    dish.gaps.push(Gap { earlier: events[0], later: events[1], range, line: 0 })
+  }
+
+  if steps.size > 2 and rng.chance(0.5) {
+    dish.togethers.push(Together { steps: rng.sample(steps, rng.between(2, 3)), spread: 99, line: 0 })
+  }
+
+  dish
+}
+
+// Returns a warning for each cook of an ordered dish who isn't tied to its plate, by line.
+pub fn Evening.untied_warnings(self) -> List<Text> {
+  var warnings = List<Text>(), heading_line = @parties.size + 1
+  for number, made in @menu {
+    (text, dish) = model.written_out(made)
+    is_ordered = @parties.any(party => party.dishes.has(number))
+    tied = tied_to_plate(dish)
+    for cook in dish.cooks {
+      if not is_ordered or cook.step_count == 0 or tied.has(cook.first_step) { continue }
+      Step { name, line, .. } = dish.steps[cook.first_step]
+      warnings.push("line {heading_line + line}: nothing ties {name} to the plate of d{number}")
+    }
+
+    heading_line += 1 + text.lines().size
+  }
+
+  warnings
+}
+
+// Every bound ties the steps at its two ends, unless it counts from service.
+fn tied_to_plate(dish: Plan) -> Set<Int> {
+  var tied = Set<Int>()
+  tied.add(dish.steps.find_where(step => step.name == "plate") else panic("it has a plate"))
+  for _ in dish.steps {
+    for bound in model.bounds_of(dish).filter(bound => bound.b != 0) {
+      ends = [(bound.a - 1) / 2, (bound.b - 1) / 2]
+      if ends.any(step => tied.has(step)) { tied.extend(ends) }
+    }
+  }
+
+  tied
+}
+
 fn clock(time: Int) -> Text { "{time / 60}:{(time % 60).zero_pad(2)}" }
 
 fn length(time: Int) -> Text {
