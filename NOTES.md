@@ -55,6 +55,7 @@ None.
 - A table's line needs its `together` time even if it has one dish.
 - Of several mistakes, the one reported is in the first dish or table that has any. A dish with no `plate` is a mistake on its `dish` line.
 - A dish can't mention `service` as a step or in a gap, but a cook, a dish or a table may have that name. A dish and a table may share a name.
+- A cook with no steps in a dish gets no warning for it. A `gap` ties its steps whichever way it points, and whatever its range. Sharing a cook with another dish ties nothing.
 - With `--promise`, a table is due at its `at` time plus the promise. Its comment says when, and each of its plates gets a deadline then, or when the table can land if that's later. That goes even for a plate that could be ready sooner.
 - Rule 10 comes before the promise. A table gets no deadlines if they'd be after 1,000,000,000 s, which no plan can state. Its warning gives the two times if it can't land by the time that it's due, and otherwise says that it's due too late to state.
 - A promise that can't be read is refused before the orders are read.

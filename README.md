@@ -73,6 +73,12 @@ A table *can land* at the soonest time that the plan's limits let all its plates
 
 The printed plan names steps `TABLE/DISH/STEP`, keeps your times as you wrote them, and says when each table can land. A refusal goes to standard error, and nothing is printed. It's for a mistake or a lack of tables, or else for the first dish whose limits can't all hold, ordered or not, or else for the first table that no sequence can serve.
 
+A dish's `plate` waits for another cook only if a limit says so. Within a dish, one cook's steps are *tied* to each other, a `gap` or `together` ties the steps that it names, and ties chain. For each cook in an ordered dish who isn't tied to its plate, `plan` warns once, with that cook's first step:
+
+    plates: tonight: line 3: nothing ties sear to the plate of steak
+
+These go to standard error by line, before the tables' warnings, and only when a plan is printed. They don't change the plan or the exit code. A tie can run either way, so having no warning doesn't show that the plate comes last.
+
 ### Promising a time
 
 With `--promise TIME`, before or after ORDERS, each table is *due* at its `at` time plus TIME. Its comment says when, and its lines end with a deadline for each of its plates. With `--promise 20m`, the steak above gets:
@@ -162,4 +168,5 @@ These are tested only on examples:
 - A table is refused only if no sequence could serve it.
 - The printed plan has every ordered step once, every limit of its dishes and tables, and the right time in each comment.
 - A promise adds the right due times, and the right deadline for each plate. It changes no cook's sequence, and no time when a table can land. A rehearsal reports each plate that ends after its table was due and could have landed.
+- Just the cooks who aren't tied to an ordered dish's plate get warnings, in dishes of up to six cooks.
 - Reading the orders and the promise, which refusal comes first, and the warnings for a table that's late or has no deadlines, are tested only on examples.

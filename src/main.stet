@@ -15,6 +15,7 @@ import ./printer
 import ./report
 import ./seconds { Seconds }
 import ./solver { Timetable }
+import ./ties
 import ./windows { Windows }
 
 // Rehearses a kitchen's service on a simulated clock.
@@ -152,7 +153,8 @@ fn write_plan(file: cli.FileOrDash, promise: Seconds?) -> Answer {
     }
   }
 
-  warnings = if promise is some(wait) { deadlines.warnings(tonight, night, wait) } else { [] }
+  var warnings = ties.warnings(tonight)
+  if promise is some(wait) { warnings.append(deadlines.warnings(tonight, night, wait)) }
   Answer {
     text: printer.plan_text(tonight, night, promise),
     exit_code: all_is_well,

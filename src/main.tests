@@ -1238,3 +1238,17 @@ test "a late table gets no deadline if it lands later than a plan can state" wit
     expect run_command("check -", input: answer.stdout).exit_code == 0
   })
 }
+
+test "a dish's warnings come before the tables', and only with a plan" with scenarios {
+  with_tool(() => {
+    late_first = "table t0 at 0 together 0 steak\n" + untied_steak.cut_text("table").0
+    expect run_command("plan - --promise 0", input: late_first).stderr == """
+      plates: -: line 4: nothing ties sear to the plate of steak
+      plates: -: line 1: t0 will be late: it's due at 0:00, but can't land until 0:30
+
+      """
+    unserved = "dish soup\ncook pass\nstep plate 1m\ntable t2 at 1m together 0 steak soup"
+    expect run_command("plan -", input: "{untied_steak}\n{unserved}").stderr
+      == "plates: -: line 15: no sequence of steps can serve t2\n"
+  })
+}

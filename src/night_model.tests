@@ -218,7 +218,11 @@ pub fn loose_dish(edit rng: random.Rng) -> Plan {
   }
 
   if steps.size > 2 and rng.chance(0.5) {
-    dish.togethers.push(Together { steps: rng.sample(steps, rng.between(2, 3)), spread: 99, line: 0 })
+    dish.togethers.push(Together {
+      steps: rng.sample(steps, rng.between(2, 3)),
+      spread: 99,
+      line: 0,
+    })
   }
 
   dish
