@@ -102,8 +102,8 @@ The soonest landing is found exactly, by a search (src/fitter.stet and src/roste
 - 40 tables of up to four dishes usually take a few hundredths of a second. Of 4,000 random nights like that, with three to six cooks, all but three took under a second.
 - In those three, a table gave one cook 15 steps or more under `together 1h`. One took 7 s, and two were stopped at 10 s. With 20 or more for one cook, it's no longer rare for a night to take that long.
 - Many plates for one cook, under a `together` that's just too short, are slow to refuse. Ten take under a second, and twelve about 40 s.
-- A backlog costs time too, since each table may try every lull back to its `at`. 1,000 tables take from 0.2 to 3 s if they come every 15 minutes, and from 7 to 16 s if they all come at once.
-- Deadlines make a timetable slower to find. With 40 tables you won't notice, but with 1,000 a promise can add 30 s to each of `plan`, `check` and `run`.
+- A backlog costs time too, since each table may try every lull back to its `at`. 1,000 tables take from 0.2 to 3 s if they come every 15 minutes, and from 5 to 35 s if they all come at once.
+- Deadlines make a timetable slower to find. With 40 tables you won't notice, but with 1,000 a promise can add 45 s to each of `plan`, `check` and `run`, most of all if the tables will be late.
 
 The search has no time limit, and never settles for a later landing. To speed it up, merge steps that a cook always does in a row, or give the gaps maximums.
 
