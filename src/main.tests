@@ -28,6 +28,49 @@ test "check lists each step's windows" with scenarios {
   })
 }
 
+const steak_with_jus = """
+  cook grill
+    step sear 4m..6m
+    step plate 30s..1m
+  cook sauces
+    step jus 1m..2m
+  gap sear -> plate 5m..8m
+  gap jus -> plate ..45s
+  gap service -> plate.end ..12m
+  """
+
+test "a deadline closes every window that leads to it" with scenarios {
+  expected = """
+    cook    step   planned       may start    may end
+    grill   sear   0:00 to 4:00  0:00..2:30   4:00..6:30
+    grill   plate  9:00 to 9:30  9:00..11:30  9:30..12:00
+    sauces  jus    8:00 to 9:00  6:15..10:30  8:15..11:30
+
+    The plan is possible. Service should take 9m30s.
+
+    """
+  with_tool(() => {
+    expect run_command("check -", input: steak_with_jus) == CommandResult { stdout: expected }
+  })
+}
+
+test "a deadline that's too soon is refused with a circle through service" with scenarios {
+  circle = """
+    The plan is impossible. These limits form a circle:
+      line 2: sear.start waits for service
+      line 2: sear.end is at least 4m after sear.start
+      line 6: plate.start is at least 5m after sear.end
+      line 3: plate.end is at least 30s after plate.start
+      line 8: plate.end is at most 9m after service
+    Together they put service 30s after itself.
+
+    """
+  with_tool(() => {
+    expect run_command(each("check -", "run -"), input: steak_with_jus.replace("..12m", "..9m"))
+      == CommandResult { exit_code: 3, stdout: circle }
+  })
+}
+
 const impossible = """
   cook grill
     step sear 4m..6m
@@ -137,6 +180,25 @@ test "a delay that fits is absorbed" with scenarios {
   })
 }
 
+test "two delays for one step add up" with scenarios {
+  expected = """
+     time  cook    what          window        notes
+     0:00  grill   starts sear   0:00..2:30
+     4:45  grill   ends sear     4:00..6:00    delayed 45s; plate.start now 9:45..11:30
+     8:45  sauces  starts jus    7:00..10:30
+     9:45  sauces  ends jus      9:45..10:45
+     9:45  grill   starts plate  9:45..10:30
+    10:25  grill   ends plate    10:15..10:45  delayed 10s
+
+    Service took 10m25s, and kept every limit.
+
+    """
+  with_tool(() => {
+    expect run_command("run - -d sear=30s -d sear=15s -d plate=10s", input: steak_with_jus)
+      == CommandResult { stdout: expected }
+  })
+}
+
 test "a delay that breaks a limit is named, and every cook still finishes" with scenarios {
   expected = """
     time  cook   what            window      notes
@@ -197,6 +259,75 @@ test "run names every delay that it took to break the first limit" with scenario
 
     """
   expect_broken(plan, "-d steak=10s -d fillet=4s -d wipe=1s", expected)
+}
+
+test "a limit that holds after all is still reported" with scenarios {
+  plan = """
+    cook grill
+      step steak 6m..
+      step garnish 30s
+    cook sauces
+      step sauce 6m30s
+    together 0s garnish sauce
+    """
+  expected = """
+    time  cook    what            window      notes
+    0:00  grill   starts steak    0:00..
+    0:00  sauces  starts sauce    0:00..
+    6:00  grill   overruns steak              BREAKS line 6: garnish.end is at most 0s after sauce.end
+    6:10  grill   ends steak      6:00..      delayed 10s
+    6:10  grill   starts garnish  6:10..
+    6:30  sauces  overruns sauce              BREAKS line 5: sauce.end is at most 6m30s after sauce.start
+    6:40  sauces  overruns sauce              BREAKS line 6: sauce.end is at most 0s after garnish.end
+    6:40  grill   ends garnish    6:40..6:40
+    8:30  sauces  ends sauce      6:30..      delayed 2m
+
+    Service took 8m30s, and gave up 3 limits.
+
+    At 6:00, a delay of 10s in steak made the plan impossible.
+      Gave up line 6: garnish.end is at most 0s after sauce.end. Another delay made it hold after all.
+
+    At 6:30, a delay of 2m in sauce made the plan impossible.
+      Gave up line 5: sauce.end is at most 6m30s after sauce.start. It came to 8m30s.
+
+    At 6:40, a delay of 2m in sauce made the plan impossible.
+      Gave up line 6: sauce.end is at most 0s after garnish.end. It came to 1m50s.
+
+    """
+  expect_broken(plan, "-d steak=10s -d sauce=2m", expected)
+}
+
+test "a step that runs out of time is named, though it costs no further limit" with scenarios {
+  plan = """
+    cook grill
+      step sear 4m..
+      step plate 30s..
+    cook sauces
+      step jus 4m..
+    gap jus -> plate
+    gap service -> plate.end ..330s
+    """
+  expected = """
+    time  cook    what           window      notes
+    0:00  grill   starts sear    0:00..1:00
+    0:00  sauces  starts jus     0:00..1:00
+    5:00  grill   overruns sear              BREAKS line 7: plate.end is at most 5m30s after service
+    5:00  sauces  overruns jus
+    5:30  sauces  ends jus       4:00..      delayed 1m30s
+    6:00  grill   ends sear      4:00..      delayed 2m
+    6:00  grill   starts plate   6:00..
+    6:30  grill   ends plate     6:30..
+
+    Service took 6m30s, and gave up 1 limit.
+
+    At 5:00, a delay of 2m in sear made the plan impossible.
+      Gave up line 7: plate.end is at most 5m30s after service. It came to 6m30s.
+
+    At 5:00, a delay of 1m30s in jus made the plan impossible.
+      No further limit had to be given up.
+
+    """
+  expect_broken(plan, "-d sear=2m -d jus=90s", expected)
 }
 
 test "a step that breaks its own longest time is blamed alone" with scenarios {
@@ -364,6 +495,36 @@ test "a steak is named for its own hour, though a sauce had already cost it its 
 
     """
   expect_broken(steak_after_sauce, "-d sauce=3m -d steak=1h", expected)
+}
+
+test "a sauce that costs a steak its duration has its own earlier delays listed" with scenarios {
+  plan = """
+    cook sauces
+      step chop 1m..
+      step sauce 2m..14m
+    cook grill
+      step steak 12m..14m
+    gap sauce.end -> steak.end 9m..
+    """
+  expected = """
+       time  cook    what            window       notes
+       0:00  sauces  starts chop     0:00..
+       0:00  grill   starts steak    0:00..
+       2:00  sauces  ends chop       1:00..3:00   delayed 1m
+       2:00  sauces  starts sauce    2:00..3:00
+       5:00  sauces  overruns sauce               BREAKS line 5: steak.end is at most 14m after steak.start
+       6:00  sauces  ends sauce      4:00..16:00  delayed 2m; steak.end now 15:00..
+    1:12:00  grill   ends steak      15:00..      delayed 1h
+
+    Service took 1h12m, and gave up 1 limit.
+
+    At 5:00, a delay of 2m in sauce made the plan impossible.
+      Gave up line 5: steak.end is at most 14m after steak.start. It came to 1h12m.
+      Earlier delays had put it back: 1m in chop.
+      Later delays made it worse: 1h in steak.
+
+    """
+  expect_broken(plan, "-d chop=1m -d sauce=2m -d steak=1h", expected)
 }
 
 test "a steak that overruns isn't named if a minimum held it longer anyway" with scenarios {
@@ -1250,5 +1411,90 @@ test "a dish's warnings come before the tables', and only with a plan" with scen
     unserved = "dish soup\ncook pass\nstep plate 1m\ntable t2 at 1m together 0 steak soup"
     expect run_command("plan -", input: "{untied_steak}\n{unserved}").stderr
       == "plates: -: line 15: no sequence of steps can serve t2\n"
+  })
+}
+
+test "a table can be due at the largest time that a plan can state" with scenarios {
+  text = """
+    dish soup
+      cook pass
+        step plate 1m
+    table t1 at 0 together 0 soup
+    table t2 at 1s together 0 soup
+    """
+  stdout = """
+    cook pass
+      step t1/soup/plate 1m
+      step t2/soup/plate 1m
+
+    # t1 can land at 1:00, and is due at 277777:46:40
+    gap service -> t1/soup/plate 0..
+    gap service -> t1/soup/plate.end ..277777h46m40s
+
+    # t2 can land at 2:00, and is due at 277777:46:41
+    gap service -> t2/soup/plate 1s..
+
+    """
+  stderr = """
+    plates: tonight: line 5: t2 gets no deadline: it's due after 1000000000s, which a plan can't state
+
+    """
+  with_tool(() => {
+    scenarios.write_file("tonight", text)
+    expect run_command("plan tonight --promise 1000000000s") == CommandResult { stdout, stderr }
+  })
+}
+
+test "each untied cook gets a warning, even one who's tied to another" with scenarios {
+  text = """
+    table t1 at 0 together 1m duck
+    dish duck
+      cook garnish
+        step chop 1m
+      cook grill
+        step render 3m..4m
+      cook sauces
+        step jus 1m..2m
+      cook pastry
+        step crumb 20s
+      cook pass
+        step plate 20s..40s
+      together 30s render jus
+      gap jus -> plate ..2m
+      gap chop -> crumb
+    """
+  stdout = """
+    cook garnish
+      step t1/duck/chop 1m
+    cook grill
+      step t1/duck/render 3m..4m
+    cook sauces
+      step t1/duck/jus 1m..2m
+    cook pastry
+      step t1/duck/crumb 20s
+    cook pass
+      step t1/duck/plate 20s..40s
+
+    # t1 can land at 2:50, and is due at 2:00
+    gap service -> t1/duck/chop 0..
+    gap service -> t1/duck/render 0..
+    gap service -> t1/duck/jus 0..
+    gap service -> t1/duck/crumb 0..
+    gap service -> t1/duck/plate 0..
+    together 30s t1/duck/render t1/duck/jus
+    gap t1/duck/jus -> t1/duck/plate ..2m
+    gap t1/duck/chop -> t1/duck/crumb
+    gap service -> t1/duck/plate.end ..2m50s
+
+    """
+  stderr = """
+    plates: tonight: line 4: nothing ties chop to the plate of duck
+    plates: tonight: line 10: nothing ties crumb to the plate of duck
+    plates: tonight: line 1: t1 will be late: it's due at 2:00, but can't land until 2:50
+
+    """
+  with_tool(() => {
+    scenarios.write_file("tonight", text)
+    expect run_command("plan tonight --promise 2m") == CommandResult { stdout, stderr }
   })
 }
