@@ -2,19 +2,15 @@
 import ./meaning { Timing, end, start }
 import ./network { Limit, Network }
 import ./plan { Plan, end_of, service_begins, start_of }
-import ./timeline { Timeline }
+import ./timeline { Overrun, Timeline }
 import ./verify
 
 pub spec fn is_honest(timeline: Timeline, plan: Plan, limits: [Limit]) -> Bool {
   meaning.is_timing_for(plan, timeline.times, excused: given_up(timeline, limits))
     and lists_every_event(timeline)
     and (every step in 0..plan.steps.size { came_off_in_time(step, timeline, plan, limits) })
-    and (every breach in timeline.breaches {
-      was_late(breach.late_step, breach.time, timeline, plan)
-    })
-    and every overrun in timeline.overruns {
-      was_late(overrun.late_step, overrun.time, timeline, plan)
-    }
+    and (every breach in timeline.breaches { was_late(breach.overrun, timeline, plan) })
+    and every overrun in timeline.overruns { was_late(overrun, timeline, plan) }
 }
 
 pub spec fn given_up(timeline: Timeline, limits: [Limit]) -> [Limit] {
@@ -32,11 +28,11 @@ pub spec fn lists_every_event(timeline: Timeline) -> Bool {
 }
 
 // The step that's blamed had had its shortest time, and its cook still wasn't ready.
-pub spec fn was_late(late_step: Size, time: Int, timeline: Timeline, plan: Plan) -> Bool {
-  plan.steps.get(late_step) is some(step)
-    and timeline.times.get(start(late_step)) is some(started)
-    and timeline.ready_at.get(late_step) is some(ready)
-    and started + step.duration.least <= time < ready
+pub spec fn was_late(overrun: Overrun, timeline: Timeline, plan: Plan) -> Bool {
+  plan.steps.get(overrun.late_step) is some(step)
+    and timeline.times.get(start(overrun.late_step)) is some(started)
+    and timeline.ready_at.get(overrun.late_step) is some(ready)
+    and started + step.duration.least <= overrun.time < ready
 }
 
 // The step wasn't held past its longest time, or else it ended in the second that a minimum was
@@ -83,8 +79,8 @@ pub fn passes(timeline: Timeline, plan: Plan, network: Network, work: [Int]) -> 
     and has_every_event(timeline)
     and holds_nothing_too_long(timeline, plan, network)
     and keeps_or_reports(timeline, network.limits)
-    and timeline.breaches.all(breach => is_late(breach.late_step, breach.time, timeline, plan))
-    and timeline.overruns.all(overrun => is_late(overrun.late_step, overrun.time, timeline, plan))
+    and timeline.breaches.all(breach => is_late(breach.overrun, timeline, plan))
+    and timeline.overruns.all(overrun => is_late(overrun, timeline, plan))
 }
 
 fn has_full_steps(timeline: Timeline, work: [Int]) -> Bool {
@@ -158,8 +154,9 @@ fn keeps_or_reports(timeline: Timeline, limits: [Limit]) -> Bool {
   true
 }
 
-fn is_late(step: Size, time: Int, timeline: Timeline, plan: Plan) -> Bool {
-  claim if result { was_late(step, time, timeline, plan) }
+fn is_late(overrun: Overrun, timeline: Timeline, plan: Plan) -> Bool {
+  claim if result { was_late(overrun, timeline, plan) }
 
+  (step, time) = (overrun.late_step, overrun.time)
   timeline.times[start_of(step)] + plan.steps[step].duration.least <= time < timeline.ready_at[step]
 }

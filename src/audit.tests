@@ -35,7 +35,9 @@ fn ending_at(time: Int, ready: Int, breaches: List<Breach> = []) -> Timeline {
   }
 }
 
-fn breach(limit: Size, at: Int) -> Breach { Breach { time: at, late_step: 0, limit, origin: 0 } }
+fn breach(limit: Size, at: Int) -> Breach {
+  Breach { overrun: Overrun { time: at, late_step: 0, origin: 0 }, limit }
+}
 
 test "the audit refuses a broken minimum, and a broken maximum that wasn't reported" {
   expect accepts(ending_at(8, ready: 8), work: 8)

@@ -21,10 +21,10 @@ pub fn missed_delays(
   proved require work.size == plan.steps.size and every needed in work { needed > 0 }
 
   breach = timeline.breaches.first() else return []
-  traced = Set.of(timeline.earlier_delays(breach.overrun()) + [breach.late_step])
+  traced = Set.of(timeline.earlier_delays(breach.overrun) + [breach.overrun.late_step])
   others = List<Size>.filled_by(work.size, step => step).filter(step => {
     work[step] > plan.steps[step].duration.least
-      and timeline.times[start_of(step)] < breach.time
+      and timeline.times[start_of(step)] < breach.overrun.time
       and not traced.has(step)
   })
 

@@ -143,7 +143,7 @@ pub fn Dispatcher.advance(edit self, now: Int, ready: [Size]) -> Orders {
   @make_room(now)
 
   // An aim can only leap ahead of the clock where a window has reopened.
-  if had_pins or @breaches.last()?.time == now { @cut_loose() }
+  if had_pins or @breaches.last()?.overrun.time == now { @cut_loose() }
   spec unmoved = self
   sliding = @postpone(plus(now, 1))
   spec moved = self
@@ -501,7 +501,7 @@ fn Dispatcher.give_up_duration(edit self, id: LimitId, overdue: Event, now: Int)
 
   // The limit leads from the future to the past, so it's a maximum.
   proof leads_back_in_time(self, id, now)
-  @give_up(Breach { time: now, late_step, limit: id, origin: limit.to })
+  @give_up(Breach { overrun: Overrun { time: now, late_step, origin: limit.to }, limit: id })
   @overcooked.push(limit.from)
   @aims.wait_for(limit.from, late_step)
 }
@@ -544,11 +544,12 @@ fn Dispatcher.give_up_wait(edit self, overdue: Event, now: Int) {
   if not @network.limits[limit].is_maximum { return @unpin_for(origin, late_step) }
 
   pinned_at: Int? = if @windows.pinned.has(origin) { @aims.times[origin] } else { none }
-  @give_up(Breach { time: now, late_step, limit, origin, pinned_at })
+  @give_up(Breach { overrun: Overrun { time: now, late_step, origin }, limit, pinned_at })
 }
 
 fn Dispatcher.give_up(edit self, breach: Breach) {
-  proved require @is_at(breach.time) and @has_only_happened_before(breach.time) and breach.time > 0
+  spec now = breach.overrun.time
+  proved require @is_at(now) and @has_only_happened_before(now) and now > 0
   proved require @is_out_of_time(breach)
   proved require @windows.is_closing(@network, breach.limit)
     and @network.limits[breach.limit].is_maximum

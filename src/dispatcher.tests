@@ -12,7 +12,9 @@ fn summary(text: Str, work: [Int]) -> Summary {
   written = parser.parse(text)
   limits = compile(written).limits
   outcome = rehearse(written, work) else panic("the plan is possible")
-  broken = outcome.breaches.map(each => (each.time, each.late_step, limits[each.limit].line))
+  broken = outcome.breaches.map(
+    breach => (breach.overrun.time, breach.overrun.late_step, limits[breach.limit].line)
+  )
   Summary { times: outcome.times, broken }
 }
 
@@ -223,16 +225,16 @@ test "food that's ready is held past its longest time only for a minimum" (seed:
 
 test "a limit is given up in the very second that a late step dooms the plan" (seed: u32) {
   for trial in random_trials(seed, 0.5) {
-    breaches = trial.outcome.breaches
-    for index, breach in breaches {
-      expect not trial.can_keep(trial.bounds_left(index), breach.time)
-      start = trial.outcome.times[2 * breach.late_step + 1]
-      due = start + trial.written.steps[breach.late_step].duration.least
-      expect due <= breach.time < start + trial.work[breach.late_step]
+    for index, breach in trial.outcome.breaches {
+      Overrun { time, late_step, .. } = breach.overrun
+      expect not trial.can_keep(trial.bounds_left(index), time)
+      start = trial.outcome.times[2 * late_step + 1]
+      due = start + trial.written.steps[late_step].duration.least
+      expect due <= time < start + trial.work[late_step]
     }
 
     for now in 0..=(trial.outcome.times.max() else 0) {
-      expect trial.can_keep(trial.bounds_left(breaches.count(breach => breach.time <= now)), now)
+      expect trial.can_keep(trial.bounds_left(trial.breach_count_by(now)), now)
     }
   }
 }
@@ -240,8 +242,8 @@ test "a limit is given up in the very second that a late step dooms the plan" (s
 test "no limit is given up that could be kept once the rest of that second's are" (seed: u32) {
   for trial in random_trials(seed, each(0.15, 0.5)) {
     for index, breach in trial.outcome.breaches {
-      left = trial.bounds_left(trial.outcome.breaches.count(other => other.time <= breach.time))
-      expect not trial.can_keep(left + [trial.given_up[index]], breach.time)
+      left = trial.bounds_left(trial.breach_count_by(breach.overrun.time))
+      expect not trial.can_keep(left + [trial.given_up[index]], breach.overrun.time)
     }
   }
 }
@@ -311,21 +313,21 @@ test "a limit that's given up was closing the late step's window, from its origi
     times = trial.outcome.times
     for index, breach in trial.outcome.breaches {
       (bounds, lost) = (trial.bounds_left(index), trial.given_up[index])
+      Overrun { time, late_step, origin } = breach.overrun
       expect bounds.has(lost)
-      onward = lost.most + model.longest_after(lost.b, times.size, bounds)[2 * breach.late_step + 2]
+      onward = lost.most + model.longest_after(lost.b, times.size, bounds)[2 * late_step + 2]
 
       // That's a past event, or else the end of an overcooked step.
-      var since = times[breach.origin]
-      if since < breach.time {
+      var since = times[origin]
+      if since < time {
         expect breach.pinned_at is none
       } else {
-        due = trial.overcooked_ends(bounds, breach.time).first_where(end => end.b == breach.origin)
+        due = trial.overcooked_ends(bounds, time).first_where(end => end.b == origin)
         since = due?.most else panic("the origin is still to come, and isn't overcooked")
         expect breach.pinned_at == since
       }
 
-      expect since + model.longest_after(breach.origin, times.size, bounds)[lost.a] + onward
-        == breach.time
+      expect since + model.longest_after(origin, times.size, bounds)[lost.a] + onward == time
     }
   }
 }

@@ -59,7 +59,7 @@ pub fn rehearsal(plan: Plan, network: Network, timeline: Timeline, missed: [Size
   // The sort is stable, so in any one second a breach comes before what it allowed.
   var timed = timeline.breaches.map(breach => {
     note = "BREAKS {limit_text(plan, network.limits[breach.limit])}"
-    (breach.time, overrun_row(plan, breach.overrun(), note))
+    (breach.overrun.time, overrun_row(plan, breach.overrun, note))
   })
 
   for overrun in spared { timed.push((overrun.time, overrun_row(plan, overrun, ""))) }
@@ -82,13 +82,13 @@ pub fn rehearsal(plan: Plan, network: Network, timeline: Timeline, missed: [Size
   )
   var paragraphs = List<(Int, Text)>()
   for index, breach in timeline.breaches {
-    var earlier = timeline.earlier_delays(breach.overrun())
+    var earlier = timeline.earlier_delays(breach.overrun)
     if index == 0 { earlier.extend(missed) }
     if breach.is_of_own_duration(network.limits) { earlier.clear() }
     outcome = breach_text(plan, network, timeline, breach)
-    paragraph = overrun_text(plan, timeline, breach.overrun(), outcome, earlier)
+    paragraph = overrun_text(plan, timeline, breach.overrun, outcome, earlier)
       + later_delays_text(plan, network, timeline, index, earlier)
-    paragraphs.push((breach.time, paragraph))
+    paragraphs.push((breach.overrun.time, paragraph))
   }
 
   for overrun in spared {
@@ -158,8 +158,8 @@ fn breach_text(plan: Plan, network: Network, timeline: Timeline, breach: Breach)
 // the same one may go on to put back the event that the limit counts from.
 fn why_it_held(timeline: Timeline, breach: Breach, limit: Limit) -> Str {
   is_another_delay = timeline.put_back_by[limit.to] is some(step)
-    and step != breach.late_step
-    and timeline.ready_at[step] > breach.time
+    and step != breach.overrun.late_step
+    and timeline.ready_at[step] > breach.overrun.time
   if is_another_delay { "Another delay" } else { "Giving up another limit" }
 }
 
@@ -175,7 +175,7 @@ fn later_delays_text(
   limit = network.limits[breach.limit]
   if verify.keeps(limit, timeline.times) { return "" }
   var later = timeline.later_delays(index, late_end: limit.from)
-  named = longest_delays(plan, timeline, earlier) + [breach.late_step]
+  named = longest_delays(plan, timeline, earlier) + [breach.overrun.late_step]
   later.retain(step => not named.has(step))
   delays_text(plan, timeline, "Later delays made it worse", later)
 }

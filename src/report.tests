@@ -293,8 +293,8 @@ test "a report names the late step and the line of every breach" (seed: u32) {
     (outcome, compiled, text) = (trial.outcome, compile(written), report_on(trial))
     expect text.contains("kept every limit") == outcome.breaches.is_empty()
     for breach in outcome.breaches {
-      step = written.steps[breach.late_step]
-      delay = work[breach.late_step] - step.duration.least
+      step = written.steps[breach.overrun.late_step]
+      delay = work[breach.overrun.late_step] - step.duration.least
       expect text.contains("a delay of {delay}s in {step.name} made the plan impossible")
       expect text.contains("Gave up line {compiled.limits[breach.limit].line}:")
     }
@@ -345,9 +345,12 @@ test "a breach prints its five longest earlier delays, and counts the rest" (see
   for trial in random_trials(seed, 0.8) {
     for index, lines in paragraphs(trial)[2..] {
       breach = trial.outcome.breaches[index]
-      var steps = trial.outcome.earlier_delays(breach.overrun())
+      var steps = trial.outcome.earlier_delays(breach.overrun)
       if index == 0 { steps.extend(missed_in(trial)) }
-      if trial.given_up[index].line == trial.written.steps[breach.late_step].line { steps = [] }
+      if trial.given_up[index].line == trial.written.steps[breach.overrun.late_step].line {
+        steps = []
+      }
+
       var names = steps.sorted_by(step => -trial.delay_of(step)).map(step => {
         "{trial.delay_of(step)}s in {trial.written.steps[step].name}"
       })
@@ -362,7 +365,7 @@ test "a breach prints its five longest earlier delays, and counts the rest" (see
 test "a step that overruns its own longest time takes the blame for that alone" (seed: u32) {
   for trial in random_trials(seed, each(0.5, 0.8)) {
     for index, lines in paragraphs(trial)[2..] {
-      (at, lost) = (trial.outcome.breaches[index].time, trial.given_up[index])
+      (at, lost) = (trial.outcome.breaches[index].overrun.time, trial.given_up[index])
       step = trial.written.steps.find_where(step => step.line == lost.line) else continue
       if at < trial.outcome.times[lost.a] + lost.most or trial.work[step] <= lost.most { continue }
       words = lines.join(" ").replace(",", " ").replace(".", " ").words().list()
@@ -397,7 +400,7 @@ test "a broken deadline names the later delays that it waited for, and no others
       late_end = trial.given_up[index].b
       (named, later) = (delays_named(trial, lines), later_delays_named(trial, lines))
       for step in 0..trial.work.size {
-        if trial.delay_of(step) == 0 or ready_at[step] <= breaches[index].time { continue }
+        if trial.delay_of(step) == 0 or ready_at[step] <= breaches[index].overrun.time { continue }
 
         // In a tie, a second less changes nothing, but a second more does.
         with_less = trial.soonest_with(step, extra: -1)[late_end]
@@ -418,7 +421,7 @@ test "later delays are new to their paragraph, and were still going on after it"
       for step in later {
         expect not trial.given_up[index].holds(times)
         expect named.count(other => other == step) == 1
-        expect trial.delay_of(step) > 0 and ready_at[step] > breaches[index].time
+        expect trial.delay_of(step) > 0 and ready_at[step] > breaches[index].overrun.time
         expect times[2 * step + 1] < times[trial.given_up[index].b]
       }
     }
@@ -429,8 +432,8 @@ test "a step is blamed in just the seconds when its cook runs out of time" (seed
   for trial in random_trials(seed, 0.5) {
     Timeline { times, ready_at, breaches, .. } = trial.outcome
     text = report_on(trial)
-    for now in Set.of(breaches.map(breach => breach.time)) {
-      var bounds = trial.bounds_left(breaches.count(breach => breach.time < now))
+    for now in Set.of(breaches.map(breach => breach.overrun.time)) {
+      var bounds = trial.bounds_left(trial.breach_count_by(now - 1))
       bounds.append(trial.overcooked_ends(bounds, now))
       for event, time in times {
         if time < now { bounds.append(model.happened_at(event, time)) }
@@ -471,11 +474,13 @@ fn expect_true_endings(trial: Trial) {
 
     // It takes a later breach, or an overcooked step that went even further past its longest time.
     expect trial.given_up[index + 1..].any(later => not later.holds(times))
-      or (breach.pinned_at is some(due) and times[breach.origin] > due)
+      or (breach.pinned_at is some(due) and times[breach.overrun.origin] > due)
     if lines[1].ends_with(". Giving up another limit made it hold after all.") { continue }
     expect lines[1].ends_with(". Another delay made it hold after all.")
     expect List.filled_by(ready_at.size, step => step).any(step => {
-      step != breach.late_step and ready_at[step] > breach.time and trial.accounts_for(step, lost.a)
+      step != breach.overrun.late_step
+        and ready_at[step] > breach.overrun.time
+        and trial.accounts_for(step, lost.a)
     })
   }
 }

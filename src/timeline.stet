@@ -17,21 +17,15 @@ pub data Overrun { time: Int, late_step: Size, origin: Event }
 
 // A maximum that was given up for an overrun. That can take several, or one can do for several.
 pub data Breach {
-  time: Int,
-  late_step: Size,
-  origin: Event,
+  overrun: Overrun,
   limit: LimitId,
-  pinned_at: Int? = none,  // when the origin had to come, if it's an overcooked step's end
-}
-
-pub fn Breach.overrun(self) -> Overrun {
-  Overrun { time: @time, late_step: @late_step, origin: @origin }
+  pinned_at: Int? = none,  // when its origin had to come, if that's an overcooked step's end
 }
 
 // Returns whether the late step overran its own longest time. It would have done that whenever it
 // started, so no earlier delay shares the blame.
 pub fn Breach.is_of_own_duration(self, limits: [Limit]) -> Bool {
-  limits[@limit].source is :duration and limits[@limit].from == end_of(@late_step)
+  limits[@limit].source is :duration and limits[@limit].from == end_of(@overrun.late_step)
 }
 
 pub data Timeline {
@@ -50,7 +44,7 @@ pub data Timeline {
 
 // Returns the overruns that have no breach of their own, since another step's made room for them.
 pub fn Timeline.spared_overruns(self) -> List<Overrun> {
-  blamed = Set.of(@breaches.map(breach => (breach.time, breach.late_step)))
+  blamed = Set.of(@breaches.map(breach => (breach.overrun.time, breach.overrun.late_step)))
   @overruns.filter(overrun => not blamed.has((overrun.time, overrun.late_step)))
 }
 
@@ -108,13 +102,14 @@ pub spec fn are_forced(breaches: [Breach], limits: [Limit], times: [Int]) -> Boo
 // never on the late step itself.
 pub spec fn is_forced(breach: Breach, earlier: [Breach], limits: [Limit], times: [Int]) -> Bool {
   opaque
+  Overrun { time, late_step, origin } = breach.overrun
   (breach.pinned_at is none
-      or (is_overcooked(breach.origin, earlier, limits) and breach.origin != end(breach.late_step)))
+      or (is_overcooked(origin, earlier, limits) and origin != end(late_step)))
     and every other: List<Int> {
-      if agrees_before(breach.time, other, times)
+      if agrees_before(time, other, times)
           and keeps_all_but(earlier, limits, other)
           and keeps_pin(breach, other) {
-        end(breach.late_step) < other.size and other[end(breach.late_step)] <= breach.time
+        end(late_step) < other.size and other[end(late_step)] <= time
       }
     }
 }
@@ -127,7 +122,9 @@ pub spec fn is_overcooked(event: Int, breaches: [Breach], limits: [Limit]) -> Bo
 }
 
 pub spec fn keeps_pin(breach: Breach, times: [Int]) -> Bool {
-  if breach.pinned_at is some(due) { breach.origin < times.size and times[breach.origin] <= due }
+  if breach.pinned_at is some(due) {
+    breach.overrun.origin < times.size and times[breach.overrun.origin] <= due
+  }
 }
 
 pub spec fn agrees_before(time: Int, other: [Int], times: [Int]) -> Bool {

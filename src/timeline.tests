@@ -3,7 +3,7 @@ import ./trials { random_trials }
 test "each earlier delay put back the step before it, and none is left out" (seed: u32) {
   for trial in random_trials(seed, 0.5) {
     times = trial.outcome.times
-    overruns = trial.outcome.overruns + trial.outcome.breaches.map(breach => breach.overrun())
+    overruns = trial.outcome.overruns + trial.outcome.breaches.map(breach => breach.overrun)
     for overrun in overruns {
       var start = 2 * overrun.late_step + 1
       var slip = times[start] - trial.timetable.times[start]

@@ -97,6 +97,11 @@ pub fn trial_of(written: Plan, work: [Int]) -> Trial? {
   Trial { written, work: copy work, timetable, outcome, bounds: model.bounds_of(written), given_up }
 }
 
+// Returns how many limits had been given up by the end of this second.
+pub fn Trial.breach_count_by(self, time: Int) -> Size {
+  @outcome.breaches.count(breach => breach.overrun.time <= time)
+}
+
 // Returns the bounds that are left after the first `breach_count` breaches.
 pub fn Trial.bounds_left(self, breach_count: Size) -> List<Bound> {
   @bounds.filter(bound => not @given_up[..breach_count].has(bound))
@@ -128,7 +133,7 @@ pub fn Trial.known_at(self, now: Int) -> List<Bound> {
 // time, and its cook and the minimums let it, by what was known at `now`.
 pub fn Trial.overcooked_ends(self, left: [Bound], now: Int) -> List<Bound> {
   times = @outcome.times
-  kept = @bounds_left(@outcome.breaches.count(breach => breach.time <= now))
+  kept = @bounds_left(@breach_count_by(now))
   soonest = model.earliest_times(times.size, model.without_waits(@written, kept) + @known_at(now))
     else panic("a duration was kept for too long")
   lost = model.without_waits(@written, @bounds).filter(bound => not left.has(bound))
@@ -142,7 +147,7 @@ pub fn Trial.overcooked_ends(self, left: [Bound], now: Int) -> List<Bound> {
 pub fn Trial.windows_around(self) -> List<(List<Window>, List<Window>)> {
   var around = List<(List<Window>, List<Window>)>(), history = List<Bound>(), breach_count = 0
   for happening in @outcome.happenings {
-    due_count = @outcome.breaches.count(breach => breach.time <= happening.time)
+    due_count = @breach_count_by(happening.time)
     if due_count > breach_count {
       // Giving up a limit doesn't open a window any earlier.
       for event, window in @windows_under(@bounds_left(breach_count) + history) {

@@ -51,7 +51,7 @@ spec fn Dispatcher.has_reported_breaches(self) -> Bool {
   })
     and every breach in @breaches {
       breach.limit < @network.limits.size
-        and every event, aim in @aims.times { aim >= breach.time or @has_happened(event) }
+        and every event, aim in @aims.times { aim >= breach.overrun.time or @has_happened(event) }
     }
 }
 
@@ -178,19 +178,18 @@ proof fn leads_back_in_time(dispatcher: Dispatcher, id: LimitId, now: Int) {
 
 // Says that the late step's window closes by the time of the breach, counted from its origin.
 spec fn Dispatcher.is_out_of_time(self, breach: Breach) -> Bool {
-  @windows.is_counted_from(@network, end(breach.late_step), breach.origin)
-    and @windows.latest[end(breach.late_step)] <= breach.time
+  Overrun { time, late_step, origin } = breach.overrun
+  @windows.is_counted_from(@network, end(late_step), origin)
+    and @windows.latest[end(late_step)] <= time
     and if breach.pinned_at is some(due) {
-      @windows.pinned.has(breach.origin)
-        and breach.origin != end(breach.late_step)
-        and due == @aims.times[breach.origin]
+      @windows.pinned.has(origin) and origin != end(late_step) and due == @aims.times[origin]
     } else {
-      @has_happened(breach.origin)
+      @has_happened(origin)
     }
 }
 
 proof fn closed_window_forces(dispatcher: Dispatcher, breach: Breach) {
-  require dispatcher.has_only_happened_before(breach.time), breach.time > 0
+  require dispatcher.has_only_happened_before(breach.overrun.time), breach.overrun.time > 0
   require dispatcher.is_out_of_time(breach)
   claim timeline.is_forced(
     breach, dispatcher.breaches, dispatcher.network.limits, dispatcher.aims.times,
@@ -205,7 +204,7 @@ proof fn stays_forced(
   later: [Int],
 ) {
   require timeline.is_forced(breach, earlier, limits, times),
-    timeline.agrees_before(breach.time, later, times)
+    timeline.agrees_before(breach.overrun.time, later, times)
   claim timeline.is_forced(breach, earlier, limits, later)
 }
 
