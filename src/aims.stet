@@ -3,6 +3,7 @@
 // The aims begin as the timetable. When a step runs late, the events tied to it slide later too, so
 // as to keep their wishes, but none slides past the end of its window. So the aims always keep
 // every limit that hasn't been given up.
+import ./evidence { Evidence }
 import ./frontier { Frontier, Move }
 import ./meaning { end }
 import ./network { LimitId, Network }
@@ -15,9 +16,6 @@ part proofs/aims
 
 pub type Aims {
   pub readonly times: List<Int>,
-  pub readonly put_back_by: List<Size?>,  // by event: the late step that last moved it
-  // By event: on the way from that step, the last event that a maximum pulled along.
-  pub readonly pulled: List<Event?>,
   // By event: for the end of an overcooked step, the late step that it's waiting for.
   pub readonly waits_for: List<Size?>,
   pub readonly timetable: Timetable,
@@ -33,12 +31,9 @@ pub spec fn Aims.fit(self, network: Network, windows: Windows) -> Bool {
 }
 
 pub fn Aims.new(timetable: Timetable) -> Aims {
-  nobody = List<Size?>.filled(timetable.times.size, none)
   Aims {
     times: timetable.times,
-    put_back_by: nobody,
-    pulled: List<Event?>.filled(timetable.times.size, none),
-    waits_for: nobody,
+    waits_for: List<Size?>.filled(timetable.times.size, none),
     timetable,
     frontier: Frontier.new(),
   }
@@ -95,10 +90,13 @@ pub fn Aims.postpone(
   windows: Windows,
   steps: [Size],
   time: Int,
+  edit evidence: Evidence,
 ) -> List<Event> {
+  proved require evidence.traces.size == network.event_count
   proved require every step in steps { end(step) < network.event_count }
   proved require windows.are_settled(network) and @fit(network, windows)
   claim @fit(network, windows) and @timetable == old @timetable
+  claim evidence.traces.size == network.event_count
   claim (old self).are_postponed_to(@times, network, windows, steps, time)
   claim every event in 0..@times.size { result.has(event) == (@times[event] > (old @times)[event]) }
   claim every event in result { event < @times.size }
@@ -144,24 +142,23 @@ pub fn Aims.postpone(
     if move.time <= @times[move.event] { continue }
     spec before = self
     @times[move.event] = move.time
-    @put_back_by[move.event] = @waits_for[move.event] else match move.via {
-      some(id) => @put_back_by[network.limits[id].from]
-      none => step_of(move.event)
-    }
-
-    @pulled[move.event] = match move.via {
-      _ if @waits_for[move.event] is not none => none  // An overcooked step is never held.
-      some(id) if network.limits[id].is_maximum => move.event
-      some(id) => @pulled[network.limits[id].from]
-      none => none
-    }
-
+    @note_cause(network, move, edit evidence)
     moved.push(move.event)
     @follow_all(network, windows, network.limits_from(move.event))
     proof slides_too(before, self, move, old @times, network, windows, steps, time)
   }
 
   moved
+}
+
+// An overcooked step is never held for other food. So whichever wish reaches its end first, that
+// move is put down to the step that it's waiting for.
+inline fn Aims.note_cause(self, network: Network, move: Move, edit evidence: Evidence) {
+  match (@waits_for[move.event], move.via) {
+    (some(late_step), _) => evidence.note_delay(move.event, late_step)
+    (none, some(id)) => evidence.note_wish(network.limits[id])
+    (none, none) => evidence.note_delay(move.event, step_of(move.event))
+  }
 }
 
 fn Aims.follow_all(edit self, network: Network, windows: Windows, ids: [LimitId]) {

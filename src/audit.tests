@@ -1,3 +1,4 @@
+import ./evidence { Evidence }
 import ./network { compile }
 import ./parser
 import ./timeline { Breach, Happening, Overrun }
@@ -25,10 +26,7 @@ fn ending_at(time: Int, ready: Int, breaches: List<Breach> = []) -> Timeline {
     planned: [],
     times: [0, 0, time],
     ready_at: [ready],
-    put_back_by: [],
-    pulled: [],
-    moved_after: [],
-    anchors: [],
+    evidence: Evidence.new(3),
     happenings,
     overruns: [],
     breaches,

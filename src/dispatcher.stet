@@ -5,6 +5,7 @@
 // moves with the clock while its cook, or a minimum, makes it wait. Otherwise it's pinned, so that
 // no limit on waiting can hold it. The pins aren't limits of the plan, so no row shows them.
 import ./aims { Aims }
+import ./evidence { Evidence }
 import ./meaning { end, start }
 import ./network { Limit, LimitId, Network, has_minimum, is_in_turn }
 import ./plan { Event, Plan, end_of, is_start, start_of, step_of }
@@ -28,8 +29,7 @@ pub type Dispatcher {
   pub readonly wake_at: Int? = 0,
   is_sliding: List<Bool>,  // by event: scratch space for `next_decision`
   ready_at: List<Int>,
-  anchors: List<Event>,
-  moved_after: List<Size>,
+  evidence: Evidence,
   overcooked: List<Event> = [],  // the ends of the overcooked steps, while they're still to come
   happenings: List<Happening> = [],
   overruns: List<Overrun> = [],
@@ -62,8 +62,7 @@ pub fn Dispatcher.new(plan: Plan, network: Network, timetable: Timetable) -> Dis
     stations: stations_for(plan, network),
     is_sliding: List.filled(network.event_count, false),
     ready_at: List.filled(plan.steps.size, not_ready),
-    anchors: List<Event>.filled_by(network.event_count, event => event),
-    moved_after: List<Size>.filled(network.event_count, 0),
+    evidence: Evidence.new(network.event_count),
   }
 }
 
@@ -174,10 +173,7 @@ pub fn Dispatcher.finish(take self) -> Timeline {
     planned: @aims.timetable.times,
     times: @aims.times,
     ready_at: take @ready_at,
-    put_back_by: @aims.put_back_by,
-    pulled: @aims.pulled,
-    moved_after: take @moved_after,
-    anchors: take @anchors,
+    evidence: take @evidence,
     happenings: take @happenings,
     overruns: take @overruns,
     breaches: take @breaches,
@@ -209,8 +205,7 @@ fn Dispatcher.postpone(edit self, time: Int) -> List<Event> {
   claim @aims.timetable == (old @aims).timetable
   claim never panics except [plus, minus]
 
-  moved = @aims.postpone(@network, @windows, @working, time)
-  for event in moved { @moved_after[event] = @breaches.size }
+  moved = @aims.postpone(@network, @windows, @working, time, edit @evidence)
   prove every index, breach in @breaches {
     timeline.is_forced(breach, @breaches[..index], @network.limits, @aims.times)
   } by {
@@ -461,11 +456,12 @@ fn Dispatcher.note_anchor(edit self, event: Event, now: Int) {
   proved require event < @network.event_count
   claim never panics
 
-  if not @windows.of(event).is_closed_after(now) or @aims.put_back_by[event] is none { return }
+  if not @windows.of(event).is_closed_after(now) { return }
+  if @evidence.traces[event].put_back_by is none { return }
 
   // A pin that isn't due yet may still be put back, so it anchors nothing.
   origin = @windows.origin_of(@network, event)
-  if @aims.times[origin] <= now { @anchors[event] = @anchors[origin] }
+  if @aims.times[origin] <= now { @evidence.note_anchor(event, origin) }
 }
 
 // Returns the events that a limit ties to this one, and that aren't due until after `now`.
@@ -561,6 +557,7 @@ fn Dispatcher.give_up(edit self, breach: Breach) {
   proof closed_window_forces(self, breach)
   @windows.give_up(@network, breach.limit)
   @breaches.push(breach)
+  @evidence.note_breaches(@breaches.size)
 }
 
 // The `sliding` events have just been moved by a late step. They'll go on moving with the clock, so

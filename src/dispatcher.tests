@@ -284,23 +284,26 @@ test "an end lists just the later neighbors whose windows it changed" (seed: u32
   }
 }
 
+// When two late steps put an event back equally, either may be named for it.
+fn without_causes(evidence: Evidence) -> List<(Bool, Size, Event)> {
+  evidence.traces.map(trace => (trace.put_back_by is none, trace.moved_after, trace.anchor))
+}
+
 test "jumping the clock changes nothing" (seed: u32) {
   for trial in random_trials(seed, 0.5) {
     ticked = rehearse(trial.written, trial.work, every_second: true) else panic("it was possible")
 
-    // When two late steps put an event back equally, either may be named for it.
-    Timeline { put_back_by, pulled, .. } = trial.outcome
-    expect Timeline { ..ticked, put_back_by, pulled } == trial.outcome
-    expect ticked.put_back_by.map(step => step is none)
-      == trial.outcome.put_back_by.map(step => step is none)
+    expect Timeline { ..ticked, evidence: trial.outcome.evidence } == trial.outcome
+    expect without_causes(ticked.evidence) == without_causes(trial.outcome.evidence)
   }
 }
 
 test "an event is put back only by a step that was late, and had started by then" (seed: u32) {
   for trial in random_trials(seed, 0.5) {
     for event, time in trial.outcome.times {
-      expect (trial.outcome.put_back_by[event] is none) == (time == trial.timetable.times[event])
-      step = trial.outcome.put_back_by[event] else continue
+      expect (trial.outcome.evidence.traces[event].put_back_by is none)
+        == (time == trial.timetable.times[event])
+      step = trial.outcome.evidence.traces[event].put_back_by else continue
       expect trial.work[step] > trial.written.steps[step].duration.least
       expect trial.outcome.times[2 * step + 1] < time
       expect trial.accounts_for(step, event)

@@ -157,7 +157,7 @@ fn breach_text(plan: Plan, network: Network, timeline: Timeline, breach: Breach)
 // A limit that was given up can only hold if a later one breaks. That needn't take a second delay:
 // the same one may go on to put back the event that the limit counts from.
 fn why_it_held(timeline: Timeline, breach: Breach, limit: Limit) -> Str {
-  is_another_delay = timeline.put_back_by[limit.to] is some(step)
+  is_another_delay = timeline.evidence.traces[limit.to].put_back_by is some(step)
     and step != breach.overrun.late_step
     and timeline.ready_at[step] > breach.overrun.time
   if is_another_delay { "Another delay" } else { "Giving up another limit" }

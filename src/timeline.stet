@@ -1,4 +1,5 @@
 // What happened in a rehearsal.
+import ./evidence { Evidence }
 import ./meaning { end }
 import ./network { Limit, LimitId }
 import ./plan { Event, end_of, start_of }
@@ -29,14 +30,10 @@ pub fn Breach.is_of_own_duration(self, limits: [Limit]) -> Bool {
 }
 
 pub data Timeline {
-  planned: List<Int>,        // by event
-  times: List<Int>,          // by event
-  ready_at: List<Int>,       // by step: when its cook was done, though it may have been held longer
-  put_back_by: List<Size?>,  // by event: the late step that last moved it
-  pulled: List<Event?>,      // by event: the last that a maximum pulled, on the way from that step
-  moved_after: List<Size>,   // by event: how many breaches there had been when it last moved
-  // By event: the past event that kept it from sliding any later, or itself if it still had room.
-  anchors: List<Event>,
+  planned: List<Int>,   // by event
+  times: List<Int>,     // by event
+  ready_at: List<Int>,  // by step: when its cook was done, though it may have been held longer
+  evidence: Evidence,
   happenings: List<Happening>,
   overruns: List<Overrun>,
   breaches: List<Breach>,
@@ -51,7 +48,7 @@ pub fn Timeline.spared_overruns(self) -> List<Overrun> {
 // Returns the steps whose delays had already used up some of the late step's room, latest first.
 // A delay used none if it put back the other end of the window just as far.
 pub fn Timeline.earlier_delays(self, overrun: Overrun) -> List<Size> {
-  other_end = Map.of_pairs(@delays_behind(@anchors[overrun.origin]))
+  other_end = Map.of_pairs(@delays_behind(@evidence.traces[overrun.origin].anchor))
   var steps = List<Size>()
   for (step, seconds) in @delays_behind(start_of(overrun.late_step)) {
     if other_end.get(step) is some(as_far) and as_far >= seconds { break }
@@ -65,7 +62,7 @@ pub fn Timeline.earlier_delays(self, overrun: Overrun) -> List<Size> {
 // each is how far it and those before it moved the event.
 fn Timeline.delays_behind(self, event: Event) -> List<(Size, Int)> {
   var delays = List<(Size, Int)>(), at = event, seconds = Int.max_value()
-  while @put_back_by[at] is some(step) {
+  while @evidence.traces[at].put_back_by is some(step) {
     seconds = min(seconds, @times[at] - @planned[at])
     delays.push((step, seconds))
     at = start_of(step)
@@ -79,13 +76,16 @@ fn Timeline.delays_behind(self, event: Event) -> List<(Size, Int)> {
 pub fn Timeline.later_delays(self, index: Size, late_end: Event) -> List<Size> {
   var steps = Set<Size>(), visited = Set<Event>(), to_visit: List<Event> = [late_end]
   while to_visit.pop() is some(event) {
-    if @moved_after[event] <= index or visited.has(event) { continue }
+    if @evidence.traces[event].moved_after <= index or visited.has(event) { continue }
     visited.add(event)
-    step = @put_back_by[event] else panic("the event has moved")
+    step = @evidence.traces[event].put_back_by else panic("the event has moved")
     steps.add(step)
 
     // What was held to the end of its window is also as late as that window's anchor made it.
-    if @pulled[event] is some(held) and @anchors[held] != held { to_visit.push(@anchors[held]) }
+    if @evidence.traces[event].pulled is some(held) and @evidence.traces[held].anchor != held {
+      to_visit.push(@evidence.traces[held].anchor)
+    }
+
     to_visit.push(start_of(step))
   }
 

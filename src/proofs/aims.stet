@@ -3,8 +3,6 @@ part of aims
 
 spec fn Aims.have_shape(self, network: Network) -> Bool {
   @times.size == network.event_count
-    and @put_back_by.size == network.event_count
-    and @pulled.size == network.event_count
     and @waits_for.size == network.event_count
     and (every step in @waits_for {
       if step is some(late) { end(late) < network.event_count }

@@ -6,8 +6,7 @@ spec fn Dispatcher.has_shape(self) -> Bool {
     and @aims.times.size == @network.event_count
     and @windows.past.size == @network.event_count
     and @windows.past[0] == 0
-    and @anchors.size == @network.event_count
-    and @moved_after.size == @network.event_count
+    and @evidence.traces.size == @network.event_count
     and @is_sliding.size == @network.event_count
     and not @is_sliding.has(true)
     and (every step in 0..@ready_at.size {
