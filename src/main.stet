@@ -125,9 +125,9 @@ fn run(plan: Plan, options: RunOptions) -> Answer {
 
   if_possible(plan, (compiled, timetable) => {
     timeline = kitchen.rehearse(plan, compiled, timetable, work)
-    missed = blame.missed_delays(plan, compiled, timetable, work, timeline)
+    findings = blame.findings(plan, compiled, timetable, work, timeline)
     Answer {
-      text: report.rehearsal(plan, compiled, timeline, missed),
+      text: report.rehearsal(plan, compiled, timeline, findings),
       exit_code: if timeline.breaches.is_empty() { all_is_well } else { broken_limit },
     }
   })

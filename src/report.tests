@@ -8,13 +8,10 @@ import ./solver
 import ./trials { Trial, barely_broken_trials, deadline_trials, random_trials, trial_of }
 import ./unthreaded
 
-fn missed_in(trial: Trial) -> List<Size> {
-  Trial { written, timetable, work, outcome, .. } = trial
-  blame.missed_delays(written, compile(written), timetable, work, outcome)
-}
-
 fn report_on(trial: Trial) -> Text {
-  rehearsal(trial.written, compile(trial.written), trial.outcome, missed_in(trial))
+  Trial { written, timetable, work, outcome, .. } = trial
+  compiled = compile(written)
+  rehearsal(written, compiled, outcome, blame.findings(written, compiled, timetable, work, outcome))
 }
 
 fn report_of(text: Str, work: [Int]) -> Text {
@@ -345,8 +342,7 @@ test "a breach prints its five longest earlier delays, and counts the rest" (see
   for trial in random_trials(seed, 0.8) {
     for index, lines in paragraphs(trial)[2..] {
       breach = trial.outcome.breaches[index]
-      var steps = trial.outcome.earlier_delays(breach.overrun)
-      if index == 0 { steps.extend(missed_in(trial)) }
+      var steps = blame.found_for(trial, index)
       if trial.given_up[index].line == trial.written.steps[breach.overrun.late_step].line {
         steps = []
       }

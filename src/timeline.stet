@@ -2,7 +2,7 @@
 import ./evidence { Evidence }
 import ./meaning { end }
 import ./network { Limit, LimitId }
-import ./plan { Event, end_of, start_of }
+import ./plan { Event, Plan, start_of }
 import ./verify
 import ./windows { Window }
 
@@ -23,12 +23,6 @@ pub data Breach {
   pinned_at: Int? = none,  // when its origin had to come, if that's an overcooked step's end
 }
 
-// Returns whether the late step overran its own longest time. It would have done that whenever it
-// started, so no earlier delay shares the blame.
-pub fn Breach.is_of_own_duration(self, limits: [Limit]) -> Bool {
-  limits[@limit].source is :duration and limits[@limit].from == end_of(@overrun.late_step)
-}
-
 pub data Timeline {
   planned: List<Int>,   // by event
   times: List<Int>,     // by event
@@ -39,57 +33,9 @@ pub data Timeline {
   breaches: List<Breach>,
 }
 
-// Returns the overruns that have no breach of their own, since another step's made room for them.
-pub fn Timeline.spared_overruns(self) -> List<Overrun> {
-  blamed = Set.of(@breaches.map(breach => (breach.overrun.time, breach.overrun.late_step)))
-  @overruns.filter(overrun => not blamed.has((overrun.time, overrun.late_step)))
-}
-
-// Returns the steps whose delays had already used up some of the late step's room, latest first.
-// A delay used none if it put back the other end of the window just as far.
-pub fn Timeline.earlier_delays(self, overrun: Overrun) -> List<Size> {
-  other_end = Map.of_pairs(@delays_behind(@evidence.traces[overrun.origin].anchor))
-  var steps = List<Size>()
-  for (step, seconds) in @delays_behind(start_of(overrun.late_step)) {
-    if other_end.get(step) is some(as_far) and as_far >= seconds { break }
-    steps.push(step)
-  }
-
-  steps
-}
-
-// Returns the step that put an event back, the one that put that one's start back, and so on. With
-// each is how far it and those before it moved the event.
-fn Timeline.delays_behind(self, event: Event) -> List<(Size, Int)> {
-  var delays = List<(Size, Int)>(), at = event, seconds = Int.max_value()
-  while @evidence.traces[at].put_back_by is some(step) {
-    seconds = min(seconds, @times[at] - @planned[at])
-    delays.push((step, seconds))
-    at = start_of(step)
-  }
-
-  delays
-}
-
-// Returns the steps whose delays put an event further back after the breach at `index`, latest
-// first. Only the last step to move an event counts, since it hid the others.
-pub fn Timeline.later_delays(self, index: Size, late_end: Event) -> List<Size> {
-  var steps = Set<Size>(), visited = Set<Event>(), to_visit: List<Event> = [late_end]
-  while to_visit.pop() is some(event) {
-    if @evidence.traces[event].moved_after <= index or visited.has(event) { continue }
-    visited.add(event)
-    step = @evidence.traces[event].put_back_by else panic("the event has moved")
-    steps.add(step)
-
-    // What was held to the end of its window is also as late as that window's anchor made it.
-    if @evidence.traces[event].pulled is some(held) and @evidence.traces[held].anchor != held {
-      to_visit.push(@evidence.traces[held].anchor)
-    }
-
-    to_visit.push(start_of(step))
-  }
-
-  steps.keys()
+// Returns how much longer than its shortest time a step's cook needed.
+pub fn Timeline.delay_of(self, plan: Plan, step: Size) -> Int {
+  @ready_at[step] - @times[start_of(step)] - plan.steps[step].duration.least
 }
 
 // Says that no limit was given up while the plan could still be saved.
