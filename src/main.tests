@@ -673,27 +673,40 @@ test "a reader that goes away ends the tool quietly" with scenarios {
 }
 
 // Expects these orders to give a plan that `check` accepts, and that `run` keeps every limit of.
-fn expect_plan(text: Str, expected: Str) {
+// It tries them from a file and from standard input, with the options after them and before.
+fn expect_plan(text: Str, expected: Str, options: Str = "", warnings: [Str] = []) {
   with_tool(() => {
     scenarios.write_file("tonight", text)
-    expect run_command("plan tonight") == CommandResult { stdout: expected }
-    expect run_command("plan -", input: text) == CommandResult { stdout: expected }
+    for (file, arguments) in [("tonight", "tonight {options}"), ("-", "{options} -")] {
+      stderr = warnings.map(warning => "plates: {file}: {warning}\n").join("")
+      input = if file == "-" { text } else { "" }
+      expect run_command("plan {arguments}", input) == CommandResult { stdout: expected, stderr }
+    }
+
     expect run_command("check -", input: expected).exit_code == 0
     expect run_command("run -", input: expected).exit_code == 0
   })
 }
 
-test "the grill sears the next steak while one rests" with scenarios {
-  text = """
+// Returns five lines of orders, for a steak that has to rest.
+fn steak(sear: Str = "4m..6m") -> Text {
+  """
     dish steak
       cook grill
-        step sear 4m..6m
+        step sear {sear}
         step plate 30s..1m
       gap sear -> plate 5m..8m
-    table t1 at 0 together 20s steak
-    table t2 at 1m together 20s steak
-    table t3 at 2m together 20s steak
+
     """
+}
+
+const three_steaks = steak() + """
+  table t1 at 0 together 20s steak
+  table t2 at 1m together 20s steak
+  table t3 at 2m together 20s steak
+  """
+
+test "the grill sears the next steak while one rests" with scenarios {
   expected = """
     cook grill
       step t1/steak/sear 4m..6m
@@ -716,7 +729,7 @@ test "the grill sears the next steak while one rests" with scenarios {
     gap t3/steak/sear -> t3/steak/plate 5m..8m
 
     """
-  expect_plan(text, expected)
+  expect_plan(three_steaks, expected)
 }
 
 test "a later table goes first where there's time to spare" with scenarios {
@@ -734,12 +747,9 @@ test "a later table goes first where there's time to spare" with scenarios {
         step toss   60s..2m
         step plate  15s..30s
       gap toss -> plate ..1m   # it wilts
-    dish steak
-      cook grill
-        step sear 4m..6m
-        step plate 30s..1m
-      gap sear -> plate 5m..8m
+
     """
+    + steak()
   expected = """
     cook garnish
       step bar/salad/toss 60s..2m
@@ -909,7 +919,7 @@ const untied_steak = """
   """
 
 test "a cook that nothing ties to the plate gets a warning" with scenarios {
-  stdout = """
+  expected = """
     cook grill
       step t1/steak/sear 4m..6m
       step t1/steak/carve 45s..1m
@@ -926,11 +936,8 @@ test "a cook that nothing ties to the plate gets a warning" with scenarios {
     gap t1/steak/sauce -> t1/steak/plate ..2m
 
     """
-  stderr = "plates: tonight: line 3: nothing ties sear to the plate of steak\n"
-  with_tool(() => {
-    scenarios.write_file("tonight", untied_steak)
-    expect run_command("plan tonight") == CommandResult { stdout, stderr }
-  })
+  warning = "line 3: nothing ties sear to the plate of steak"
+  expect_plan(untied_steak, expected, warnings: [warning])
 }
 
 test "just the cooks who aren't tied to an ordered plate get warnings" (seed: u32) with scenarios {
@@ -956,12 +963,7 @@ fn expect_refusal(text: Str, exit_code: u8, stderr: Str) {
 }
 
 test "an impossible dish is refused with its circle, even if nobody orders it" with scenarios {
-  text = """
-    dish steak
-      cook grill
-        step sear 4m..6m
-        step plate 30s..1m
-      gap sear -> plate 5m..8m
+  text = steak() + """
     table t1 at 0 together 20s steak
     dish souffle
       cook pastry
@@ -995,12 +997,7 @@ test "a table that no sequence can serve is refused" with scenarios {
 }
 
 test "a mistake in the orders is refused with its line" with scenarios {
-  text = """
-    dish steak
-      cook grill
-        step sear 4m..6m
-        step plate 30s..1m
-      gap sear -> plate 5m..8m
+  text = steak() + """
     table t1 at 0 together 20s steak
     table t2 at 5m together 20s steak sole
     """
@@ -1034,26 +1031,7 @@ test "the README's orders give a plan that can be rehearsed" with scenarios {
   })
 }
 
-const one_steak = """
-  dish steak
-    cook grill
-      step sear 4m..6m
-      step plate 30s..1m
-    gap sear -> plate 5m..8m
-  table t4 at 12m together 20s steak
-  """
-
-// Expects what `expect_plan` does, with the option on either side of the orders.
-fn expect_promised(text: Str, promise: Str, expected: Str) {
-  with_tool(() => {
-    scenarios.write_file("tonight", text)
-    answer = CommandResult { stdout: expected }
-    expect run_command("plan tonight --promise {promise}") == answer
-    expect run_command("plan --promise {promise} -", input: text) == answer
-    expect run_command("check -", input: expected).exit_code == 0
-    expect run_command("run -", input: expected).exit_code == 0
-  })
-}
+const one_steak = steak() + "table t4 at 12m together 20s steak"
 
 test "a promise gives a table's plate a deadline" with scenarios {
   expected = """
@@ -1067,16 +1045,11 @@ test "a promise gives a table's plate a deadline" with scenarios {
     gap service -> t4/steak/plate.end ..32m
 
     """
-  expect_promised(one_steak, "20m", expected)
+  expect_plan(one_steak, expected, "--promise 20m")
 }
 
 test "each of a table's dishes gets one deadline, after the table's other lines" with scenarios {
-  text = """
-    dish steak
-      cook grill
-        step sear 4m..6m
-        step plate 30s..1m
-      gap sear -> plate 5m..8m
+  text = steak() + """
     dish salad
       cook garnish
         step toss 1m..2m
@@ -1118,7 +1091,7 @@ test "each of a table's dishes gets one deadline, after the table's other lines"
     gap service -> bar/salad/plate.end ..1h10m
 
     """
-  expect_promised(text, "15m", expected)
+  expect_plan(text, expected, "--promise 15m")
 }
 
 test "only a plate gets a deadline, whose time is written as the reports would" with scenarios {
@@ -1159,20 +1132,10 @@ test "only a plate gets a deadline, whose time is written as the reports would" 
     gap service -> t1/duck/plate.end ..16m30s
 
     """
-  expect_promised(text, "900s", expected)
+  expect_plan(text, expected, "--promise 900s")
 }
 
 test "each table is due by its own order" with scenarios {
-  text = """
-    dish steak
-      cook grill
-        step sear 4m..6m
-        step plate 30s..1m
-      gap sear -> plate 5m..8m
-    table t1 at 0 together 20s steak
-    table t2 at 1m together 20s steak
-    table t3 at 2m together 20s steak
-    """
   expected = """
     cook grill
       step t1/steak/sear 4m..6m
@@ -1198,7 +1161,7 @@ test "each table is due by its own order" with scenarios {
     gap service -> t3/steak/plate.end ..27m
 
     """
-  expect_promised(text, "25m", expected)
+  expect_plan(three_steaks, expected, "--promise 25m")
 }
 
 test "a rehearsal names the delay that breaks a promise" with scenarios {
@@ -1246,21 +1209,14 @@ test "a promise that can't be read is refused before the orders are" with scenar
 
 test "orders with no tables are refused under a promise too" with scenarios {
   with_tool(() => {
-    scenarios.write_file("tonight", one_steak.cut_text("table").0)
+    scenarios.write_file("tonight", steak())
     expect run_command("plan tonight --promise 20m") == complaint("tonight: there are no tables")
   })
 }
 
 test "a table that's sure to be late gets its deadline when it can land" with scenarios {
-  text = """
-    dish steak
-      cook grill
-        step sear 4m..
-        step plate 30s..1m
-      gap sear -> plate 5m..8m
-    table t4 at 12m together 20s steak
-    """
-  stdout = """
+  text = steak(sear: "4m..") + "table t4 at 12m together 20s steak"
+  expected = """
     cook grill
       step t4/steak/sear 4m..
       step t4/steak/plate 30s..1m
@@ -1271,32 +1227,24 @@ test "a table that's sure to be late gets its deadline when it can land" with sc
     gap service -> t4/steak/plate.end ..21m30s
 
     """
-  stderr =
-    "plates: tonight: line 6: t4 will be late: it's due at 21:00, but can't land until 21:30\n"
+  warning = "line 6: t4 will be late: it's due at 21:00, but can't land until 21:30"
+  expect_plan(text, expected, "--promise 9m", [warning])
   with_tool(() => {
-    scenarios.write_file("tonight", text)
-    expect run_command("plan tonight --promise 9m") == CommandResult { stdout, stderr }
-    expect run_command(each("check -", "run -"), input: stdout).exit_code == 0
-    rehearsal = run_command("run - --delay t4/steak/sear=1h", input: stdout)
+    rehearsal = run_command("run - --delay t4/steak/sear=1h", input: expected)
     expect rehearsal.exit_code == 1
     expect rehearsal.stdout.contains("a delay of 1h in t4/steak/sear made the plan impossible")
   })
 }
 
 test "all of a late table's plates get that deadline, even one that could be ready" with scenarios {
-  text = """
-    dish steak
-      cook grill
-        step sear 4m..
-        step plate 30s..1m
-      gap sear -> plate 5m..8m
+  text = steak(sear: "4m..") + """
     dish salad
       cook garnish
         step plate 1m..2m
     table t1 at 0 together 20s steak
     table t2 at 1m together 20m salad steak
     """
-  stdout = """
+  expected = """
     cook grill
       step t1/steak/sear 4m..
       step t2/steak/sear 4m..
@@ -1319,13 +1267,8 @@ test "all of a late table's plates get that deadline, even one that could be rea
     gap service -> t2/steak/plate.end ..13m30s
 
     """
-  stderr =
-    "plates: tonight: line 10: t2 will be late: it's due at 10:30, but can't land until 13:30\n"
-  with_tool(() => {
-    scenarios.write_file("tonight", text)
-    expect run_command("plan tonight --promise 570s") == CommandResult { stdout, stderr }
-    expect run_command(each("check -", "run -"), input: stdout).exit_code == 0
-  })
+  warning = "line 10: t2 will be late: it's due at 10:30, but can't land until 13:30"
+  expect_plan(text, expected, "--promise 570s", [warning])
 }
 
 test "only a table that can't land by its due time is called late" with scenarios {
@@ -1340,7 +1283,7 @@ test "only a table that can't land by its due time is called late" with scenario
     table t2 at 1m together 20m soup braise
     table t3 at 2m together 10m soup
     """
-  stdout = """
+  expected = """
     cook stove
       step t1/braise/plate 10m
       step t2/braise/plate 10m
@@ -1364,11 +1307,8 @@ test "only a table that can't land by its due time is called late" with scenario
     gap service -> t3/soup/plate.end ..12m
 
     """
-  stderr = "plates: -: line 8: t2 will be late: it's due at 11:00, but can't land until 20:00\n"
-  with_tool(() => {
-    expect run_command("plan - --promise 10m", input: text) == CommandResult { stdout, stderr }
-    expect run_command(each("check -", "run -"), input: stdout).exit_code == 0
-  })
+  warning = "line 8: t2 will be late: it's due at 11:00, but can't land until 20:00"
+  expect_plan(text, expected, "--promise 10m", [warning])
 }
 
 test "a promise of no time is read, though no table can meet it" with scenarios {
@@ -1422,7 +1362,7 @@ test "a table can be due at the largest time that a plan can state" with scenari
     table t1 at 0 together 0 soup
     table t2 at 1s together 0 soup
     """
-  stdout = """
+  expected = """
     cook pass
       step t1/soup/plate 1m
       step t2/soup/plate 1m
@@ -1435,14 +1375,8 @@ test "a table can be due at the largest time that a plan can state" with scenari
     gap service -> t2/soup/plate 1s..
 
     """
-  stderr = """
-    plates: tonight: line 5: t2 gets no deadline: it's due after 1000000000s, which a plan can't state
-
-    """
-  with_tool(() => {
-    scenarios.write_file("tonight", text)
-    expect run_command("plan tonight --promise 1000000000s") == CommandResult { stdout, stderr }
-  })
+  warning = "line 5: t2 gets no deadline: it's due after 1000000000s, which a plan can't state"
+  expect_plan(text, expected, "--promise 1000000000s", [warning])
 }
 
 test "each untied cook gets a warning, even one who's tied to another" with scenarios {
@@ -1463,7 +1397,7 @@ test "each untied cook gets a warning, even one who's tied to another" with scen
       gap jus -> plate ..2m
       gap chop -> crumb
     """
-  stdout = """
+  expected = """
     cook garnish
       step t1/duck/chop 1m
     cook grill
@@ -1487,14 +1421,10 @@ test "each untied cook gets a warning, even one who's tied to another" with scen
     gap service -> t1/duck/plate.end ..2m50s
 
     """
-  stderr = """
-    plates: tonight: line 4: nothing ties chop to the plate of duck
-    plates: tonight: line 10: nothing ties crumb to the plate of duck
-    plates: tonight: line 1: t1 will be late: it's due at 2:00, but can't land until 2:50
-
-    """
-  with_tool(() => {
-    scenarios.write_file("tonight", text)
-    expect run_command("plan tonight --promise 2m") == CommandResult { stdout, stderr }
-  })
+  warnings = [
+    "line 4: nothing ties chop to the plate of duck",
+    "line 10: nothing ties crumb to the plate of duck",
+    "line 1: t1 will be late: it's due at 2:00, but can't land until 2:50",
+  ]
+  expect_plan(text, expected, "--promise 2m", warnings)
 }
