@@ -298,31 +298,37 @@ test "a report names the late step and the line of every breach" (seed: u32) {
   }
 }
 
-// Returns a report's table, its summary and then a paragraph for each breach, as lists of lines. It
-// leaves out the paragraphs of steps that have no breach of their own.
-fn whole_paragraphs(trial: Trial) -> List<List<Text>> {
-  text = report_on(trial)
-  text.split_text("\n\n")
-    .filter(paragraph => not paragraph.contains("No further limit"))
-    .map(paragraph => paragraph.lines().map(line => "{line.trim()}"))
+// A paragraph of a report, as it's read back from the text. The lists have the steps whose delays
+// it names, in its order.
+data Paragraph {
+  late_step: Size,
+  outcome_line: Text,
+  earlier_line: Text?,
+  earlier: List<Size>,
+  later: List<Size>,
 }
 
-const later_heading = "Later delays made it worse: "
+fn Paragraph.all_named(self) -> List<Size> { [@late_step] + @earlier + @later }
 
-// Returns the paragraphs without their later delays, which leaves what's blamed for each breach.
-fn paragraphs(trial: Trial) -> List<List<Text>> {
-  whole_paragraphs(trial).map(lines => {
-    if lines[lines.size - 1].starts_with(later_heading) {
-      copy lines[..lines.size - 1]
-    } else {
-      lines
-    }
-  })
+// Expects each line to be one that a paragraph may have, in its right place.
+fn read_paragraph(trial: Trial, text: Str) -> Paragraph {
+  lines = text.lines().map(line => "{line.trim()}")
+  earlier_line = lines.first_where(line => line.starts_with("Earlier delays had put it back: "))
+  later_line = lines.first_where(line => line.starts_with("Later delays made it worse: "))
+  expect lines[2..] == [earlier_line, later_line].filter_map(line => line)
+  [late_step] = delays_named(trial, lines[0]) else panic("the first line names one delay")
+  Paragraph {
+    late_step,
+    outcome_line: lines[1],
+    earlier_line,
+    earlier: delays_named(trial, earlier_line else ""),
+    later: delays_named(trial, later_line else ""),
+  }
 }
 
-// Returns the steps whose delays these lines give, in the order that they're given.
-fn delays_named(trial: Trial, lines: [Text]) -> List<Size> {
-  words = lines.join(" ").replace(",", " ").replace(".", " ").words().list()
+// Returns the step of each "TIME in STEP" on a line, and expects the time to be its true delay.
+fn delays_named(trial: Trial, line: Str) -> List<Size> {
+  words = line.replace(",", " ").replace(".", " ").words().list()
   var steps = List<Size>()
   for at in 2..words.size {
     if words[at - 1] != "in" { continue }
@@ -334,13 +340,19 @@ fn delays_named(trial: Trial, lines: [Text]) -> List<Size> {
   steps
 }
 
-fn later_delays_named(trial: Trial, lines: [Text]) -> List<Size> {
-  delays_named(trial, lines.filter(line => line.starts_with(later_heading)))
+// Returns the paragraph of each breach, by its index. A step that cost no further limit has a
+// paragraph too, but no breach.
+fn breach_paragraphs(trial: Trial) -> List<Paragraph> {
+  text = report_on(trial)
+  after_summary = text.split_text("\n\n")[2..].map(part => read_paragraph(trial, part))
+  of_breaches = after_summary.filter(paragraph => paragraph.outcome_line.starts_with("Gave up"))
+  expect of_breaches.size == trial.outcome.breaches.size
+  of_breaches
 }
 
 test "a breach prints its five longest earlier delays, and counts the rest" (seed: u32) {
   for trial in random_trials(seed, 0.8) {
-    for index, lines in paragraphs(trial)[2..] {
+    for index, paragraph in breach_paragraphs(trial) {
       breach = trial.outcome.breaches[index]
       var steps = blame.found_for(trial, index)
       if trial.given_up[index].line == trial.written.steps[breach.overrun.late_step].line {
@@ -352,21 +364,23 @@ test "a breach prints its five longest earlier delays, and counts the rest" (see
       })
 
       if steps.size > 5 { names = names[..5] + ["and {steps.size - 5} more"] }
-      expect lines.size == if steps.is_empty() { 2 } else { 3 }
-      expect lines[2..].all(line => line == "Earlier delays had put it back: {names.join(", ")}.")
+      line = "Earlier delays had put it back: {names.join(", ")}."
+      expect paragraph.earlier_line == if steps.is_empty() { none } else { line }
     }
   }
 }
 
 test "a step that overruns its own longest time takes the blame for that alone" (seed: u32) {
   for trial in random_trials(seed, each(0.5, 0.8)) {
-    for index, lines in paragraphs(trial)[2..] {
+    for index, paragraph in breach_paragraphs(trial) {
       (at, lost) = (trial.outcome.breaches[index].overrun.time, trial.given_up[index])
       step = trial.written.steps.find_where(step => step.line == lost.line) else continue
       if at < trial.outcome.times[lost.a] + lost.most or trial.work[step] <= lost.most { continue }
-      words = lines.join(" ").replace(",", " ").replace(".", " ").words().list()
-      expect trial.written.steps.filter(other => words.has(other.name))
-        == [trial.written.steps[step]]
+      expect paragraph.late_step == step and paragraph.earlier_line is none
+      name = trial.written.steps[step].name
+      expect paragraph.outcome_line.contains(
+        ": {name}.end is at most {as_length(lost.most)} after {name}.start. "
+      )
     }
   }
 }
@@ -374,7 +388,7 @@ test "a step that overruns its own longest time takes the blame for that alone" 
 test "a step that overruns is named for it, unless a minimum held it as long" (seed: u32) {
   for trial in random_trials(seed, each(0.15, 0.5, 0.8)) {
     Timeline { times, ready_at, .. } = trial.outcome
-    for index, lines in whole_paragraphs(trial)[2..] {
+    for index, paragraph in breach_paragraphs(trial) {
       lost = trial.given_up[index]
       step = trial.written.steps.find_where(step => step.line == lost.line) else continue
       is_held_as_long = trial.bounds.any(bound => {
@@ -382,8 +396,8 @@ test "a step that overruns is named for it, unless a minimum held it as long" (s
       })
 
       if trial.work[step] <= lost.most or is_held_as_long { continue }
-      expect delays_named(trial, lines).has(step)
-      expect later_delays_named(trial, lines).all(later => later == step)
+      expect paragraph.all_named().has(step)
+      expect paragraph.later.all(later => later == step)
     }
   }
 }
@@ -392,9 +406,9 @@ test "a broken deadline names the later delays that it waited for, and no others
   for trial in deadline_trials(seed) {
     Timeline { times, ready_at, breaches, .. } = trial.outcome
     expect times == trial.soonest_with(0, extra: 0)
-    for index, lines in whole_paragraphs(trial)[2..] {
+    for index, paragraph in breach_paragraphs(trial) {
       late_end = trial.given_up[index].b
-      (named, later) = (delays_named(trial, lines), later_delays_named(trial, lines))
+      (named, later) = (paragraph.all_named(), paragraph.later)
       for step in 0..trial.work.size {
         if trial.delay_of(step) == 0 or ready_at[step] <= breaches[index].overrun.time { continue }
 
@@ -411,8 +425,8 @@ test "a broken deadline names the later delays that it waited for, and no others
 test "later delays are new to their paragraph, and were still going on after it" (seed: u32) {
   for trial in random_trials(seed, each(0.5, 0.8)) {
     Timeline { times, ready_at, breaches, .. } = trial.outcome
-    for index, lines in whole_paragraphs(trial)[2..] {
-      (named, later) = (delays_named(trial, lines), later_delays_named(trial, lines))
+    for index, paragraph in breach_paragraphs(trial) {
+      (named, later) = (paragraph.all_named(), paragraph.later)
       expect later.size <= 5 and later.map(step => -trial.delay_of(step)).is_sorted()
       for step in later {
         expect not trial.given_up[index].holds(times)
@@ -448,10 +462,11 @@ test "a step is blamed in just the seconds when its cook runs out of time" (seed
 
 test "the delays that are named for the first breach are enough to break a limit" (seed: u32) {
   for trial in barely_broken_trials(seed) {
-    words = paragraphs(trial)[2].join(" ").replace(",", "").replace(".", "").words().list()
+    first = breach_paragraphs(trial)[0]
+    blamed = [first.late_step] + first.earlier
     named_only = List.filled_by(trial.work.size, index => {
       step = trial.written.steps[index]
-      if words.has(step.name) { trial.work[index] } else { Int(step.duration.least) }
+      if blamed.has(index) { trial.work[index] } else { Int(step.duration.least) }
     })
 
     again = unthreaded.rehearse(trial.written, named_only) else panic("it was possible")
@@ -461,18 +476,18 @@ test "the delays that are named for the first breach are enough to break a limit
 
 fn expect_true_endings(trial: Trial) {
   Timeline { times, ready_at, breaches, .. } = trial.outcome
-  for index, lines in paragraphs(trial)[2..] {
-    (breach, lost) = (breaches[index], trial.given_up[index])
+  for index, paragraph in breach_paragraphs(trial) {
+    (breach, lost, line) = (breaches[index], trial.given_up[index], paragraph.outcome_line)
     if not lost.holds(times) {
-      expect lines[1].ends_with(". It came to {as_length(times[lost.b] - times[lost.a])}.")
+      expect line.ends_with(". It came to {as_length(times[lost.b] - times[lost.a])}.")
       continue
     }
 
     // It takes a later breach, or an overcooked step that went even further past its longest time.
     expect trial.given_up[index + 1..].any(later => not later.holds(times))
       or (breach.pinned_at is some(due) and times[breach.overrun.origin] > due)
-    if lines[1].ends_with(". Giving up another limit made it hold after all.") { continue }
-    expect lines[1].ends_with(". Another delay made it hold after all.")
+    if line.ends_with(". Giving up another limit made it hold after all.") { continue }
+    expect line.ends_with(". Another delay made it hold after all.")
     expect List.filled_by(ready_at.size, step => step).any(step => {
       step != breach.overrun.late_step
         and ready_at[step] > breach.overrun.time
@@ -504,7 +519,8 @@ test "the reason that a limit held is true for every pair of delays" {
 
 test "a row prints its window, its delay, its hold and its neighbors' windows" (seed: u32) {
   for trial in random_trials(seed, 0.5) {
-    rows = paragraphs(trial)[0][1..].filter(row => not row.contains("overruns"))
+    text = report_on(trial)
+    rows = text.cut_text("\n\n").0.lines()[1..].filter(row => not row.contains("overruns"))
     expect rows.size == trial.outcome.happenings.size
     for index, happening in trial.outcome.happenings {
       (step, is_end) = ((happening.event - 1) / 2, happening.event % 2 == 0)
