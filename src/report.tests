@@ -248,7 +248,29 @@ test "a step that's still late isn't named if it put nothing back after the limi
     """)
 }
 
+// The overcooked sole is ready in the last second that the steak's end allows it, and the late
+// beans wish it just as late. If that wish were taken for the cause, the sole would seem to have
+// been held until then, and the steak would be named for the sole's own overrun. `Aims.note_cause`
+// prevents it.
 test "an overcooked step that's ready just as its window closes shares no blame" {
+  text = """
+    cook grill
+      step steak 10s..15s
+    cook fish
+      step sole 15s..16s
+    cook veg
+      step beans 5s..7s
+    cook sauces
+      step sauce 5s..
+    gap service -> steak 0
+    together 3s steak sole beans sauce
+    """
+  expect report_of(text, [20, 23, 15, 5])
+    .contains("sole.end is at most 16s after sole.start. It came to 23s.\n\n")
+}
+
+// This is the random plan that showed that fault, with step8 as the sole and step1 as the steak.
+test "it shares no blame in a crowded plan either" {
   text = """
     cook cook0
     step step1 2s..5s
