@@ -32,8 +32,6 @@ test "its times are the model's, as limits are added and taken back" (seed: u32)
     }
 
     expect model.earliest_times(6, bounds) == made.earliest
-    latest = model.latest_times(6, bounds) else panic("the bounds were possible")
-    expect made.latest
-      == latest.map(time => if time > model.unbounded / 2 { no_deadline } else { time })
+    expect made.latest == model.closing_times(6, bounds).map(time => time else no_deadline)
   }
 }

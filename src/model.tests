@@ -236,7 +236,7 @@ pub fn without_waits(written: Plan, bounds: [Bound]) -> List<Bound> {
 pub fn Bound.holds(self, times: [Int]) -> Bool { times[@b] - times[@a] <= @most }
 
 // Returns the latest time of each event, by Bellman-Ford, or none if the bounds contradict each
-// other. An event that nothing bounds gets a time past `unbounded / 2`.
+// other. An event that nothing bounds gets a huge time, which `closing_times` turns into none.
 pub fn latest_times(event_count: Size, bounds: [Bound]) -> List<Int>? {
   var latest = List.filled(event_count, unbounded)
   latest[0] = 0
@@ -250,7 +250,15 @@ pub fn latest_times(event_count: Size, bounds: [Bound]) -> List<Int>? {
   none
 }
 
-pub const unbounded = 1_000_000
+const unbounded = 1_000_000
+
+// Returns when each event's window closes, or none for one that never does.
+pub fn closing_times(event_count: Size, bounds: [Bound]) -> List<Int?> {
+  latest = latest_times(event_count, bounds) else panic("the bounds contradict each other")
+
+  // Minimums bring an unbounded time down a little, but never by half.
+  latest.map(time => if time > unbounded / 2 { none } else { time })
+}
 
 // Returns the earliest time of each event, which is its latest with time running backward.
 pub fn earliest_times(event_count: Size, bounds: [Bound]) -> List<Int>? {

@@ -169,11 +169,8 @@ pub fn Trial.windows_around(self) -> List<(List<Window>, List<Window>)> {
 fn Trial.windows_under(self, bounds: [Bound]) -> List<Window> {
   count = @written.event_count()
   opens = model.earliest_times(count, bounds) else panic("a dead end")
-  closes = model.latest_times(count, bounds) else panic("a dead end")
-  List.filled_by(count, event => {
-    latest: Int? = if closes[event] > model.unbounded / 2 { none } else { closes[event] }
-    Window { earliest: opens[event], latest }
-  })
+  closes = model.closing_times(count, bounds)
+  List.filled_by(count, event => Window { earliest: opens[event], latest: closes[event] })
 }
 
 pub fn Trial.delay_of(self, step: Size) -> Int { @work[step] - @written.steps[step].duration.least }

@@ -44,10 +44,9 @@ test "windows match the model's, whichever times are picked from them" (seed: u3
       bounds.append(model.happened_at(picked, time))
 
       earliest = model.earliest_times(count, bounds) else panic("a window allowed a dead end")
-      latest = model.latest_times(count, bounds) else panic("a window allowed a dead end")
+      closes = model.closing_times(count, bounds)
       for event in 0..count {
-        closes: Int? = if latest[event] > model.unbounded / 2 { none } else { latest[event] }
-        expect windows.of(event) == Window { earliest: earliest[event], latest: closes }
+        expect windows.of(event) == Window { earliest: earliest[event], latest: closes[event] }
       }
     }
   }
@@ -86,10 +85,9 @@ test "pins close the windows that the model's bounds do, until they're taken out
     windows.pin(compiled, pins, times)
     loop {
       bounds = pins.map(event => model.Bound { a: 0, b: event, most: times[event], line: 0 })
-      latest = model.latest_times(count, model.bounds_of(written) + bounds) else panic("a dead end")
+      closes = model.closing_times(count, model.bounds_of(written) + bounds)
       for event in 0..count {
-        closes: Int? = if latest[event] > model.unbounded / 2 { none } else { latest[event] }
-        expect windows.of(event) == Window { earliest: opens[event], latest: closes }
+        expect windows.of(event) == Window { earliest: opens[event], latest: closes[event] }
       }
 
       if pins.is_empty() { break }
