@@ -1,7 +1,7 @@
 import random
 import ./model
 import ./network
-import ./night_model
+import ./night_model { Evening, Fitted }
 import ./unthreaded
 
 fn printed(text: Str, promise: Seconds? = none) -> Text {
@@ -9,15 +9,21 @@ fn printed(text: Str, promise: Seconds? = none) -> Text {
   plan_text(read_orders, fitter.fit(read_orders), promise)
 }
 
-test "the plan has every ordered step once, and every limit" (seed: u32) {
+// Returns random orders and the model's night for them, or none if it refuses a table.
+fn served_evening(seed: u32) -> (Evening, Fitted)? {
   var rng = random.new(seed)
   evening = night_model.random_evening(edit rng, party_count: 3, most_steps: 5)
-  expected = evening.fitted()
-  if expected.refused is none { expect printed(evening.text()) == evening.printed(expected) }
+  night = evening.fitted()
+  if night.refused is none { (evening, night) } else { none }
+}
+
+test "the plan has every ordered step once, and every limit" (seed: u32) {
+  (evening, night) = served_evening(seed) else return
+  expect printed(evening.text()) == evening.printed(night)
 }
 
 // These are each table's exact wait, a second either side of it, and one that every table can meet.
-fn close_promises(evening: night_model.Evening, night: night_model.Fitted) -> List<Seconds> {
+fn close_promises(evening: Evening, night: Fitted) -> List<Seconds> {
   var promises: List<Seconds> = [180]
   for index, party in evening.parties.sorted_by(party => party.at) {
     wait = night.landings[index] - party.at
@@ -28,20 +34,15 @@ fn close_promises(evening: night_model.Evening, night: night_model.Fitted) -> Li
 }
 
 test "a promise adds each table's due time and deadlines" (seed: u32) {
-  var rng = random.new(seed)
-  evening = night_model.random_evening(edit rng, party_count: 3, most_steps: 5)
-  expected = evening.fitted()
-  if expected.refused is not none { return }
-  for promise in close_promises(evening, expected) {
-    expect printed(evening.text(), promise) == evening.printed(expected, promise)
+  (evening, night) = served_evening(seed) else return
+  for promise in close_promises(evening, night) {
+    expect printed(evening.text(), promise) == evening.printed(night, promise)
   }
 }
 
 test "no rehearsal serves a table later than it had to without naming a delay" (seed: u32) {
-  var rng = random.new(seed)
-  evening = night_model.random_evening(edit rng, party_count: 3, most_steps: 5)
-  night = evening.fitted()
-  if night.refused is not none { return }
+  (evening, night) = served_evening(seed) else return
+  var rng = random.new(u64(seed) + 1)  // for the delays
   for promise in close_promises(evening, night) {
     written = parser.parse(printed(evening.text(), promise))
     compiled = network.compile(written)
@@ -64,10 +65,7 @@ test "no rehearsal serves a table later than it had to without naming a delay" (
 }
 
 test "no promise changes a cook's sequence, or how soon anything can happen" (seed: u32) {
-  var rng = random.new(seed)
-  evening = night_model.random_evening(edit rng, party_count: 3, most_steps: 5)
-  night = evening.fitted()
-  if night.refused is not none { return }
+  (evening, night) = served_evening(seed) else return
   plain = parser.parse(printed(evening.text()))
   soonest = model.earliest_times(plain.event_count(), model.bounds_of(plain))
   expect soonest is not none
