@@ -1,6 +1,7 @@
 // Decides what the house's promise asks of a table that has been fitted.
 import ./fitter { Night }
 import ./orders { Orders, Table }
+import ./remark { Remark }
 import ./seconds { Seconds, as_clock, max_seconds }
 
 pub fn due(party: Table, promise: Seconds) -> Int { party.at.seconds + promise }
@@ -12,8 +13,8 @@ pub fn for_table(party: Table, promise: Seconds, landing: Int) -> Seconds? {
 }
 
 // Names each table whose deadlines don't hold it to the promise.
-pub fn warnings(orders: Orders, night: Night, promise: Seconds) -> List<Text> {
-  var lines = List<Text>()
+pub fn warnings(orders: Orders, night: Night, promise: Seconds) -> List<Remark> {
+  var remarks = List<Remark>()
   for index, party in orders.tables {
     (time, landing) = (due(party, promise), night.landings[index])
     deadline = for_table(party, promise, landing)
@@ -25,8 +26,8 @@ pub fn warnings(orders: Orders, night: Night, promise: Seconds) -> List<Text> {
       "it's due after {max_seconds}s, which a plan can't state"
     }
 
-    lines.push("line {party.line}: {party.name} {problem}: {reason}")
+    remarks.push(Remark { line: party.line, message: "{party.name} {problem}: {reason}" })
   }
 
-  lines
+  remarks
 }

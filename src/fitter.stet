@@ -2,6 +2,7 @@
 import ./network
 import ./orders { Dish, Orders, Table }
 import ./plan { Event, end_of, service_begins }
+import ./remark { Remark }
 import ./report
 import ./roster { Lists, Roster, Solution }
 import ./solver
@@ -13,15 +14,18 @@ pub data Night { lists: Lists, landings: List<Int> }
 // A dish's own limits can't all hold. `circle` is what `check` would print for it.
 pub data ImpossibleDish { circle: Text }
 
-// No sequence of steps can serve this table.
-pub data Unserved { name: Text, line: Size }
+pub data ImpossibleTable { reason: Remark }
 
 pub fn fit(orders: Orders) -> Night {
   for dish in orders.dishes { refuse_if_impossible(dish) }
 
   var kitchen = Roster.new(orders.cooks.size), landings = List<Int>()
   for party in orders.tables {
-    if not can_serve(orders, party) { fail Unserved { name: party.name, line: party.line } }
+    if not can_serve(orders, party) {
+      message = "no sequence of steps can serve {party.name}"
+      fail ImpossibleTable { reason: Remark { line: party.line, message } }
+    }
+
     ticket = add_table(edit kitchen, orders, party)
     best = ticket.land_soonest(edit kitchen)
     landing = ticket.landing(best)

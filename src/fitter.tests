@@ -6,8 +6,9 @@ test "it chooses the sequence that trying every one does" (seed: u32) {
   evening = night_model.random_evening(edit rng, party_count: 5, most_steps: 6)
   (text, expected) = (evening.text(), evening.fitted())
   read_orders = orders.parse(text)
-  night = fit(read_orders) catch Unserved(unserved) {
-    expect expected.refused == unserved.name
+  night = fit(read_orders) catch ImpossibleTable(refusal) {
+    name = expected.refused else panic("the model serves every table")
+    expect refusal.reason.message == "no sequence of steps can serve {name}"
     return
   }
 

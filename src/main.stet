@@ -4,7 +4,7 @@ import io
 import system
 import ./blame
 import ./deadlines
-import ./fitter { ImpossibleDish, Unserved }
+import ./fitter { ImpossibleDish, ImpossibleTable }
 import ./kitchen
 import ./network { Network }
 import ./orders
@@ -12,6 +12,7 @@ import ./pace
 import ./parser
 import ./plan { Plan }
 import ./printer
+import ./remark { Remark }
 import ./report
 import ./seconds { Seconds }
 import ./solver { Timetable }
@@ -44,16 +45,17 @@ const impossible_plan: u8 = 3
 const lost_output: u8 = 4
 const closed_pipe: u8 = 141  // as for a program that SIGPIPE ends
 
-data Answer { text: Text, exit_code: u8, warnings: List<Text> = [] }
+data Answer { text: Text, exit_code: u8, warnings: List<Remark> = [] }
 data BadInput { message: Text }
-data ImpossibleTable { message: Text }
 
 fn main() -> u8 {
   command = cli.read<Command>("plates") catch e { return cli.report(e) }
+  file_name = command.file().text()
   answer = carry_out(command) catch e {
     return match e {
       BadInput(input) => complain(bad_input, input.message)
-      ImpossibleTable(party) => complain(impossible_plan, party.message)
+      Remark(mistake) => complain(bad_input, mistake.in_file(file_name))
+      ImpossibleTable(refusal) => complain(impossible_plan, refusal.reason.in_file(file_name))
       ImpossibleDish(dish) => {
         io.print_error(dish.circle.trim_end())
         impossible_plan
@@ -66,9 +68,17 @@ fn main() -> u8 {
     return io.report(lost_output, "plates: the output is incomplete: {e}")
   }
 
-  for warning in answer.warnings { Log.line("plates: {system.unquoted_line(warning)}") }
+  for warning in answer.warnings {
+    Log.line("plates: {system.unquoted_line(warning.in_file(file_name))}")
+  }
 
   answer.exit_code
+}
+
+fn Command.file(self) -> cli.FileOrDash {
+  match self {
+    :check(file) | :run(file, _) | :plan(file, _) => file
+  }
 }
 
 fn complain(exit_code: u8, message: Str) -> u8 {
@@ -87,7 +97,7 @@ fn read_plan(file: cli.FileOrDash) -> Plan {
   claim if succeeds { result.is_well_formed() and not result.steps.is_empty() }
 
   text = read_text(file, called: "the plan")
-  plan = parser.parse(text) catch mistake { fail bad_line(file, mistake) }
+  plan = parser.parse(text)
   if plan.steps.is_empty() {
     fail BadInput { message: "{file.text()}: the plan has no steps" }
   }
@@ -101,10 +111,6 @@ fn read_text(file: cli.FileOrDash, called: Str) -> Text {
   }
 
   bytes.into_text() else fail BadInput { message: "{file.text()}: {called} isn't UTF-8" }
-}
-
-fn bad_line(file: cli.FileOrDash, mistake: parser.Mistake) -> BadInput {
-  BadInput { message: "{file.text()}: line {mistake.line}: {mistake.message}" }
 }
 
 fn check(plan: Plan) -> Answer {
@@ -142,24 +148,15 @@ fn read_promise(options: PlanOptions) -> Seconds? {
 // Its refusals are failures, which go to standard error and so can't be taken for a plan.
 fn write_plan(file: cli.FileOrDash, promise: Seconds?) -> Answer {
   text = read_text(file, called: "the file")
-  tonight = orders.parse(text) catch mistake { fail bad_line(file, mistake) }
+  tonight = orders.parse(text)
   if tonight.tables.is_empty() {
     fail BadInput { message: "{file.text()}: there are no tables" }
   }
 
-  night = fitter.fit(tonight) catch Unserved(party) {
-    fail ImpossibleTable {
-      message: "{file.text()}: line {party.line}: no sequence of steps can serve {party.name}",
-    }
-  }
-
+  night = fitter.fit(tonight)
   var warnings = ties.warnings(tonight)
   if promise is some(wait) { warnings.append(deadlines.warnings(tonight, night, wait)) }
-  Answer {
-    text: printer.plan_text(tonight, night, promise),
-    exit_code: all_is_well,
-    warnings: warnings.map(warning => "{file.text()}: {warning}"),
-  }
+  Answer { text: printer.plan_text(tonight, night, promise), exit_code: all_is_well, warnings }
 }
 
 inline fn if_possible(plan: Plan, answer: fn(Network, Timetable) -> Answer) -> Answer {

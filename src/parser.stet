@@ -1,8 +1,7 @@
 // Reads a plan's text. README.md describes the format.
 import ./plan { Cook, Event, Gap, Plan, Range, Step, Together, end_of, service_begins, start_of }
+import ./remark { Remark }
 import ./seconds { Seconds }
-
-pub data Mistake { line: Size, message: Text }
 
 // The words of a line that isn't blank, without its comment.
 pub data Line { number: Size, words: List<Str> }
@@ -143,4 +142,4 @@ pub fn Line.time(self, word: Str) -> Seconds {
   seconds.parse(word) else fail @mistake("'{word}' isn't {seconds.expected_form}")
 }
 
-pub fn Line.mistake(self, message: Str) -> Mistake { Mistake { line: @number, message } }
+pub fn Line.mistake(self, message: Str) -> Remark { Remark { line: @number, message } }

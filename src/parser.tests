@@ -52,7 +52,7 @@ test "a file from Windows reads the same" {
 }
 
 expect parse("") == Plan {}
-expect parse("step sear 4m") fails Mistake { line: 1, message: "a step needs a cook above it" }
+expect parse("step sear 4m") fails Remark { line: 1, message: "a step needs a cook above it" }
 
 // Returns what's wrong with a line that follows one cook with one step.
 fn mistake_in(line: Str) -> Text {

@@ -3,19 +3,21 @@
 import graph { UnionFind }
 import ./orders { Dish, Orders }
 import ./plan { Step, step_of }
+import ./remark { Remark }
 
 // The dishes and their cooks are in the order that they're written in, so these go by line.
-pub fn warnings(orders: Orders) -> List<Text> {
+pub fn warnings(orders: Orders) -> List<Remark> {
   ordered = Set.of(orders.tables.flat_map(party => party.dishes))
-  var lines = List<Text>()
+  var remarks = List<Remark>()
   for index, dish in orders.dishes {
     if not ordered.has(index) { continue }
     for step in untied_first_steps(dish) {
-      lines.push("line {step.line}: nothing ties {step.name} to the plate of {dish.name}")
+      message = "nothing ties {step.name} to the plate of {dish.name}"
+      remarks.push(Remark { line: step.line, message })
     }
   }
 
-  lines
+  remarks
 }
 
 // One cook's steps are tied to each other, so it's the cooks that are joined. A dish's gap can't
