@@ -3,14 +3,26 @@ import ./parser { Line }
 import ./plan { Plan }
 import ./seconds { Seconds }
 
-// `recipe` is the dish as a plan of its own, and `lines` are the lines that it was read from.
+// `recipe` is the dish as a plan of its own.
 pub type Dish {
   pub readonly name: Str,
   pub readonly recipe: Plan,
   pub readonly plate: Size,
-  pub readonly lines: List<Line>,
+  pub readonly wording: Wording,
 }
   claim @recipe.is_well_formed() and @plate < @recipe.steps.size
+
+// The printed plan repeats a dish in the sous chef's own words, which its recipe doesn't keep. A
+// recipe can't tell "60s" from "1m" or "sear" from "sear.end", or whether a gap came before a
+// `together`.
+pub data Wording {
+  durations: List<Str> = [],        // by step of the recipe
+  limits: List<WrittenLimit> = [],  // in the order of their lines
+}
+
+pub type WrittenLimit =
+  | gap(earlier: Str, later: Str, range: Str?)
+  | together(spread: Str, steps: List<Str>)
 
 pub data Time { seconds: Seconds, as_written: Str }
 
@@ -73,7 +85,23 @@ fn read_dish(heading: Line, lines: [Line], earlier: [Dish]) -> Dish {
 
   plate = recipe.steps.find_where(step => step.name == "plate")
     else fail heading.mistake("'{name}' has no step named 'plate'")
-  Dish { name, recipe, plate, lines: copy lines }
+  Dish { name, recipe, plate, wording: wording_of(lines) }
+}
+
+// The parser has accepted these lines, and numbers the steps in the order of theirs.
+fn wording_of(lines: [Line]) -> Wording {
+  var wording = Wording {}
+  for line in lines {
+    match line.words {
+      ["step", _, duration] => wording.durations.push(duration)
+      ["gap", earlier, "->", later, ..] =>
+        wording.limits.push(:gap(earlier, later, line.words.get(4)))
+      ["together", spread, ..] => wording.limits.push(:together(spread, copy line.words[2..]))
+      else => {}
+    }
+  }
+
+  wording
 }
 
 fn read_table(line: Line, menu: Map<Text, Size>, edit names: Set<Text>) -> Table {

@@ -18,7 +18,27 @@ test "a dish is a plan of its own, which cites the file's lines" {
   expect steak.recipe == parser.parse(
     "\n\ncook grill\nstep sear 4m..6m\nstep plate 30s..1m\ngap sear -> plate 5m..8m"
   )
-  expect salad.lines.map(line => line.number) == [8, 9]
+  expect salad.recipe == parser.parse("\n".repeat(7) + "cook grill\nstep plate 15s")
+}
+
+test "a dish keeps its own wording, and the order of its limits" {
+  text = """
+    dish soup
+      gap heat.end -> plate
+      together 60s plate heat
+      cook stove
+        step heat 90s..
+        step plate 0m10s
+      gap heat -> plate 0..2m
+    """
+  expect parse(text).dishes[0].wording == Wording {
+    durations: ["90s..", "0m10s"],
+    limits: [
+      :gap("heat.end", "plate", none),
+      :together("60s", ["plate", "heat"]),
+      :gap("heat", "plate", "0..2m"),
+    ],
+  }
 }
 
 test "dishes that name the same cook share that cook" {

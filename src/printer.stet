@@ -1,7 +1,7 @@
 // Writes a fitted night as an ordinary plan, with its times as the orders have them.
 import ./deadlines
 import ./fitter { Night }
-import ./orders { Dish, Orders, Table }
+import ./orders { Dish, Orders, Table, WrittenLimit }
 import ./parser
 import ./proofread { Landing }
 import ./seconds { Seconds, as_clock, as_length }
@@ -59,9 +59,8 @@ fn step_lines(orders: Orders) -> List<Text> {
   for party in orders.tables {
     for index in party.dishes {
       dish = orders.dishes[index]
-      for line in dish.lines {
-        ["step", name, range] = line.words else continue
-        lines.push("  step {full_name(party, dish, name)} {range}\n")
+      for at, step in dish.recipe.steps {
+        lines.push("  step {full_name(party, dish, step.name)} {dish.wording.durations[at]}\n")
       }
     }
   }
@@ -77,23 +76,20 @@ fn dish_lines(party: Table, dish: Dish) -> Text {
     text.add("gap service -> {first} {party.at.as_written}..\n")
   }
 
-  for line in dish.lines {
-    match line.words {
-      ["gap", earlier, _, later, ..] => {
-        range = if line.words.get(4) is some(word) { " {word}" } else { "" }
-        text.add(
-          "gap {full_name(party, dish, earlier)} -> {full_name(party, dish, later)}{range}\n"
-        )
-      }
-      ["together", spread, ..] => {
-        steps = line.words[2..].map(step => full_name(party, dish, step))
-        text.add("together {spread} {steps.join(" ")}\n")
-      }
-      else => {}
+  for limit in dish.wording.limits { text.add("{limit_line(party, dish, limit)}\n") }
+  text
+}
+
+fn limit_line(party: Table, dish: Dish, limit: WrittenLimit) -> Text {
+  match limit {
+    :gap(earlier, later, range) => {
+      line = "gap {full_name(party, dish, earlier)} -> {full_name(party, dish, later)}"
+      if range is some(word) { "{line} {word}" } else { line }
+    }
+    :together(spread, steps) => {
+      "together {spread} {steps.map(step => full_name(party, dish, step)).join(" ")}"
     }
   }
-
-  text
 }
 
 fn plates_of(orders: Orders, party: Table) -> List<Text> {
