@@ -7,9 +7,11 @@ import ./report
 import ./roster { Lists, Roster, Solution }
 import ./solver
 
-// The night's steps are numbered table by table, dish by dish along a table's line, and then as
-// they're written in the dish. `landings` says when each table can land.
-pub data Night { lists: Lists, landings: List<Int> }
+// `lists` has positions in `steps`, and `landings` says when each table can land.
+pub data Night { steps: List<OrderedStep>, lists: Lists, landings: List<Int> }
+
+// One step of a dish's recipe, as it's done for one table.
+pub data OrderedStep { party: read Table, dish: read Dish, in_recipe: Size }
 
 // A dish's own limits can't all hold. `circle` is what `check` would print for it.
 pub data ImpossibleDish { circle: Text }
@@ -19,7 +21,7 @@ pub data ImpossibleTable { reason: Remark }
 pub fn fit(orders: Orders) -> Night {
   for dish in orders.dishes { refuse_if_impossible(dish) }
 
-  var kitchen = Roster.new(orders.cooks.size), landings = List<Int>()
+  var kitchen = Roster.new(orders.cooks.size), steps = List<OrderedStep>(), landings = List<Int>()
   for party in orders.tables {
     if not can_serve(orders, party) {
       message = "no sequence of steps can serve {party.name}"
@@ -33,10 +35,11 @@ pub fn fit(orders: Orders) -> Night {
     // These deadlines stay for the rest of the night, so no later table can put this one back.
     if not ticket.hold_between(edit kitchen, landing, landing) { panic("it has just landed then") }
     kitchen.place_late(best)
+    steps.extend(ticket.steps)
     landings.push(landing)
   }
 
-  Night { lists: kitchen.lists, landings }
+  Night { steps, lists: kitchen.lists, landings }
 }
 
 fn refuse_if_impossible(dish: Dish) {
@@ -56,15 +59,17 @@ fn can_serve(orders: Orders, party: Table) -> Bool {
 }
 
 // The table that's being fitted. If it can be served, it can land by `horizon`.
-data Ticket { plates: List<Event>, spread: Int, horizon: Int }
+data Ticket { steps: List<OrderedStep>, plates: List<Event>, spread: Int, horizon: Int }
 
 // Adds a table's steps and limits to the roster, but gives the steps no places.
 fn add_table(edit kitchen: Roster, orders: Orders, party: Table) -> Ticket {
-  var plates = List<Event>(), sum_of_minimums = 0
+  from orders, party
+
+  var steps = List<OrderedStep>(), plates = List<Event>(), sum_of_minimums = 0
   for index in party.dishes {
     dish = orders.dishes[index]
     plates.push(end_of(kitchen.step_count() + dish.plate))
-    add_dish(edit kitchen, orders, dish, party.at.seconds)
+    steps.append(add_dish(edit kitchen, orders, party, dish))
     sum_of_minimums += dish.recipe.steps.sum(step => Int(step.duration.least))
     sum_of_minimums += dish.recipe.gaps.sum(gap => Int(gap.range.least))
   }
@@ -78,26 +83,33 @@ fn add_table(edit kitchen: Roster, orders: Orders, party: Table) -> Ticket {
   }
 
   all_done = kitchen.limits.earliest.max() else panic("service itself has a time")
-  Ticket { plates, spread: party.together.seconds, horizon: all_done + sum_of_minimums }
+  Ticket { steps, plates, spread: party.together.seconds, horizon: all_done + sum_of_minimums }
 }
 
-fn add_dish(edit kitchen: Roster, orders: Orders, dish: Dish, at: Int) {
+// Returns the steps in the order that the roster has numbered them.
+fn add_dish(edit kitchen: Roster, orders: Orders, party: Table, dish: Dish) -> List<OrderedStep> {
+  from party, dish
+
   shift = 2 * kitchen.step_count()
-  for step in dish.recipe.steps {
+  var added = List<OrderedStep>()
+  for in_recipe, step in dish.recipe.steps {
     cook = orders.cooks.find(dish.recipe.cooks[step.cook].name) else panic("every cook is listed")
     kitchen.add_step(cook, step.duration.least)
+    added.push(OrderedStep { party, dish, in_recipe })
   }
 
   // The limits that count from service are those on each cook's first step.
   for limit in network.compile(dish.recipe).limits {
     (from, offset) = if limit.from == service_begins {
-      (service_begins, at)
+      (service_begins, party.at.seconds)
     } else {
       (limit.from + shift, limit.offset)
     }
 
     if not kitchen.limits.add(from, limit.to + shift, offset) { panic("the dish is possible") }
   }
+
+  added
 }
 
 // Closes in from the soonest landing that isn't ruled out and the best one so far. Showing that a

@@ -1,6 +1,6 @@
 // Writes a fitted night as an ordinary plan, with its times as the orders have them.
 import ./deadlines
-import ./fitter { Night }
+import ./fitter { Night, OrderedStep }
 import ./orders { Dish, Orders, Table, WrittenLimit }
 import ./parser
 import ./proofread { Landing }
@@ -22,11 +22,10 @@ fn landings(orders: Orders, night: Night) -> List<Landing> {
 }
 
 fn write_out(orders: Orders, night: Night, promise: Seconds?) -> Text {
-  steps = step_lines(orders)
   var text = ""
   for cook, list in night.lists {
     if not list.is_empty() { text.add("cook {orders.cooks[cook]}\n") }
-    for step in list { text.add(steps[step]) }
+    for step in list { text.add(step_line(night.steps[step])) }
   }
 
   for index, party in orders.tables {
@@ -53,19 +52,10 @@ fn comment(party: Table, landing: Int, promise: Seconds?) -> Text {
   "{text}, and is due at {as_clock(deadlines.due(party, wait))}"
 }
 
-// Returns a line for each of the night's steps, by its number.
-fn step_lines(orders: Orders) -> List<Text> {
-  var lines = List<Text>()
-  for party in orders.tables {
-    for index in party.dishes {
-      dish = orders.dishes[index]
-      for at, step in dish.recipe.steps {
-        lines.push("  step {full_name(party, dish, step.name)} {dish.wording.durations[at]}\n")
-      }
-    }
-  }
-
-  lines
+fn step_line(ordered: OrderedStep) -> Text {
+  OrderedStep { party, dish, in_recipe } = ordered
+  name = full_name(party, dish, dish.recipe.steps[in_recipe].name)
+  "  step {name} {dish.wording.durations[in_recipe]}\n"
 }
 
 fn dish_lines(party: Table, dish: Dish) -> Text {
