@@ -5,7 +5,7 @@
 
 pub type Activity =
   | idle
-  | has_ticket(step: Size)
+  | has_step(step: Size)
   | working(until: Int)
   | woken
   | thinking  // The cook has taken a message, and has yet to answer.
@@ -27,7 +27,7 @@ pub type Board {
   }
   claim every method { @now >= old @now and (@is_closed or not old @is_closed) }
 
-fn is_busy(activity: Activity) -> Bool { activity is :has_ticket(_) | :woken | :thinking }
+fn is_busy(activity: Activity) -> Bool { activity is :has_step(_) | :woken | :thinking }
 
 pub fn Board.new(cook_count: Size) -> Board {
   Board { cooks: List.filled(cook_count, Activity.idle) }
@@ -42,19 +42,19 @@ pub fn Board.is_quiet(self) -> Bool {
 pub fn Board.hand_out(edit self, cook: Size, step: Size) {
   require @cooks[cook] is :idle
 
-  @cooks[cook] = :has_ticket(step)
+  @cooks[cook] = :has_step(step)
   @busy_count += 1
 }
 
 // Returns none if the cook has to wait.
 pub fn Board.take_message(edit self, cook: Size) -> Message? {
   claim if @is_closed { result == :go_home }
-  claim if not @is_closed and (old @cooks)[cook] is :has_ticket(step) { result == :start(step) }
+  claim if not @is_closed and (old @cooks)[cook] is :has_step(step) { result == :start(step) }
   claim if not @is_closed and (old @cooks)[cook] is :woken { result == :time_is_up }
 
   if @is_closed { return :go_home }
   message: Message = match @cooks[cook] {
-    :has_ticket(step) => :start(step)
+    :has_step(step) => :start(step)
     :woken => :time_is_up
     :idle | :working(_) | :thinking => return none
   }

@@ -4,20 +4,20 @@ import ./orders { Orders, Table }
 import ./remark { Remark }
 import ./seconds { Seconds, as_clock, max_seconds }
 
-pub fn due(party: Table, promise: Seconds) -> Int { party.at.seconds + promise }
+pub fn due(table: Table, promise: Seconds) -> Int { table.at.seconds + promise }
 
 // `check` would refuse the whole plan for a deadline that can't be met, or that's too large to
 // read. So a deadline is never before the landing, and is none if a plan can't state it.
-pub fn for_table(party: Table, promise: Seconds, landing: Int) -> Seconds? {
-  Seconds.of(max(due(party, promise), landing))
+pub fn for_table(table: Table, promise: Seconds, landing: Int) -> Seconds? {
+  Seconds.of(max(due(table, promise), landing))
 }
 
 // Names each table whose deadlines don't hold it to the promise.
 pub fn warnings(orders: Orders, night: Night, promise: Seconds) -> List<Remark> {
   var remarks = List<Remark>()
-  for index, party in orders.tables {
-    (time, landing) = (due(party, promise), night.landings[index])
-    deadline = for_table(party, promise, landing)
+  for index, table in orders.tables {
+    (time, landing) = (due(table, promise), night.landings[index])
+    deadline = for_table(table, promise, landing)
     if deadline == time { continue }
     problem = if deadline is none { "gets no deadline" } else { "will be late" }
     reason = if time < landing {
@@ -26,7 +26,7 @@ pub fn warnings(orders: Orders, night: Night, promise: Seconds) -> List<Remark> 
       "it's due after {max_seconds}s, which a plan can't state"
     }
 
-    remarks.push(Remark { line: party.line, message: "{party.name} {problem}: {reason}" })
+    remarks.push(Remark { line: table.line, message: "{table.name} {problem}: {reason}" })
   }
 
   remarks

@@ -3,7 +3,7 @@ import ./night_model
 
 test "it chooses the sequence that trying every one does" (seed: u32) {
   var rng = random.new(seed)
-  evening = night_model.random_evening(edit rng, party_count: 5, most_steps: 6)
+  evening = night_model.random_evening(edit rng, table_count: 5, most_steps: 6)
   (text, expected) = (evening.text(), evening.fitted())
   read_orders = orders.parse(text)
   night = fit(read_orders) catch ImpossibleTable(refusal) {
@@ -22,7 +22,7 @@ test "it chooses the sequence that trying every one does" (seed: u32) {
 test "the random evenings include refusals, and tables that land before earlier ones" {
   var rng = random.new(1)
   nights = List.filled_by(60, _ => {
-    night_model.random_evening(edit rng, party_count: 5, most_steps: 6).fitted()
+    night_model.random_evening(edit rng, table_count: 5, most_steps: 6).fitted()
   })
 
   served = nights.filter(night => night.refused is none)

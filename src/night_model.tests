@@ -5,27 +5,27 @@ import ./model { Bound }
 import ./plan { Cook, Gap, Plan, Range, Step, Together }
 
 // Its times are in seconds, and its dishes are positions in the menu.
-pub data Party { name: Text, at: Int, together: Int, dishes: List<Size> }
+pub data Table { name: Text, at: Int, together: Int, dishes: List<Size> }
 
 // The dishes are named d0, d1 and so on.
-pub data Evening { menu: List<Plan>, parties: List<Party> }
+pub data Evening { menu: List<Plan>, tables: List<Table> }
 
 // Every dish is possible. Times are short and cooks are few, so that many sequences tie.
-pub fn random_evening(edit rng: random.Rng, party_count: Size, most_steps: Size) -> Evening {
-  var menu = List<Plan>(), parties = List<Party>()
+pub fn random_evening(edit rng: random.Rng, table_count: Size, most_steps: Size) -> Evening {
+  var menu = List<Plan>(), tables = List<Table>()
   while menu.size < 4 {
     dish = random_dish(edit rng)
     if model.latest_times(dish.event_count(), model.bounds_of(dish)) is not none { menu.push(dish) }
   }
 
-  while parties.size < party_count {
+  while tables.size < table_count {
     dishes = rng.sample(List<Size>.filled_by(4, dish => dish), rng.between(1, 3))
     if dishes.sum(dish => menu[dish].steps.size) > most_steps { continue }
-    (at, together) = (rng.below(3 * party_count), [0, 2, 3, 4, 8, 30][rng.below(6)])
-    parties.push(Party { name: "t{parties.size}", at, together, dishes })
+    (at, together) = (rng.below(3 * table_count), [0, 2, 3, 4, 8, 30][rng.below(6)])
+    tables.push(Table { name: "t{tables.size}", at, together, dishes })
   }
 
-  Evening { menu, parties }
+  Evening { menu, tables }
 }
 
 fn random_dish(edit rng: random.Rng) -> Plan {
@@ -64,9 +64,9 @@ fn random_range(edit rng: random.Rng, lowest: Int, highest: Int) -> Range {
 
 // The tables come first, so a table's line is one more than its position.
 pub fn Evening.text(self) -> Text {
-  var lines = @parties.map(party => {
-    dishes = party.dishes.map(dish => "d{dish}").join(" ")
-    "table {party.name} at {party.at}s together {party.together}s {dishes}"
+  var lines = @tables.map(table => {
+    dishes = table.dishes.map(dish => "d{dish}").join(" ")
+    "table {table.name} at {table.at}s together {table.together}s {dishes}"
   })
 
   for index, dish in @menu { lines.push("dish d{index}\n{model.written_out(dish).0}") }
@@ -86,20 +86,20 @@ pub data Fitted {
 
 pub fn Evening.fitted(self) -> Fitted {
   var night = Fitted {}
-  for party in @parties.sorted_by(party => party.at) {
+  for table in @tables.sorted_by(table => table.at) {
     first_step = night.cook_of.size
-    night.add(party, @menu)
+    night.add(table, @menu)
     var best: Fitted? = none
     night.try_every_place(first_step, edit best)
-    night = best else return Fitted { ..night, refused: party.name }
+    night = best else return Fitted { ..night, refused: table.name }
   }
 
   night
 }
 
-fn Fitted.add(edit self, party: Party, menu: [Plan]) {
+fn Fitted.add(edit self, table: Table, menu: [Plan]) {
   var plates = List<Size>()
-  for index in party.dishes {
+  for index in table.dishes {
     shift = 2 * @cook_of.size
     for bound in model.bounds_of(menu[index]) {
       if bound.b != 0 {
@@ -109,14 +109,14 @@ fn Fitted.add(edit self, party: Party, menu: [Plan]) {
 
     for step in menu[index].steps {
       start = 2 * @cook_of.size + 1
-      @bounds.push(Bound { a: start, b: 0, most: -party.at, line: 0 })
+      @bounds.push(Bound { a: start, b: 0, most: -table.at, line: 0 })
       if step.name == "plate" { plates.push(start + 1) }
       @cook_of.push(number_of(menu[index].cooks[step.cook]))
     }
   }
 
   for a in plates {
-    for b in plates { @bounds.push(Bound { a, b, most: party.together, line: 0 }) }
+    for b in plates { @bounds.push(Bound { a, b, most: table.together, line: 0 }) }
   }
 
   @plates.push(plates)
@@ -157,16 +157,16 @@ fn Fitted.can_land(self) -> List<Int>? {
 // Returns the plan that should be printed. It takes every time to be within the first hour.
 pub fn Evening.printed(self, night: Fitted, promise: Int? = none) -> Text {
   var steps = List<Text>(), limits = List<Text>()
-  for index, party in @parties.sorted_by(party => party.at) {
+  for index, table in @tables.sorted_by(table => table.at) {
     landing = night.landings[index]
-    due = promise.map(wait => party.at + wait)
+    due = promise.map(wait => table.at + wait)
     when_due = if due is some(time) { ", and is due at {clock(time)}" } else { "" }
-    limits.push("\n# {party.name} can land at {clock(landing)}{when_due}")
-    for number in party.dishes {
+    limits.push("\n# {table.name} can land at {clock(landing)}{when_due}")
+    for number in table.dishes {
       var dish = copy @menu[number]
-      for edit step in dish.steps { step.name = "{party.name}/d{number}/{step.name}" }
+      for edit step in dish.steps { step.name = "{table.name}/d{number}/{step.name}" }
       for cook in dish.cooks.filter(cook => cook.step_count > 0) {
-        limits.push("gap service -> {dish.steps[cook.first_step].name} {party.at}s..")
+        limits.push("gap service -> {dish.steps[cook.first_step].name} {table.at}s..")
       }
 
       text = model.written_out(dish).0
@@ -176,8 +176,8 @@ pub fn Evening.printed(self, night: Fitted, promise: Int? = none) -> Text {
       }
     }
 
-    plates = party.dishes.map(number => "{party.name}/d{number}/plate")
-    if plates.size > 1 { limits.push("together {party.together}s {plates.join(" ")}") }
+    plates = table.dishes.map(number => "{table.name}/d{number}/plate")
+    if plates.size > 1 { limits.push("together {table.together}s {plates.join(" ")}") }
     if due is some(time) {
       deadline = if landing <= time { time } else { landing }
       for plate in plates {
@@ -230,10 +230,10 @@ pub fn loose_dish(edit rng: random.Rng) -> Plan {
 
 // Returns a warning for each cook of an ordered dish who isn't tied to its plate, by line.
 pub fn Evening.untied_warnings(self) -> List<Text> {
-  var warnings = List<Text>(), heading_line = @parties.size + 1
+  var warnings = List<Text>(), heading_line = @tables.size + 1
   for number, made in @menu {
     (text, dish) = model.written_out(made)
-    is_ordered = @parties.any(party => party.dishes.has(number))
+    is_ordered = @tables.any(table => table.dishes.has(number))
     tied = tied_to_plate(dish)
     for cook in dish.cooks {
       if not is_ordered or cook.step_count == 0 or tied.has(cook.first_step) { continue }

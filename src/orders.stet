@@ -60,7 +60,7 @@ pub fn parse(text: Str) -> Orders {
     for cook in dish.recipe.cooks { orders.cooks.push_unique(cook.name) }
   }
 
-  orders.tables.sort_by_int(party => party.at.seconds)
+  orders.tables.sort_by_int(table => table.at.seconds)
   orders
 }
 
@@ -113,7 +113,7 @@ fn read_table(line: Line, menu: Map<Text, Size>, edit names: Set<Text>) -> Table
   if names.has(name) { fail line.mistake("there's already a table named '{name}'") }
   names.add(name)
 
-  var party = Table {
+  var table = Table {
     name,
     at: Time { seconds: line.time(at), as_written: at },
     together: Time { seconds: line.time(together), as_written: together },
@@ -122,12 +122,12 @@ fn read_table(line: Line, menu: Map<Text, Size>, edit names: Set<Text>) -> Table
   }
 
   for dish in line.words[6..] {
-    party.dishes.push_unique(
+    table.dishes.push_unique(
       menu.get(dish) else fail line.mistake("there's no dish named '{dish}'")
     )
   }
 
-  party
+  table
 }
 
 // The printed plan joins names with '/', and no two of its steps may come out the same.

@@ -47,7 +47,7 @@ test "dishes that name the same cook share that cook" {
 }
 
 test "tables are sorted by their time, and then by their line" {
-  expect parse(sample).tables.map(party => party.line) == [11, 1, 10]
+  expect parse(sample).tables.map(table => table.line) == [11, 1, 10]
 }
 
 test "a table may name a dish that's defined below it, and counts it once" {

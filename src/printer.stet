@@ -28,16 +28,16 @@ fn write_out(orders: Orders, night: Night, promise: Seconds?) -> Text {
     for step in list { text.add(step_line(night.steps[step])) }
   }
 
-  for index, party in orders.tables {
+  for index, table in orders.tables {
     landing = night.landings[index]
-    text.add("\n{comment(party, landing, promise)}\n")
-    for dish in party.dishes { text.add(dish_lines(party, orders.dishes[dish])) }
-    if party.dishes.size > 1 {
-      text.add("together {party.together.as_written} {plates_of(orders, party).join(" ")}\n")
+    text.add("\n{comment(table, landing, promise)}\n")
+    for dish in table.dishes { text.add(dish_lines(table, orders.dishes[dish])) }
+    if table.dishes.size > 1 {
+      text.add("together {table.together.as_written} {plates_of(orders, table).join(" ")}\n")
     }
 
-    if promise is some(wait) and deadlines.for_table(party, wait, landing) is some(deadline) {
-      for plate in plates_of(orders, party) {
+    if promise is some(wait) and deadlines.for_table(table, wait, landing) is some(deadline) {
+      for plate in plates_of(orders, table) {
         text.add("gap service -> {plate}.end ..{as_length(deadline)}\n")
       }
     }
@@ -46,45 +46,45 @@ fn write_out(orders: Orders, night: Night, promise: Seconds?) -> Text {
   text
 }
 
-fn comment(party: Table, landing: Int, promise: Seconds?) -> Text {
-  text = "# {party.name} can land at {as_clock(landing)}"
+fn comment(table: Table, landing: Int, promise: Seconds?) -> Text {
+  text = "# {table.name} can land at {as_clock(landing)}"
   wait = promise else return text
-  "{text}, and is due at {as_clock(deadlines.due(party, wait))}"
+  "{text}, and is due at {as_clock(deadlines.due(table, wait))}"
 }
 
 fn step_line(ordered: OrderedStep) -> Text {
-  OrderedStep { party, dish, in_recipe } = ordered
-  name = full_name(party, dish, dish.recipe.steps[in_recipe].name)
+  OrderedStep { table, dish, in_recipe } = ordered
+  name = full_name(table, dish, dish.recipe.steps[in_recipe].name)
   "  step {name} {dish.wording.durations[in_recipe]}\n"
 }
 
-fn dish_lines(party: Table, dish: Dish) -> Text {
+fn dish_lines(table: Table, dish: Dish) -> Text {
   var text = ""
   for cook in dish.recipe.cooks {
     if cook.step_count == 0 { continue }
-    first = full_name(party, dish, dish.recipe.steps[cook.first_step].name)
-    text.add("gap service -> {first} {party.at.as_written}..\n")
+    first = full_name(table, dish, dish.recipe.steps[cook.first_step].name)
+    text.add("gap service -> {first} {table.at.as_written}..\n")
   }
 
-  for limit in dish.wording.limits { text.add("{limit_line(party, dish, limit)}\n") }
+  for limit in dish.wording.limits { text.add("{limit_line(table, dish, limit)}\n") }
   text
 }
 
-fn limit_line(party: Table, dish: Dish, limit: WrittenLimit) -> Text {
+fn limit_line(table: Table, dish: Dish, limit: WrittenLimit) -> Text {
   match limit {
     :gap(earlier, later, range) => {
-      line = "gap {full_name(party, dish, earlier)} -> {full_name(party, dish, later)}"
+      line = "gap {full_name(table, dish, earlier)} -> {full_name(table, dish, later)}"
       if range is some(word) { "{line} {word}" } else { line }
     }
     :together(spread, steps) => {
-      "together {spread} {steps.map(step => full_name(party, dish, step)).join(" ")}"
+      "together {spread} {steps.map(step => full_name(table, dish, step)).join(" ")}"
     }
   }
 }
 
-fn plates_of(orders: Orders, party: Table) -> List<Text> {
-  party.dishes.map(dish => full_name(party, orders.dishes[dish], "plate"))
+fn plates_of(orders: Orders, table: Table) -> List<Text> {
+  table.dishes.map(dish => full_name(table, orders.dishes[dish], "plate"))
 }
 
 // A gap's `step` may end in ".start" or ".end", which is kept.
-fn full_name(party: Table, dish: Dish, step: Str) -> Text { "{party.name}/{dish.name}/{step}" }
+fn full_name(table: Table, dish: Dish, step: Str) -> Text { "{table.name}/{dish.name}/{step}" }

@@ -12,7 +12,7 @@ fn printed(text: Str, promise: Seconds? = none) -> Text {
 // Returns random orders and the model's night for them, or none if it refuses a table.
 fn served_evening(seed: u32) -> (Evening, Fitted)? {
   var rng = random.new(seed)
-  evening = night_model.random_evening(edit rng, party_count: 3, most_steps: 5)
+  evening = night_model.random_evening(edit rng, table_count: 3, most_steps: 5)
   night = evening.fitted()
   if night.refused is none { (evening, night) } else { none }
 }
@@ -25,8 +25,8 @@ test "the plan has every ordered step once, and every limit" (seed: u32) {
 // These are each table's exact wait, a second either side of it, and one that every table can meet.
 fn close_promises(evening: Evening, night: Fitted) -> List<Seconds> {
   var promises: List<Seconds> = [180]
-  for index, party in evening.parties.sorted_by(party => party.at) {
-    wait = night.landings[index] - party.at
+  for index, table in evening.tables.sorted_by(table => table.at) {
+    wait = night.landings[index] - table.at
     promises.extend([wait - 1, wait, wait + 1])
   }
 
@@ -48,14 +48,14 @@ test "no rehearsal serves a table later than it had to without naming a delay" (
     compiled = network.compile(written)
     work = written.steps.map(step => step.duration.least + [0, 0, 1, 60][rng.below(4)])
     outcome = unthreaded.rehearse(written, work) else panic("check accepts every printed plan")
-    for index, party in evening.parties.sorted_by(party => party.at) {
+    for index, table in evening.tables.sorted_by(table => table.at) {
       for number, step in written.steps {
-        if not step.name.starts_with("{party.name}/") or not step.name.ends_with("/plate") {
+        if not step.name.starts_with("{table.name}/") or not step.name.ends_with("/plate") {
           continue
         }
 
         end = 2 * number + 2
-        if outcome.times[end] <= max(party.at + promise, night.landings[index]) { continue }
+        if outcome.times[end] <= max(table.at + promise, night.landings[index]) { continue }
         expect outcome.breaches.any(breach => {
           compiled.limits[breach.limit].from == end and compiled.limits[breach.limit].to == 0
         })

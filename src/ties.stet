@@ -7,7 +7,7 @@ import ./remark { Remark }
 
 // The dishes and their cooks are in the order that they're written in, so these go by line.
 pub fn warnings(orders: Orders) -> List<Remark> {
-  ordered = Set.of(orders.tables.flat_map(party => party.dishes))
+  ordered = Set.of(orders.tables.flat_map(table => table.dishes))
   var remarks = List<Remark>()
   for index, dish in orders.dishes {
     if not ordered.has(index) { continue }

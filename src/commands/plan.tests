@@ -275,11 +275,11 @@ test "a cook that nothing ties to the plate gets a warning" with scenarios {
 test "just the cooks who aren't tied to an ordered plate get warnings" (seed: u32) with scenarios {
   var rng = random.new(seed)
   menu = List.filled_by(4, _ => night_model.loose_dish(edit rng))
-  parties = List.filled_by(3, index => {
-    night_model.Party { name: "t{index}", at: 0, together: 999, dishes: [rng.below(4)] }
+  tables = List.filled_by(3, index => {
+    night_model.Table { name: "t{index}", at: 0, together: 999, dishes: [rng.below(4)] }
   })
 
-  evening = night_model.Evening { menu, parties }
+  evening = night_model.Evening { menu, tables }
   with_tool(() => {
     answer = run_command("plan -", input: evening.text())
     expect answer.exit_code == 0
