@@ -43,8 +43,9 @@ pub type Dispatcher {
   claim @pins_only_overcooked()
   claim are_forced(@breaches, @network.limits, @aims.times)
 
-// `wake_at` is when the dispatcher next has to act, unless a cook becomes ready before then.
-pub data Orders { released: List<Size>, wake_at: Int? }
+// `released` has the steps to start now. `wake_at` is when the dispatcher next has to act, unless a
+// cook becomes ready before then.
+pub data Reply { released: List<Size>, wake_at: Int? }
 
 const not_ready = -1
 
@@ -110,7 +111,7 @@ pub fn Dispatcher.expects(self, now: Int, ready: [Size]) -> Bool {
 }
 
 // Does all that's due at `now`.
-pub fn Dispatcher.advance(edit self, now: Int, ready: [Size]) -> Orders {
+pub fn Dispatcher.advance(edit self, now: Int, ready: [Size]) -> Reply {
   proved require @is_between_calls()
   proved require @last_call < now <= (@wake_at else now)
     and every step in ready { @working.has(step) }
@@ -154,7 +155,7 @@ pub fn Dispatcher.advance(edit self, now: Int, ready: [Size]) -> Orders {
   @last_call = now
   @wake_at = wake_at
   proof sliding_lets_clock_jump(unmoved.aims, moved, self, sliding)
-  Orders { released, wake_at }
+  Reply { released, wake_at }
 }
 
 pub fn Dispatcher.finish(take self) -> Timeline {
@@ -373,7 +374,7 @@ fn Dispatcher.make_room(edit self, now: Int) {
       invariant @has_only_reopened(old self)
       invariant every done in @working[..at] { @windows.capped(end(done), now + 1) == now + 1 }
 
-      @give_up_wait(end_of(step), now)
+      @give_up_or_unpin(end_of(step), now)
     }
   }
 }
@@ -502,7 +503,9 @@ fn Dispatcher.give_up_duration(edit self, id: LimitId, overdue: Event, now: Int)
   @aims.wait_for(limit.from, late_step)
 }
 
-fn Dispatcher.give_up_wait(edit self, overdue: Event, now: Int) {
+// Loosens the chain of limits that closes an overdue step's window, by giving up one of its
+// maximums. A chain that has none to give up ends at a pin, so then that pin is taken out.
+fn Dispatcher.give_up_or_unpin(edit self, overdue: Event, now: Int) {
   proved require @is_at(now) and @has_only_happened_before(now) and now > 0
   proved require 0 < overdue < @network.event_count
     and @is_overdue(overdue, now)

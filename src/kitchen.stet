@@ -87,11 +87,11 @@ fn dispatch(plan: Plan, take dispatcher: Dispatcher) -> Timeline {
   loop {
     (now, ready) = (Pass.now(), Pass.take_ready())
     if not dispatcher.expects(now, ready) { panic("the board and the dispatcher disagree") }
-    orders = dispatcher.advance(now, ready)
+    reply = dispatcher.advance(now, ready)
     if dispatcher.is_done() { break }
-    for step in orders.released { Pass.hand_out(plan.steps[step].cook, step) }
+    for step in reply.released { Pass.hand_out(plan.steps[step].cook, step) }
     wait_for_cooks()
-    if not Pass.move_clock(orders.wake_at) { panic("steps are left, but nothing is due") }
+    if not Pass.move_clock(reply.wake_at) { panic("steps are left, but nothing is due") }
     wait_for_cooks()
   }
 

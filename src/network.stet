@@ -18,7 +18,7 @@ pub data Limit {
   is_maximum: Bool,
   source: Source,
   line: Size,
-  is_spare: Bool = false,  // Other limits imply this one, and the solver is to leave it out.
+  is_skipped_by_solver: Bool = false,  // Other limits imply it, but a rehearsal still keeps it.
 } where wish >= offset
 
 // Returns whether this limits how long food waits, and not how long it cooks.
@@ -200,7 +200,7 @@ fn add_together(edit limits: List<Limit>, plan: Plan, together: Together) {
       wish = if is_outer_pair { 0 } else { together.spread }
       limit =
         maximum(end_of(earlier), end_of(later), together.spread, wish, :together, together.line)
-      limits.push(Limit { ..limit, is_spare: is_banquet and not is_outer_pair })
+      limits.push(Limit { ..limit, is_skipped_by_solver: is_banquet and not is_outer_pair })
     }
   }
 }

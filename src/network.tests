@@ -50,13 +50,14 @@ test "of one cook's plates, only the first and the last wish to be close" {
   expect lines.filter(line => line.contains("wish")) == ["a.end - c.end >= -9, wish 0"]
 }
 
-test "only a banquet has spare limits, and it keeps those from each cook's first to each last" {
+test "the solver skips only a banquet's limits, and not those from a cook's first plate to a last" {
   count = each(50, 51)
   names = List.filled_by(count, index => "p{index}")
   steps = names.map(name => "step {name} 1s..\n")
   text = "cook c\n{steps[..20].join("")}cook d\n{steps[20..].join("")}together 9m {names.join(" ")}"
   written = parser.parse(text)
-  kept = compile(written).limits.filter(limit => limit.source is :together and not limit.is_spare)
+  kept = compile(written).limits
+    .filter(limit => limit.source is :together and not limit.is_skipped_by_solver)
   pairs = kept.map(limit => (step_of(limit.to), step_of(limit.from))).sorted()
   if count == 50 {
     expect pairs.size == 50 * 49

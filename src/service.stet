@@ -34,19 +34,19 @@ pub fn serve(plan: Plan, network: Network, timetable: Timetable, work: [Int]) ->
 
     spec before = dispatcher
     spec alarms_before = alarms
-    orders = dispatcher.advance(now, dispatcher.working.filter(step => alarms[step] == now))
+    reply = dispatcher.advance(now, dispatcher.working.filter(step => alarms[step] == now))
     if dispatcher.is_done() { return dispatcher.finish() }
-    for at, step in orders.released {
+    for at, step in reply.released {
       invariant alarms.size == work.size and if at == 0 { alarms == alarms_before }
       invariant every other in dispatcher.working {
-        alarms[other] > now or orders.released[at..].has(other)
+        alarms[other] > now or reply.released[at..].has(other)
       }
 
       alarms[step] = plus(now, work[step])
     }
 
     prove dispatcher.events_left() >= 0 and alarms.sum(alarm => max(alarm - now, 0)) >= 0
-    prove if orders.released.is_empty() and not before.working.is_empty() {
+    prove if reply.released.is_empty() and not before.working.is_empty() {
       alarms.sum(alarm => max(alarm - now, 0))
         < alarms_before.sum(alarm => max(alarm - before.last_call, 0))
     } by {
@@ -54,7 +54,7 @@ pub fn serve(plan: Plan, network: Network, timetable: Timetable, work: [Int]) ->
     }
 
     var wakes = dispatcher.working.map(step => alarms[step])
-    if orders.wake_at is some(time) { wakes.push(time) }
+    if reply.wake_at is some(time) { wakes.push(time) }
     now = wakes.min() else panic("everyone is waiting for someone else")
   }
 }

@@ -70,7 +70,7 @@ fn search(network: Network) -> Outcome {
   }
 
   for id, limit in network.limits {
-    if limit.is_spare { continue }
+    if limit.is_skipped_by_solver { continue }
     while solver.add(network, id) is some(circle) {
       if not solver.give_way(network, circle) { return :impossible(circle) }
     }

@@ -13,11 +13,11 @@ pub fn rehearse(written: Plan, work: [Int], every_second: Bool = false) -> Timel
   var dispatcher = Dispatcher.new(written, compiled, timetable), now = 0
   var alarms = List<(Size, Int)>()
   loop {
-    orders = dispatcher.advance(now, alarms.filter(alarm => alarm.1 == now).map(alarm => alarm.0))
+    reply = dispatcher.advance(now, alarms.filter(alarm => alarm.1 == now).map(alarm => alarm.0))
     if dispatcher.is_done() { return dispatcher.finish() }
-    for step in orders.released { alarms.push((step, now + work[step])) }
+    for step in reply.released { alarms.push((step, now + work[step])) }
     var wakes = alarms.map(alarm => alarm.1).filter(time => time > now)
-    if orders.wake_at is some(time) { wakes.push(time) }
+    if reply.wake_at is some(time) { wakes.push(time) }
     next = wakes.min() else panic("everyone is waiting for someone else")
     expect next > now
     now = if every_second { now + 1 } else { next }
