@@ -133,17 +133,24 @@ pub fn Dispatcher.advance(edit self, now: Int, ready: [Size]) -> Reply {
   claim terminates
   claim never panics except [plus, minus]
 
+  // The steps that are ready now were still late in the seconds that the clock jumped over, so
+  // those seconds come first.
   @catch_up(now)
   @note_ready(now, ready)
 
-  // The rest can't end until the next second.
+  // The pins go in next, since they can close a late step's window. Every overrun is noted before
+  // any limit is given up, or the room that's made for one step could hide that another ran out.
   had_pins = not @windows.pinned.is_empty()
   @pin_overcooked(now)
   @note_overruns(now)
   @make_room(now)
 
-  // An aim can only leap ahead of the clock where a window has reopened.
+  // An aim can only leap ahead of the clock where a window has reopened, and it would do that as
+  // soon as anything is postponed.
   if had_pins or @breaches.last()?.overrun.time == now { @cut_loose() }
+
+  // A step that still isn't ready can't end until the next second, for which its window now has
+  // room. Putting it back takes along all that waits for it, so what's left at `now` is really due.
   spec unmoved = self
   sliding = @postpone(plus(now, 1))
   spec moved = self
@@ -151,6 +158,7 @@ pub fn Dispatcher.advance(edit self, now: Int, ready: [Size]) -> Reply {
   proof all_are_after(self, now + 1)
   prove if (old self).is_due(now) { @stations != old @stations }
 
+  // This comes last, since what has just happened may have tightened the windows that it goes by.
   wake_at = @next_decision(now, sliding)
   @last_call = now
   @wake_at = wake_at

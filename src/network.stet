@@ -173,6 +173,8 @@ fn add_together(edit limits: List<Limit>, plan: Plan, together: Together) {
     (old limits).has(limit) or (limit.source is :together and meaning.is_pair_of(limit, together))
   }
 
+  // Steps are numbered cook by cook. So once they're sorted, each cook's plates are side by side,
+  // in the order that they land.
   steps = together.steps.sorted()
   cooks = steps.map(step => plan.steps[step].cook)
   is_banquet = steps.size > most_plates_solved_in_full
@@ -196,13 +198,19 @@ fn add_together(edit limits: List<Limit>, plan: Plan, together: Together) {
       }
 
       if i == j { continue }
-      is_outer_pair = cooks.get(i - 1) != cooks[i] and cooks.get(j + 1) != cooks[j]
+      is_outer_pair = is_cooks_first(cooks, i) and is_cooks_last(cooks, j)
       wish = if is_outer_pair { 0 } else { together.spread }
       limit =
         maximum(end_of(earlier), end_of(later), together.spread, wish, :together, together.line)
       limits.push(Limit { ..limit, is_skipped_by_solver: is_banquet and not is_outer_pair })
     }
   }
+}
+
+fn is_cooks_first(cooks: [Size], at: Size) -> Bool { at == 0 or cooks[at - 1] != cooks[at] }
+
+fn is_cooks_last(cooks: [Size], at: Size) -> Bool {
+  at == cooks.size - 1 or cooks[at + 1] != cooks[at]
 }
 
 fn add_range(

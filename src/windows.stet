@@ -185,9 +185,12 @@ pub inline fn Windows.of(self, event: Event) -> Window {
 
 // Records that an event has happened. Every start and end is proved to be in its window.
 pub fn Windows.fix(edit self, network: Network, event: Event, time: Int) {
-  require @of(event).has(time)
   proved require @are_settled(network) and @pinned.is_empty() and event < network.event_count
+
+  // This is required twice. The first has every caller prove it, but never runs. The second is a
+  // guard, so the rule also holds in tests and in a build that nobody has proved.
   proved require @earliest[event] <= time <= @latest[event]
+  require @of(event).has(time)
   claim @are_settled(network)
   claim @past == (old @past).with_item_at(event, time)
   claim @are_within(old self) and @floor == old @floor
@@ -367,9 +370,11 @@ pub fn Windows.origin_of(self, network: Network, event: Event) -> Event {
 
 // Stops keeping a maximum, so the windows that it was closing close later. No window opens earlier.
 pub fn Windows.give_up(edit self, network: Network, id: LimitId) {
-  proved require network.limits.get(id) is some(limit) and limit.is_maximum
-  require network.limits[id].is_maximum  // A minimum is a prerequisite, and is always kept.
   proved require @are_settled(network)
+
+  // A minimum is a prerequisite, and is always kept. As in `fix`, that's both proved and guarded.
+  proved require network.limits.get(id) is some(limit) and limit.is_maximum
+  require network.limits[id].is_maximum
   claim @are_settled(network)
   claim @is_given_up == (old @is_given_up).with_item_at(id, true) and @past == old @past
   claim @earliest == old @earliest and @floor == @earliest and is_no_earlier(@latest, old @latest)
