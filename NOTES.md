@@ -23,7 +23,7 @@ None.
 
 ### Plans and timetables
 - A name can't contain a space, `#`, `.`, `=` or a control character, and no step may be named `service`.
-- A time in a plan or a delay is at most 1,000,000,000 s, so that sums can't overflow.
+- A delay or a promise, like a time in a plan, is at most 1,000,000,000 s, so that sums can't overflow.
 - A range that's written backward is an impossible plan, with a circle, and not a mistake in the text.
 - A mistake on a line is reported before a lack of steps. A cook with no steps is fine beside one who has some.
 - The timetable aims each maximum at the bottom of its range. Where some can't all be there, they share the shortfall in proportion to their room, one circle at a time, so a few may give up more than they had to. Service may be planned to take longer than it strictly has to, right up to a deadline but never past it.
@@ -41,15 +41,15 @@ None.
 - **Which delays are named.** Every step that isn't ready as its window closes is named, even if a limit that's given up for another step in that second makes room for it.
   - Its earlier delays are those that had put it back, except one that put back the other end of its window just as far. The first breach also gets any further delay that it takes to break a limit.
   - A step that gives up its own duration has no earlier delays. But if a late sauce costs a steak its duration, the paragraph still lists the delays that had put the sauce back, and the steak's own overrun is on the last line.
-  - A later delay is given in full, even if it began before the limit was given up, or only had food held for a few seconds. It may be one that the earlier delays only count, in "and 2 more".
+  - Its later delays are those that put the limit's late end further back after it was given up, except one that the paragraph has named already or that a longer one hid. Each is given in full, even if it began before the limit was given up, or only had food held for a few seconds. It may be one that the earlier delays only count, in "and 2 more".
   - If a limit holds after all, another delay gets the credit if a different step, still cooking at the time, put back the event that the limit counts from. Otherwise the credit goes to giving up another limit.
 
 ### Orders
-- Only an earlier table's landing is protected. A later table may use up its slack, move its plates up to that landing, or put off a step that follows its plate.
-- In a tie, "those already placed" include the table's own steps that are written before this one.
-- The printed plan lists the cooks by their first mention, even if that's in a dish that nobody orders, or where the cook has no steps.
+- Only an earlier table's landing is protected. A later table may use up its slack, or move its plates up to that landing.
+- A table's steps may go anywhere in their cooks' lists. Steps already placed keep their sequence, as do a cook's steps within a dish. If sequences tie, the table's steps are taken as written, dish by dish along its line, and each goes as late as still allows the landing, among those already placed, including its own table's.
+- The printed plan keeps times as they were written. It lists the cooks by their first mention, even if that's in a dish that nobody orders, or where the cook has no steps.
 - A table's line needs its `together` time even if it has one dish.
-- Of several mistakes, the one reported is in the first dish or table that has any. A dish with no `plate` is a mistake on its `dish` line.
+- A refusal is for the first of these: a promise that can't be read, a mistake in the first dish or table that has any, a lack of tables, the first impossible dish, ordered or not, and the first table that no sequence can serve. A dish with no `plate` is a mistake on its `dish` line.
 - A cook, a dish or a table may be named `service`, and a dish and a table may share a name.
-- A cook with no steps in a dish gets no warning for it. A `gap` ties its steps whatever its range, and sharing a cook with another dish ties nothing.
-- **A promise's deadlines.** All of a table's plates get the same deadline, even one that could be ready sooner. Rule 10 comes before the promise, so a table gets none if no plan could state it. Its warning then gives the two times if it can't land by the time that it's due, and otherwise says that it's due too late to state.
+- Each untied cook of an ordered dish gets one warning, with that cook's first step, so a cook with no steps gets none. One cook's steps in a dish are tied to each other, a `gap` ties its steps whatever its range, and sharing a cook with another dish ties nothing. These warnings go by line, before the tables', and only with a plan.
+- **A promise's deadlines.** All of a table's plates get the same deadline, even one that could be ready sooner, and its comment has both its landing and its due time. Rule 10 comes before the promise, so a table gets none if no plan could state it. Its warning then gives the two times if it can't land by the time that it's due, and otherwise says that it's due too late to state.
