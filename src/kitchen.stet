@@ -26,6 +26,11 @@ locked port Pass = Kitchen {
 
 locked port Threads = cores.Crew<Size>
 
+// A dispatcher that may be called. As a type's claim, that fact is simply handed to `dispatch`. As
+// a `proved require`, it takes ten minutes to prove through the threads' closures.
+type Idle { dispatcher: Dispatcher }
+  claim @dispatcher.is_between_calls()
+
 const dispatcher_bell = tasks.Notify.new()
 const cook_bells = tasks.Notify.new()
 
@@ -45,15 +50,14 @@ pub fn rehearse(
   claim if succeeds { audit.is_honest(result, plan, network.limits) }
   claim if succeeds { audit.waited_for_cooks(result, work) }
 
-  outcome = run_threads(plan, Dispatcher.new(plan, network, timetable), work, max_threads)
+  idle = Idle { dispatcher: Dispatcher.new(plan, network, timetable) }
+  outcome = run_threads(plan, idle, work, max_threads)
   if not audit.passes(outcome, plan, network, work) { panic("the timeline failed its audit") }
   outcome
 }
 
 // This is apart from `rehearse`, whose claims take many minutes to prove with the threads in view.
-fn run_threads(plan: Plan, take dispatcher: Dispatcher, work: [Int], max_threads: Int) -> Timeline {
-  proved require dispatcher.is_between_calls()
-
+fn run_threads(plan: Plan, take idle: Idle, work: [Int], max_threads: Int) -> Timeline {
   cook_count = plan.cooks.size
   with Pass = Kitchen { board: Board.new(cook_count) },
       Threads = cores.Crew<Size>.new(max_threads) {
@@ -63,7 +67,7 @@ fn run_threads(plan: Plan, take dispatcher: Dispatcher, work: [Int], max_threads
         var threaded = 0
         while threaded < cook_count and Threads.start(threaded) { threaded += 1 }
         (finished, _) = tasks.all(
-          () => dispatch(plan, dispatcher),
+          () => dispatch(plan, idle),
           () => tasks.each_index(
             cook_count - threaded,
             i => cook_until_closing(threaded + i, work),
@@ -77,13 +81,13 @@ fn run_threads(plan: Plan, take dispatcher: Dispatcher, work: [Int], max_threads
   }
 }
 
-fn dispatch(plan: Plan, take dispatcher: Dispatcher) -> Timeline {
-  proved require dispatcher.is_between_calls()
+fn dispatch(plan: Plan, take idle: Idle) -> Timeline {
   claim if succeeds { Pass.close called }
   claim if succeeds {
-    timeline.are_forced(result.breaches, (old dispatcher).network.limits, result.times)
+    timeline.are_forced(result.breaches, (old idle).dispatcher.network.limits, result.times)
   }
 
+  var dispatcher = take idle.dispatcher
   loop {
     (now, ready) = (Pass.now(), Pass.take_ready())
     if not dispatcher.expects(now, ready) { panic("the board and the dispatcher disagree") }
